@@ -1,0 +1,67 @@
+// Follows the sun's rays through the mouth of the sinkhole, past whatever is in their way.
+// A place is given by `x`, to the right of the mouth's middle, and by `depth` below the mouth.
+import ./sky { Light, Sun }
+
+pub const mouth_radius = 140
+
+// A surface is sampled by this many rays, spread evenly across it.
+const ray_count = 8
+
+// A level strip that catches light, and so casts a shadow. It reaches `radius` to each side of `x`.
+pub data Surface { x: Int, depth: Int, radius: Size }
+
+// The rays are parallel, so each is known by where it crosses the mouth, in thousandths.
+fn ray_through(sun: Sun, x: Int, depth: Int) -> Int { x * 1000 - sun.slant * depth }
+
+fn Surface.catches(self, sun: Sun, ray: Int) -> Bool {
+  (ray - ray_through(sun, @x, @depth)).abs() <= @radius * 1000
+}
+
+fn Surface.sample_ray(self, sun: Sun, index: Int) -> Int {
+  ray_through(sun, @x - @radius, @depth) + (2 * index + 1) * @radius * (1000 / ray_count)
+}
+
+fn gets_down_to(depth: Int, sun: Sun, ray: Int, obstacles: [Surface]) -> Bool {
+  ray.abs() <= mouth_radius * 1000
+    and not obstacles.any(obstacle => obstacle.depth < depth and obstacle.catches(sun, ray))
+}
+
+// How far the middle of `lower` is from the middle of the shadow of `upper`, in thousandths.
+spec fn offset(sun: Sun, upper: Surface, lower: Surface) -> Int {
+  ((lower.x - upper.x) * 1000 - sun.slant * (lower.depth - upper.depth)).abs()
+}
+
+spec fn is_wholly_under(sun: Sun, upper: Surface, lower: Surface) -> Bool {
+  upper.depth < lower.depth and offset(sun, upper, lower) <= (upper.radius - lower.radius) * 1000
+}
+
+spec fn is_beside(sun: Sun, upper: Surface, lower: Surface) -> Bool {
+  offset(sun, upper, lower) > (upper.radius + lower.radius) * 1000
+}
+
+pub fn reaching(target: Surface, sun: Sun, obstacles: [Surface]) -> Light {
+  spec mouth = Surface { x: 0, depth: 0, radius: mouth_radius }
+  spec is_clear = every other in obstacles {
+    other.depth >= target.depth or is_beside(sun, other, target)
+  }
+
+  claim result <= sun.light
+  claim if is_wholly_under(sun, mouth, target) and is_clear { result == sun.light }
+  claim if is_beside(sun, mouth, target) { result == 0 }
+  claim every other in obstacles {
+    if is_wholly_under(sun, other, target) { result == 0 }
+  }
+
+  if sun.light == 0 { return 0 }
+  var lit = 0
+  for index in 0..ray_count {
+    if gets_down_to(target.depth, sun, target.sample_ray(sun, index), obstacles) { lit += 1 }
+  }
+
+  sun.light * lit / ray_count
+}
+
+// The depth at which something stops the ray that crosses the mouth at `x`, if anything does.
+pub fn stopping_depth(x: Int, sun: Sun, obstacles: [Surface]) -> Int? {
+  obstacles.filter(obstacle => obstacle.catches(sun, x * 1000)).map(it => it.depth).min()
+}

@@ -1,0 +1,32 @@
+const overhead = Sun { slant: 0, light: 800 }
+const bulb = Surface { x: 60, depth: 300, radius: 20 }
+
+test "the edge of the beam lights part of a surface" {
+  expect reaching(bulb, overhead, []) == 800
+  expect reaching(Surface { ..bulb, x: 140 }, overhead, []) == 400
+  expect reaching(Surface { ..bulb, x: 161 }, overhead, []) == 0
+}
+
+test "only what's above a surface shades it" {
+  expect reaching(bulb, overhead, [Surface { x: 40, depth: 200, radius: 20 }]) == 400
+  expect reaching(bulb, overhead, [bulb, Surface { ..bulb, depth: 340 }]) == 800
+}
+
+test "two shadows in one place take no more than one does" {
+  half = Surface { x: 40, depth: 200, radius: 20 }
+  expect reaching(bulb, overhead, [half, Surface { ..half, depth: 100 }]) == 400
+}
+
+test "a shadow falls along the beam" {
+  afternoon = Sun { slant: 500, light: 800 }
+  expect reaching(bulb, afternoon, [Surface { x: 60, depth: 200, radius: 20 }]) == 800
+  expect reaching(bulb, afternoon, [Surface { x: 10, depth: 200, radius: 20 }]) == 0
+}
+
+test "a point is lit just when the drawn ray gets that far" (x: i8, places: List<(i8, u8, u8)>) {
+  sun = Sun { slant: 500, light: 800 }
+  obstacles = places.map(it => Surface { x: it.0, depth: it.1, radius: it.2 / 4 })
+  point = Surface { x: Int(x) + 100, depth: 200, radius: 0 }
+  is_drawn_lit = (stopping_depth(x, sun, obstacles) else 999) >= 200
+  expect reaching(point, sun, obstacles) == (if is_drawn_lit { 800 } else { 0 })
+}
