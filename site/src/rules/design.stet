@@ -1,0 +1,143 @@
+// A machine as it's laid out before a week begins: its parts, and the links between them.
+import json { Json }
+import ./part { Device, Kind, Part, PartId }
+import ./peg { Peg, Tier, shaft_tier }
+
+// What a cave gives the inventor to build with.
+pub data Kit { pistons: Int, ratchets: Int, shades: Int = 0, latches: Int = 0, top_tier: Tier = 1 }
+
+pub fn Kit.supply(self, kind: Kind) -> Int {
+  match kind {
+    :piston => @pistons
+    :ratchet => @ratchets
+    :shade => @shades
+    :latch => @latches
+  }
+}
+
+// Ratchets go on the winch's shaft, and nothing else does.
+pub fn Kit.has_place(self, kind: Kind, peg: Peg) -> Bool {
+  peg.exists(@top_tier) and (kind == :ratchet) == (peg.tier == shaft_tier)
+}
+
+pub table Refusal | message: Str {
+  taken           | "There's already a part on that peg."
+  wrong_place     | "Ratchets go on the shaft under the floor, and everything else goes above it."
+  none_left       | "There are no more of those in this cave's kit."
+  no_piston       | "A link joins a piston to a ratchet, a shade or a latch."
+  missing         | "That part has been removed."
+}
+
+pub data Link { piston: PartId, driven: PartId }
+
+pub fn Link.touches(self, id: PartId) -> Bool { @piston == id or @driven == id }
+
+pub fn link_between(a: PartId, b: PartId) -> Link? {
+  if (a.kind == :piston) == (b.kind == :piston) { return none }
+  if a.kind == :piston { Link { piston: a, driven: b } } else { Link { piston: b, driven: a } }
+}
+
+pub type Design { pub readonly parts: List<Part> = [], pub readonly links: List<Link> = [] }
+  // No two parts share a peg.
+  // allow(slow-guard): There are only 42 pegs.
+  claim every later in 0..@parts.size {
+    every earlier in 0..later { @parts[earlier].peg != @parts[later].peg }
+  }
+
+pub Link is Json
+pub Design is Json
+
+pub fn Design.new() -> Design { Design {} }
+
+pub fn Design.part(self, id: PartId) -> Part? { @parts.first_where(part => part.id() == id) }
+
+pub fn Design.part_at(self, peg: Peg) -> Part? { @parts.first_where(part => part.peg == peg) }
+
+pub fn Design.spares(self, kind: Kind, kit: Kit) -> Int {
+  kit.supply(kind) - @parts.count(part => part.device.kind() == kind)
+}
+
+pub fn Design.are_linked(self, a: PartId, b: PartId) -> Bool {
+  link_between(a, b) is some(link) and @links.has(link)
+}
+
+pub fn Design.place(edit self, device: Device, peg: Peg, kit: Kit) -> PartId {
+  claim if fails { identical(self, old self) }
+
+  kind = device.kind()
+  if @spares(kind, kit) <= 0 { fail Refusal.none_left }
+  if not kit.has_place(kind, peg) { fail Refusal.wrong_place }
+  if @parts.any(part => part.peg == peg) { fail Refusal.taken }
+
+  var number = 1
+  while @part(PartId { kind, number }) is not none { number += 1 }
+  @parts.push(Part { number, peg, device })
+  PartId { kind, number }
+}
+
+fn Design.position(self, id: PartId) -> Size {
+  @parts.find_where(part => part.id() == id) else fail Refusal.missing
+}
+
+pub fn Design.move(edit self, id: PartId, peg: Peg, kit: Kit) {
+  claim if fails { identical(self, old self) }
+
+  at = @position(id)
+  if @parts[at].peg == peg { return }
+  if not kit.has_place(id.kind, peg) { fail Refusal.wrong_place }
+  if @parts.any(part => part.peg == peg) { fail Refusal.taken }
+  @parts[at].peg = peg
+}
+
+// Changes the settings of the part that has this number, and the same kind as `device`.
+pub fn Design.adjust(edit self, number: Int, device: Device) {
+  at = @position(PartId { kind: device.kind(), number })
+  @parts[at].device = device
+}
+
+pub fn Design.remove(edit self, id: PartId) {
+  at = @position(id)
+  _ = @parts.remove(at)
+  @links.retain(link => not link.touches(id))
+}
+
+// Joins two parts, or parts them if they're joined already.
+pub fn Design.toggle_link(edit self, a: PartId, b: PartId) {
+  claim if fails { identical(self, old self) }
+
+  if @part(a) is none or @part(b) is none { fail Refusal.missing }
+  link = link_between(a, b) else fail Refusal.no_piston
+  if @links.has(link) { @links.retain(other => other != link) } else { @links.push(link) }
+}
+
+// Sorts the parts into groups that move as one, since a chain of links joins them.
+pub fn Design.linked_groups(self) -> List<List<Part>> {
+  var groups: List<List<Part>> = @parts.map(part => [part])
+  for link in @links {
+    first = groups.find_where(group => group.any(part => link.touches(part.id()))) else continue
+    last = groups.find_last_where(group => group.any(part => link.touches(part.id()))) else continue
+    if first == last { continue }
+    joining = groups.remove(last)
+    groups[first].append(joining)
+  }
+
+  groups
+}
+
+// Whether this could have been built from the kit. A saved design may have been edited by hand.
+pub fn Design.fits(self, kit: Kit) -> Bool {
+  Kind.all.all(kind => @spares(kind, kit) >= 0)
+    and @parts.all(part => @is_sound_part(part, kit))
+    and @links.all(link => @is_sound_link(link))
+}
+
+fn Design.is_sound_part(self, part: Part, kit: Kit) -> Bool {
+  id = part.id()
+  kit.has_place(id.kind, part.peg) and 1 <= id.number <= kit.supply(id.kind) and @part(id) == part
+}
+
+fn Design.is_sound_link(self, link: Link) -> Bool {
+  link_between(link.piston, link.driven) == link
+    and @part(link.piston) is not none
+    and @part(link.driven) is not none
+}
