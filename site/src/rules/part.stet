@@ -1,7 +1,8 @@
 // The four kinds of part, and what the inventor can choose about each.
 import json { Json }
+import ./light { Surface }
 import ./peg { Peg }
-import ./piston { Piston }
+import ./piston { Piston, Stroke, full_stroke }
 import ./ratchet { Gearing }
 
 // A shade is a parasol, which either opens or folds as its linkage goes out.
@@ -36,6 +37,29 @@ pub fn PartId.name(self) -> Text { "{@kind.label} {@number}" }
 pub data Part { number: Int, peg: Peg, device: Device }
 
 pub fn Part.id(self) -> PartId { PartId { kind: @device.kind(), number: @number } }
+
+pub const piston_radius = 22
+pub const latch_radius = 16
+const folded_radius = 4
+const open_radius = 64
+
+// How far the device reaches to each side of its peg. A shade spreads mostly as it's nearly open.
+pub fn Device.radius(self, stroke: Stroke) -> Size {
+  opening = match self {
+    :piston(_) => return piston_radius
+    :latch => return latch_radius
+    :ratchet(_) => return 0
+    :shade(:opens) => stroke
+    :shade(:folds) => full_stroke - stroke
+  }
+
+  folded_radius + (open_radius - folded_radius) * opening * opening / (full_stroke * full_stroke)
+}
+
+// What the part shows to the sun.
+pub fn Part.surface(self, stroke: Stroke) -> Surface {
+  Surface { x: @peg.x(), depth: @peg.depth(), radius: @device.radius(stroke) }
+}
 
 pub Fold is Json
 pub Device is Json

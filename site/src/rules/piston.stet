@@ -4,6 +4,8 @@ import ./sky { Light }
 
 // Temperatures are in thousandths of a degree Celsius.
 pub const degree = 1000
+pub type Air = Int where 0 <= it <= 40 * degree
+pub type Temperature = Int where 0 <= it <= (40 + greatest_rise) * degree
 
 // A piston that stayed in a clear noon's light would settle this many degrees above the air.
 const greatest_rise = 80
@@ -31,7 +33,7 @@ pub Bore is Json
 pub Piston is Json
 
 // The wax's temperature after a minute in this light and this air.
-pub fn Piston.warmed(self, temperature: Int, light: Light, air: Int) -> Int {
+pub fn Piston.warmed(self, temperature: Temperature, light: Light, air: Air) -> Temperature {
   spec settled = air + greatest_rise * light
   claim min(temperature, settled) <= result <= max(temperature, settled)
   claim if settled >= temperature + degree { result > temperature }
@@ -45,10 +47,10 @@ pub fn Piston.warmed(self, temperature: Int, light: Light, air: Int) -> Int {
 
 pub proof fn only_light_warms(
   piston: Piston,
-  temperature: Int,
+  temperature: Temperature,
   dim: Light,
   bright: Light,
-  air: Int,
+  air: Air,
 ) {
   claim if temperature >= air { piston.warmed(temperature, 0, air) <= temperature }
   claim if dim <= bright {
@@ -56,13 +58,13 @@ pub proof fn only_light_warms(
   }
 }
 
-pub fn Piston.percent_molten(self, temperature: Int) -> Int {
+pub fn Piston.percent_molten(self, temperature: Temperature) -> Int {
   range = (@wax.molten_at - @wax.softens_at) * degree
   (temperature - @wax.softens_at * degree).clamp(0, range) * 100 / range
 }
 
 // The wax's push less the return spring's pull, so it's negative when the spring is winning.
-pub fn Piston.thrust(self, temperature: Int, stroke: Stroke) -> Int {
+pub fn Piston.thrust(self, temperature: Temperature, stroke: Stroke) -> Int {
   // Solid wax never pushes.
   claim if temperature <= @wax.softens_at * degree { result < 0 }
 

@@ -14,17 +14,19 @@ pub fn Ratchet.new(gearing: Gearing) -> Ratchet {
   Ratchet { gearing }
 }
 
-// Follows the lever, which has moved by at most a step. The pawl has to come back by a whole tooth
-// before it can catch another, so a lever that only trembles gains nothing.
-pub fn Ratchet.following(self, stroke: Stroke) -> Ratchet {
+// Follows the lever a step outward.
+pub fn Ratchet.pushed_to(self, stroke: Stroke) -> Ratchet {
   claim result.teeth == @teeth or result.teeth == @teeth + 1
-  claim result.gearing == @gearing
 
-  lead = stroke * @gearing - @seat * full_stroke
-  if lead >= full_stroke {
-    return Ratchet { ..self, teeth: @teeth + 1, seat: @seat + 1 }
-  }
+  if stroke * @gearing < (@seat + 1) * full_stroke { return self }
+  Ratchet { ..self, teeth: @teeth + 1, seat: @seat + 1 }
+}
 
-  if lead <= -full_stroke { return Ratchet { ..self, seat: @seat - 1 } }
-  self
+// Follows the lever a step homeward. The pawl has to come back by a whole tooth before it can catch
+// another, so a lever that only trembles gains nothing.
+pub fn Ratchet.drawn_back_to(self, stroke: Stroke) -> Ratchet {
+  claim result.teeth == @teeth
+
+  if stroke * @gearing > (@seat - 1) * full_stroke { return self }
+  Ratchet { ..self, seat: @seat - 1 }
 }

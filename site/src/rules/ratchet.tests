@@ -2,10 +2,9 @@
 fn teeth_after(gearing: Gearing, stops: [Stroke]) -> Int {
   var ratchet = Ratchet(gearing), stroke = 0
   for stop in stops {
-    while stroke != stop {
-      stroke += if stop > stroke { 1 } else { -1 }
-      ratchet = ratchet.following(stroke)
-    }
+    for step in stroke..stop { ratchet = ratchet.pushed_to(step + 1) }
+    for step in reverse stop..stroke { ratchet = ratchet.drawn_back_to(step) }
+    stroke = stop
   }
 
   ratchet.teeth

@@ -1,0 +1,51 @@
+import ./part { Device }
+import ./peg { Peg }
+import ./piston { degree }
+
+const air = 14 * degree
+const paraffin = Device.piston(Piston {})
+
+// The first two devices are under the mouth, and any others are outside a noon beam.
+fn linked(devices: [Device]) -> Linkage {
+  var parts = List<Part>()
+  for i, device in devices {
+    parts.push(Part { number: i + 1, peg: Peg { column: [-1, 1, 4, 5][i], tier: 1 }, device })
+  }
+
+  Linkage(parts, air)
+}
+
+fn Linkage.left_in(take self, sunlight: Light, bucket_kg: Size = 10) -> Linkage {
+  conditions = Conditions { sun: Sun { slant: 0, light: sunlight }, obstacles: [], air, bucket_kg }
+  var linkage = self
+  for _ in 0..900 { linkage = linkage.after_minute(conditions) }
+  linkage
+}
+
+test "a piston goes out in the sun, and home in the dark, and its ratchet keeps the teeth" {
+  hot = linked([paraffin, :ratchet(3)]).left_in(1000)
+  expect (hot.stroke, hot.teeth()) == (24, 3)
+  cold = hot.left_in(0)
+  expect (cold.stroke, cold.teeth()) == (0, 3)
+}
+
+test "a piston stalls where its thrust only equals its load" {
+  // The thrust starts at 80 N, and has fallen to 70 N by half way. The two parts drag by 2 N.
+  expect linked([paraffin, :ratchet(1)]).left_in(1000, bucket_kg: 78).stroke == 0
+  stalled = linked([paraffin, :ratchet(4)]).left_in(1000, bucket_kg: 17)
+  expect (stalled.stroke, stalled.teeth()) == (12, 2)
+}
+
+test "two hot pistons lift what one can't, but a cold one holds its partner back" {
+  expect linked([paraffin, paraffin, :ratchet(1)]).left_in(1000, bucket_kg: 100).teeth() == 1
+  expect linked([paraffin, :ratchet(1)]).left_in(1000, bucket_kg: 50).teeth() == 1
+  expect linked([paraffin, :ratchet(1), paraffin]).left_in(1000, bucket_kg: 50).teeth() == 0
+}
+
+test "a latch holds half-warm wax at whichever end it's at" {
+  // This light settles the wax just under 43 degrees, where about a third of it is molten.
+  expect 0 < linked([paraffin]).left_in(360).stroke < 24
+  expect linked([paraffin, :latch]).left_in(360).stroke == 0
+  expect linked([paraffin, :latch]).left_in(1000).left_in(360).stroke == 24
+  expect linked([paraffin, :latch]).left_in(1000).left_in(0).stroke == 0
+}
