@@ -1,7 +1,7 @@
 // A machine as it's laid out before a week begins: its parts, and the links between them.
 import json { Json }
 import ./part { Device, Kind, Part, PartId }
-import ./peg { Peg, Tier, shaft_tier }
+import ./peg { Column, Peg, Tier, shaft_tier }
 
 // What a cave gives the inventor to build with.
 pub data Kit { pistons: Int, ratchets: Int, shades: Int = 0, latches: Int = 0, top_tier: Tier = 1 }
@@ -140,4 +140,25 @@ fn Design.is_sound_link(self, link: Link) -> Bool {
   link_between(link.piston, link.driven) == link
     and @part(link.piston) is not none
     and @part(link.driven) is not none
+}
+
+// A device, with its column and its tier.
+pub type Placement = (Device, Column, Tier)
+
+// Builds a design in which each piston is linked to every other kind of part in its group.
+pub fn assemble(groups: [List<Placement>], kit: Kit) -> Design {
+  var design = Design()
+  for group in groups {
+    var ids = List<PartId>()
+    for (device, column, tier) in group {
+      id = design.place(device, Peg { column, tier }, kit)
+      for other in ids {
+        if link_between(id, other) is not none { design.toggle_link(id, other) }
+      }
+
+      ids.push(id)
+    }
+  }
+
+  design
 }

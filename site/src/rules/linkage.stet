@@ -8,8 +8,8 @@ import ./sky { Light, Sun }
 // Every part drags by this many newtons, whichever way it moves.
 pub const friction = 1
 
-// A latch holds its linkage at each end of the stroke, until this much more force has built up.
-pub const latch_grip = 24
+// Once a latch lets go, its shades swing over by this many steps a minute.
+const snap_speed = 6
 
 // All that acts on a linkage from outside, during one minute.
 pub data Conditions { sun: Sun, obstacles: List<Surface>, air: Air, bucket_kg: Size }
@@ -41,11 +41,21 @@ pub fn Cylinder.exposed_to(self, conditions: Conditions) -> Cylinder {
 // A ratchet at work.
 pub data Wheel { number: Int, ratchet: Ratchet }
 
+// A latch holds its shades still while the rods travel, and is tripped at each end of the stroke.
+type Latch { is_thrown: Bool = false, position: Stroke = 0 }
+
+fn Latch.following(self, stroke: Stroke) -> Latch {
+  is_thrown = stroke == full_stroke or (@is_thrown and stroke > 0)
+  swing = if is_thrown { snap_speed } else { -snap_speed }
+  Latch { is_thrown, position: (@position + swing).clamp(0, full_stroke) }
+}
+
 pub type Linkage {
   pub readonly parts: List<Part>,
   pub readonly cylinders: List<Cylinder>,
   pub readonly wheels: List<Wheel>,
   pub readonly stroke: Stroke = 0,
+  latch: Latch = Latch {},
 }
 
 pub fn Linkage.new(parts: [Part], air: Air) -> Linkage {
@@ -77,17 +87,21 @@ fn thrust(cylinders: [Cylinder], stroke: Stroke) -> Int {
   cylinders.sum(it => it.piston.thrust(it.temperature, stroke))
 }
 
-fn Linkage.grip(self) -> Int { latch_grip * @parts.count(part => part.device == :latch) }
+// On the way home the pawls only slide over the teeth, while the winch holds the bucket.
+pub fn Linkage.homeward_load(self) -> Int { friction * @parts.size }
 
-// The ratchets bear the bucket on the way out.
-pub fn Linkage.outward_load(self, stroke: Stroke, bucket_kg: Size) -> Int {
-  lifting = bucket_kg * @wheels.sum(wheel => wheel.ratchet.gearing)
-  lifting + friction * @parts.size + (if stroke == 0 { @grip() } else { 0 })
+// On the way out, each ratchet bears the bucket.
+pub fn Linkage.outward_load(self, bucket_kg: Size) -> Int {
+  @homeward_load() + bucket_kg * @wheels.sum(wheel => wheel.ratchet.gearing)
 }
 
-// On the way home the pawls only slide over the teeth, while the winch holds the bucket.
-pub fn Linkage.homeward_load(self, stroke: Stroke) -> Int {
-  friction * @parts.size + (if stroke == full_stroke { @grip() } else { 0 })
+// How far this part has moved. Shades follow the rods, unless there's a latch to hold them.
+pub fn Linkage.stroke_of(self, part: Part) -> Stroke {
+  match part.device {
+    :latch => @latch.position
+    :shade(_) if @parts.any(other => other.device is :latch) => @latch.position
+    :piston(_) | :ratchet(_) | :shade(_) => @stroke
+  }
 }
 
 pub fn Linkage.after_minute(self, conditions: Conditions) -> Linkage {
@@ -98,8 +112,8 @@ pub fn Linkage.after_minute(self, conditions: Conditions) -> Linkage {
   // It moves just when it has room to, and overcomes its load.
   claim (result.stroke - @stroke).abs() <= 1
   claim (result.stroke > @stroke)
-    == (@stroke < full_stroke and push > @outward_load(@stroke, conditions.bucket_kg))
-  claim (result.stroke < @stroke) == (@stroke > 0 and -push > @homeward_load(@stroke))
+    == (@stroke < full_stroke and push > @outward_load(conditions.bucket_kg))
+  claim (result.stroke < @stroke) == (@stroke > 0 and -push > @homeward_load())
 
   // No ratchet slips back, and none gains a tooth unless the pistons outweigh the bucket.
   claim result.wheels.size == @wheels.size
@@ -111,16 +125,17 @@ pub fn Linkage.after_minute(self, conditions: Conditions) -> Linkage {
   claim result.teeth() >= @teeth()
 
   cylinders = @cylinders.map(cylinder => cylinder.exposed_to(conditions))
+  latch = @latch.following(@stroke)
   force = thrust(cylinders, @stroke)
-  if @stroke < full_stroke and force > @outward_load(@stroke, conditions.bucket_kg) {
+  if @stroke < full_stroke and force > @outward_load(conditions.bucket_kg) {
     stroke = @stroke + 1
     wheels = @wheels.map(it => Wheel { ..it, ratchet: it.ratchet.pushed_to(stroke) })
-    Linkage { ..self, cylinders, wheels, stroke }
-  } else if @stroke > 0 and -force > @homeward_load(@stroke) {
+    Linkage { ..self, cylinders, latch, wheels, stroke }
+  } else if @stroke > 0 and -force > @homeward_load() {
     stroke = @stroke - 1
     wheels = @wheels.map(it => Wheel { ..it, ratchet: it.ratchet.drawn_back_to(stroke) })
-    Linkage { ..self, cylinders, wheels, stroke }
+    Linkage { ..self, cylinders, latch, wheels, stroke }
   } else {
-    Linkage { ..self, cylinders }
+    Linkage { ..self, cylinders, latch }
   }
 }

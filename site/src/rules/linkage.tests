@@ -42,10 +42,21 @@ test "two hot pistons lift what one can't, but a cold one holds its partner back
   expect linked([paraffin, :ratchet(1), paraffin]).left_in(1000, bucket_kg: 50).teeth() == 0
 }
 
-test "a latch holds half-warm wax at whichever end it's at" {
-  // This light settles the wax just under 43 degrees, where about a third of it is molten.
-  expect 0 < linked([paraffin]).left_in(360).stroke < 24
-  expect linked([paraffin, :latch]).left_in(360).stroke == 0
-  expect linked([paraffin, :latch]).left_in(1000).left_in(360).stroke == 24
-  expect linked([paraffin, :latch]).left_in(1000).left_in(0).stroke == 0
+fn Linkage.shade_stroke(self) -> Stroke { @stroke_of(@parts[1]) }
+
+// This light settles the wax just under 43 degrees, which leaves the rod part of the way out.
+const half_warming = 360
+
+test "a shade follows its piston" {
+  linkage = linked([paraffin, :shade(:opens)]).left_in(half_warming)
+  expect 0 < linkage.stroke < 24 and linkage.shade_stroke() == linkage.stroke
+}
+
+test "a latch holds the shade until the piston gets to the far end, each way" {
+  latched = linked([paraffin, :shade(:opens), :latch])
+  going_out = latched.left_in(half_warming)
+  expect going_out.stroke > 0 and going_out.shade_stroke() == 0
+  coming_home = latched.left_in(1000).left_in(half_warming)
+  expect coming_home.stroke < 24 and coming_home.shade_stroke() == 24
+  expect coming_home.left_in(0).shade_stroke() == 0
 }

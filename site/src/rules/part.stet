@@ -43,7 +43,7 @@ pub const latch_radius = 16
 const folded_radius = 4
 const open_radius = 64
 
-// How far the device reaches to each side of its peg. A shade spreads mostly as it's nearly open.
+// How far the device reaches to each side of its peg.
 pub fn Device.radius(self, stroke: Stroke) -> Size {
   opening = match self {
     :piston(_) => return piston_radius
@@ -53,7 +53,7 @@ pub fn Device.radius(self, stroke: Stroke) -> Size {
     :shade(:folds) => full_stroke - stroke
   }
 
-  folded_radius + (open_radius - folded_radius) * opening * opening / (full_stroke * full_stroke)
+  folded_radius + (open_radius - folded_radius) * opening / full_stroke
 }
 
 // What the part shows to the sun.

@@ -22,8 +22,8 @@ pub table Wax | label: Str | softens_at: Int | molten_at: Int | force: Int {
 
 // `lag` is roughly how many minutes the wax takes to follow a change in the light.
 pub table Bore | label: Str | area: Int | lag: Int {
-  slim         | "Slim"     | 1         | 24
-  stout        | "Stout"    | 2         | 70
+  slim         | "Slim"     | 1         | 32
+  stout        | "Stout"    | 2         | 80
 }
 
 pub data Piston { wax: Wax = :paraffin, bore: Bore = :slim }

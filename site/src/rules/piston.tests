@@ -1,9 +1,9 @@
 const air = 14 * degree
 
 test "a minute in the sun closes a part of the gap, and less of it while the wax melts" {
-  expect Piston {}.warmed(air, 600, air) == 16 * degree
-  expect Piston {}.warmed(44 * degree, 600, air) == 44_250
-  expect Piston { bore: :stout }.warmed(air, 875, air) == 15 * degree
+  expect Piston {}.warmed(air, 600, air) == 15_500
+  expect Piston {}.warmed(44 * degree, 600, air) == 44_187
+  expect Piston { bore: :stout }.warmed(air, 1000, air) == 15 * degree
 }
 
 test "a night is long enough to cool even a stout piston" {
