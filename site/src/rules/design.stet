@@ -2,9 +2,17 @@
 import json { Json }
 import ./part { Device, Kind, Part, PartId }
 import ./peg { Column, Peg, Tier, shaft_tier }
+import ./piston { Bore }
 
 // What a cave gives the inventor to build with.
-pub data Kit { pistons: Int, ratchets: Int, shades: Int = 0, latches: Int = 0, top_tier: Tier = 1 }
+pub data Kit {
+  pistons: Int,
+  ratchets: Int,
+  shades: Int = 0,
+  latches: Int = 0,
+  top_tier: Tier = 1,
+  bores: List<Bore> = [:slim, :stout],
+}
 
 pub fn Kit.supply(self, kind: Kind) -> Int {
   match kind {
@@ -13,6 +21,10 @@ pub fn Kit.supply(self, kind: Kind) -> Int {
     :shade => @shades
     :latch => @latches
   }
+}
+
+fn Kit.stocks(self, device: Device) -> Bool {
+  if device is :piston(piston) { @bores.has(piston.bore) } else { true }
 }
 
 // Ratchets go on the winch's shaft, and nothing else does.
@@ -65,7 +77,7 @@ pub fn Design.place(edit self, device: Device, peg: Peg, kit: Kit) -> PartId {
   claim if fails { identical(self, old self) }
 
   kind = device.kind()
-  if @spares(kind, kit) <= 0 { fail Refusal.none_left }
+  if @spares(kind, kit) <= 0 or not kit.stocks(device) { fail Refusal.none_left }
   if not kit.has_place(kind, peg) { fail Refusal.wrong_place }
   if @parts.any(part => part.peg == peg) { fail Refusal.taken }
 
@@ -90,7 +102,8 @@ pub fn Design.move(edit self, id: PartId, peg: Peg, kit: Kit) {
 }
 
 // Changes the settings of the part that has this number, and the same kind as `device`.
-pub fn Design.adjust(edit self, number: Int, device: Device) {
+pub fn Design.adjust(edit self, number: Int, device: Device, kit: Kit) {
+  if not kit.stocks(device) { fail Refusal.none_left }
   at = @position(PartId { kind: device.kind(), number })
   @parts[at].device = device
 }
@@ -133,7 +146,10 @@ pub fn Design.fits(self, kit: Kit) -> Bool {
 
 fn Design.is_sound_part(self, part: Part, kit: Kit) -> Bool {
   id = part.id()
-  kit.has_place(id.kind, part.peg) and 1 <= id.number <= kit.supply(id.kind) and @part(id) == part
+  kit.stocks(part.device)
+    and kit.has_place(id.kind, part.peg)
+    and 1 <= id.number <= kit.supply(id.kind)
+    and @part(id) == part
 }
 
 fn Design.is_sound_link(self, link: Link) -> Bool {

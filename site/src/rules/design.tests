@@ -23,13 +23,24 @@ test "a part keeps its links as it moves, and takes them with it when it's remov
   ratchet = design.add(:ratchet, 1, 0)
   design.toggle_link(ratchet, piston)
   design.move(piston, Peg { column: -3, tier: 2 }, kit)
-  design.adjust(1, :piston(Piston { wax: :soft }))
+  design.adjust(1, :piston(Piston { wax: :soft }), kit)
   expect design.part_at(Peg { column: -3, tier: 2 })?.device == :piston(Piston { wax: :soft })
   expect design.are_linked(piston, ratchet)
 
   design.remove(piston)
   expect design.add(:piston, 1, 1) == piston
   expect not design.are_linked(piston, ratchet)
+}
+
+test "a kit without stout pistons refuses one" {
+  slim_kit = Kit { ..kit, bores: [:slim] }
+  stout = Device.piston(Piston { bore: :stout })
+  var design = Design()
+  expect design.place(stout, Peg { column: 1, tier: 1 }, slim_kit) fails Refusal.none_left
+  _ = design.add(:piston, 1, 1)
+  expect design.adjust(1, stout, slim_kit) fails Refusal.none_left
+  design.adjust(1, stout, kit)
+  expect not design.fits(slim_kit)
 }
 
 test "a chain of links makes one group" {

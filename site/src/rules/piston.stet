@@ -15,7 +15,7 @@ pub const full_stroke = 24
 pub type Stroke = Int where 0 <= it <= full_stroke
 
 pub table Wax | label: Str | softens_at: Int | molten_at: Int | force: Int {
-  soft        | "Soft"     | 20              | 28             | 75
+  soft        | "Soft"     | 20              | 28             | 60
   paraffin    | "Paraffin" | 40              | 48             | 100
   beeswax     | "Beeswax"  | 58              | 66             | 130
 }
@@ -41,7 +41,7 @@ pub fn Piston.warmed(self, temperature: Temperature, light: Light, air: Air) -> 
 
   // Wax that's melting or setting changes slowly, which puts a shelf in its trace.
   is_melting = @wax.softens_at * degree < temperature < @wax.molten_at * degree
-  lag = if is_melting { 3 * @bore.lag } else { @bore.lag }
+  lag = if is_melting { 2 * @bore.lag } else { @bore.lag }
   temperature + (air + greatest_rise * light - temperature) / lag
 }
 

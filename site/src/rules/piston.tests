@@ -2,7 +2,7 @@ const air = 14 * degree
 
 test "a minute in the sun closes a part of the gap, and less of it while the wax melts" {
   expect Piston {}.warmed(air, 600, air) == 15_500
-  expect Piston {}.warmed(44 * degree, 600, air) == 44_187
+  expect Piston {}.warmed(44 * degree, 600, air) == 44_281
   expect Piston { bore: :stout }.warmed(air, 1000, air) == 15 * degree
 }
 
@@ -23,6 +23,6 @@ test "the spring wins while the wax is solid, and grows stiffer along the stroke
 }
 
 test "a harder wax and a stouter bore are stronger" {
-  expect Wax.all.map(wax => Piston { wax }.strength()) == [45, 60, 78]
+  expect Wax.all.map(wax => Piston { wax }.strength()) == [36, 60, 78]
   expect Piston { bore: :stout }.strength() == 120
 }

@@ -5,9 +5,8 @@ import ./calendar { Minute, daylight_minutes, noon }
 pub const full_light = 1000
 pub type Light = Int where 0 <= it <= full_light
 
-const slant_a_minute = 4
 const gathering_minutes = 30
-pub const thickest_cloud = 75
+pub const thickest_cloud = 65
 
 // `slant` is how far a ray moves to the right as it falls by 1,000.
 pub data Sun { slant: Int, light: Light }
@@ -21,24 +20,27 @@ pub fn cloud_cover(minute: Minute, cloudy_days: [Int]) -> Int {
   thickest_cloud * gathered / gathering_minutes
 }
 
+// Like a real sunbeam, this one hurries at each end of the day, and lingers around noon.
+fn slant(from_noon: Int) -> Int { (5 * from_noon + 3 * from_noon.pow(3) / (noon * noon)) / 2 }
+
 pub fn sun_at(minute: Minute, cloudy_days: [Int]) -> Sun {
   claim if calendar.is_night(minute) { result.light == 0 }
 
   from_noon = min(calendar.since_dawn(minute), daylight_minutes) - noon
   clear_light = full_light - full_light * from_noon * from_noon / (noon * noon)
   Sun {
-    slant: from_noon * slant_a_minute,
+    slant: slant(from_noon),
     light: clear_light * (100 - cloud_cover(minute, cloudy_days)) / 100,
   }
 }
 
 expect sun_at(0, []) == Sun { slant: -1440, light: 0 }
-expect sun_at(180, []) == Sun { slant: -720, light: 750 }
+expect sun_at(180, []) == Sun { slant: -517, light: 750 }
 expect sun_at(360, []) == Sun { slant: 0, light: 1000 }
 
 test "cloud dims only the afternoon, and only on its own day" {
   tuesday = 1440
   expect sun_at(tuesday + 180, [1]).light == 750
-  expect sun_at(tuesday + 540, [1]).light == 187
+  expect sun_at(tuesday + 540, [1]).light == 262
   expect sun_at(540, [1]).light == 750
 }
