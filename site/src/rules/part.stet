@@ -2,7 +2,7 @@
 import json { Json }
 import ./light { Surface }
 import ./peg { Peg }
-import ./piston { Piston, Stroke, full_stroke }
+import ./piston { Piston, Stroke, Wax, full_stroke }
 import ./ratchet { Gearing }
 
 // A shade is a parasol, which either opens or folds as its linkage goes out.
@@ -12,6 +12,10 @@ pub table Fold | label: Str {
 }
 
 pub type Device = piston(Piston) | ratchet(Gearing) | shade(Fold) | latch
+
+pub fn slim(wax: Wax) -> Device { :piston(Piston { wax }) }
+
+pub fn stout(wax: Wax) -> Device { :piston(Piston { wax, bore: :stout }) }
 
 pub table Kind | label: Str | usual: Device {
   piston       | "Piston"   | :piston(Piston {})

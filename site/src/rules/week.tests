@@ -1,8 +1,8 @@
-import ./part { Device }
+import ./part { Device, slim }
 import ./peg { Peg }
 import ./piston { Piston }
 import ./ratchet { Gearing }
-import ./samples { deep_site, large_kit, run, slim }
+import ./samples { deep_site, large_kit, run }
 
 test "one stroke a day, at three teeth of 10 cm, lifts the bucket by 210 cm" {
   week = run([[(slim(:paraffin), -2, 1), (:ratchet(3), -2, 0)]])

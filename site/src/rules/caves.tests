@@ -1,0 +1,61 @@
+import ./week { Week }
+
+fn medal_won(id: CaveId, groups: [List<Placement>]) -> Medal? {
+  week = Week(design.assemble(groups, id.cave.kit), id.cave.site)
+  if week.lifts_bucket_out() { id.cave.medal(week.last_minute()) } else { none }
+}
+
+table gold_machine(id: CaveId) -> List<List<Placement>> {
+  :first_light   => [
+    [(slim(:beeswax), -2, 1), (:ratchet(5), -3, 0)],
+    [(slim(:paraffin), -1, 1), (:ratchet(4), -1, 0)],
+  ]
+  :cloudy_hollow => [
+    [(slim(:beeswax), -4, 1), (:ratchet(5), -4, 0)],
+    [(slim(:beeswax), -3, 1), (:ratchet(5), -3, 0)],
+    [(slim(:beeswax), -2, 1), (:ratchet(5), -2, 0)],
+    [(slim(:beeswax), -1, 1), (:ratchet(5), -1, 0)],
+  ]
+  :ore_pit       => [
+    [
+      (stout(:paraffin), -3, 2), (stout(:paraffin), -2, 2), (stout(:paraffin), -1, 2),
+      (:ratchet(7), -1, 0),
+    ],
+  ]
+  :warm_grotto   => [
+    [(stout(:beeswax), -3, 1), (:ratchet(5), -3, 0)],
+    [(stout(:beeswax), -2, 1), (:ratchet(5), -2, 0)],
+    [(stout(:beeswax), -1, 1), (:ratchet(5), -1, 0)],
+  ]
+  :blinker       => [
+    [(slim(:paraffin), -2, 1), (:ratchet(5), -3, 0), (:shade(:opens), -2, 2), (:latch, -4, 1)],
+  ]
+  :great_deep    => [
+    [(stout(:paraffin), -1, 1), (:ratchet(6), -1, 0), (:shade(:opens), -1, 3), (:latch, -6, 1)],
+    [(stout(:paraffin), 1, 1), (:ratchet(6), 2, 0), (:shade(:opens), 1, 3), (:latch, 3, 1)],
+    [
+      (stout(:paraffin), -3, 1), (stout(:soft), -4, 3), (stout(:paraffin), -3, 3),
+      (:ratchet(8), -3, 0), (:ratchet(8), -5, 0),
+    ],
+    [(stout(:beeswax), 2, 3), (:ratchet(8), 4, 0)],
+  ]
+}
+
+test "no cave is solved by the machine that it starts with, and each can be solved for gold" {
+  id = each(CaveId.all)
+  expect medal_won(id, id.cave.starter) is none
+  expect medal_won(id, gold_machine(id)) == :gold
+}
+
+test "following a hint in the plainest way is enough for silver" {
+  second: List<Placement> = [(slim(:paraffin), each(-4, -1, 1, 3), 1), (:ratchet(3), 1, 0)]
+  expect medal_won(:first_light, first_light.starter + [second]) == :silver
+  team: List<Placement> = [(stout(:paraffin), -3, 1), (stout(:paraffin), -1, 1)]
+  expect medal_won(:ore_pit, [ore_pit.starter[0] + team]) == :silver
+  expect medal_won(:blinker, [blinker.starter[0] + [(:latch, -4, 1)]]) == :silver
+}
+
+test "gold is still won on the night of the cave's day" {
+  expect first_light.medal(4 * 1440 - 1) == :gold
+  expect first_light.medal(4 * 1440) == :silver
+}
