@@ -1,0 +1,92 @@
+// Reads a week's record, and says how each piston did on each day.
+import ./calendar { Minute, day_minutes }
+import ./light
+import ./piston { Piston, full_stroke }
+import ./sky { Light }
+import ./week { Reading, Week }
+
+const late_after_minutes = 120
+const shaded_percent = 30
+
+pub table Trouble | label: Str     | meaning: Str {
+  late            | "fired late"   | "It took over two hours to fire after the beam came. A slimmer bore or a softer wax is quicker."
+  never_cooled    | "never cooled" | "Its wax was still soft at dawn, and its rod still out. A harder wax sets sooner."
+  shaded          | "shaded"       | "The machine or its bucket took over 30% of its sunlight."
+  stalled         | "stalled"      | "Its wax melted, but it couldn't finish the stroke. Try fewer teeth, or see if a linked piston is cold."
+  too_cool        | "too cool"     | "Its wax never fully melted. It needs more sun, a slimmer bore or a softer wax."
+}
+
+// Only full strokes are counted, from home to fully out.
+pub data DayReport { strokes: Int, troubles: List<Trouble> }
+
+// The light that a part would have had with nothing in its way, under this sky.
+pub fn open_light(week: Week, index: Size, minute: Minute, cloudy_days: [Int]) -> Light {
+  light.reaching(week.design.parts[index].surface(0), sky.sun_at(minute, cloudy_days), [])
+}
+
+fn count_strokes(readings: [Reading]) -> Int {
+  var strokes = 0, has_been_home = false
+  for reading in readings {
+    if reading.stroke == 0 { has_been_home = true }
+    if reading.stroke == full_stroke and has_been_home {
+      strokes += 1
+      has_been_home = false
+    }
+  }
+
+  strokes
+}
+
+// One piston's day, minute by minute. `offered` is the light that it would have had without
+// shadows.
+type Day { piston: Piston, readings: List<Reading>, offered: List<Light> }
+
+fn Day.is_molten(self, reading: Reading) -> Bool {
+  @piston.percent_molten(reading.temperature) == 100
+}
+
+fn Day.fired_late(self) -> Bool {
+  lit_at = @offered.find_where(it => it > 0) else return false
+  fired_at =
+    @readings.find_where(it => it.stroke == full_stroke or @is_molten(it)) else return false
+  fired_at - lit_at > late_after_minutes
+}
+
+fn Day.never_cooled(self) -> Bool {
+  dawn = @readings.last() else return false
+  dawn.stroke > 0 and @piston.percent_molten(dawn.temperature) > 0
+}
+
+fn Day.had(self, trouble: Trouble) -> Bool {
+  fell_short = @readings.all(it => it.stroke < full_stroke)
+  match trouble {
+    :late => @fired_late()
+    :never_cooled => @never_cooled()
+    :shaded => 100 * @readings.sum(it => it.light) < (100 - shaded_percent) * @offered.sum()
+    :stalled => fell_short and @readings.any(it => @is_molten(it))
+    :too_cool => fell_short and not @readings.any(it => @is_molten(it))
+  }
+}
+
+// Reports on the part at `index`, for each day that was begun. A day that was cut short by the
+// bucket coming out has no troubles, since the piston may not have had its turn.
+pub fn daily_reports(week: Week, index: Size) -> List<DayReport> {
+  :piston(piston) = week.design.parts[index].device else return []
+  var reports = List<DayReport>()
+  for dawn in 0..week.last_minute() by day_minutes {
+    length = min(day_minutes, week.last_minute() - dawn)
+    day = Day {
+      piston,
+      readings: List.filled_by(length + 1, i => week.frames[dawn + i].readings[index]),
+      offered: List.filled_by(
+        length + 1,
+        i => open_light(week, index, dawn + i, week.site.cloudy_days),
+      ),
+    }
+
+    troubles = Trouble.all.filter(trouble => length == day_minutes and day.had(trouble))
+    reports.push(DayReport { strokes: count_strokes(day.readings), troubles })
+  }
+
+  reports
+}
