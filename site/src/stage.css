@@ -1,0 +1,1 @@
+canvas { display: block; width: 100% }
