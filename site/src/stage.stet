@@ -4,7 +4,7 @@ import ./drawing/scene { Scene }
 import ./rules/caves { CaveId }
 import ./rules/week
 
-const cave = CaveId.first_light.cave
+const cave = CaveId.blinker.cave
 
 live scene = Scene {
   site: cave.site,

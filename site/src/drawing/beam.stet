@@ -50,11 +50,13 @@ pub fn draw(pen: Pen, sun: Sun, obstacles: [Surface], minute: Int) {
 
   haze = pen.create_linear_gradient(0, first_depth, 0, floor)
   haze.add_color_stop(0, tint(sunlight, opacity: 0.0))
-  haze.add_color_stop(0.14, tint((255.0, 232.0, 170.0), opacity: 0.66 * strength))
-  haze.add_color_stop(1, tint((255.0, 190.0, 90.0), opacity: 0.4 * strength))
+  haze.add_color_stop(0.14, tint((255.0, 196.0, 110.0), opacity: 0.62 * strength))
+  haze.add_color_stop(1, tint((255.0, 160.0, 50.0), opacity: 0.46 * strength))
   path_through(pen, outline)
   pen.fill_style = haze
+  pen.global_composite_operation = :lighter
   pen.fill()
+  pen.global_composite_operation = :source_over
   draw_dust(pen, sun, obstacles, minute, strength)
 }
 

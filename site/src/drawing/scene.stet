@@ -9,6 +9,8 @@ import ../rules/week { Frame }
 import ./beam
 import ./cavern
 import ./heavens
+import ./parts
+import ./rigging { cable_end }
 import ./shapes { Pen, left, top, width }
 
 pub data Scene { site: Site, top_tier: Tier, design: Design, frame: Frame, minute: Minute }
@@ -25,4 +27,32 @@ pub fn Scene.paint(self, pen: Pen) {
   cavern.draw_back(pen, day)
   beam.draw(pen, sun, @frame.obstacles(@design.parts, @site), @minute)
   cavern.draw_front(pen, day)
+  @paint_hoist(pen)
+  @paint_machine(pen)
+}
+
+fn Scene.paint_hoist(self, pen: Pen) {
+  is_out = @frame.height_cm >= @site.depth_cm
+  rigging.draw_scaffold(pen, @top_tier)
+  rigging.draw_shaft(pen, @frame.teeth)
+  rigging.draw_winch(pen, @frame.teeth)
+  rigging.draw_bucket(pen, F64(@site.bucket_at(@frame.height_cm).depth), is_out)
+  rigging.draw_inventor(pen, is_out)
+}
+
+fn Scene.paint_machine(self, pen: Pen) {
+  for i, part in @design.parts {
+    for link in @design.links {
+      if link.piston != part.id() { continue }
+      driven = @design.part(link.driven) else continue
+      travel = @frame.readings[i].stroke
+      rigging.draw_cable(pen, cable_end(part.peg), cable_end(driven.peg), travel, "#7fd6e8")
+    }
+  }
+
+  for i, part in @design.parts {
+    parts.draw(pen, part.device, parts.place_of(part.peg), @frame.readings[i])
+  }
+
+  for part in @design.parts { parts.draw_number(pen, part) }
 }
