@@ -1,5 +1,58 @@
-import test_tabs { open_tab }
+import test_tabs { wait }
+import ./driver { brightness, clock, height, open_page }
 
 with test_tabs
 
-test "the page shows the cave" { expect open_tab("/").is_visible("The Sinkhole Sun Engine") }
+test "a week runs in a minute, and lifts the bucket by three teeth a day" {
+  set_time_limit(120s)
+  tab = open_page()
+  expect height(tab) == "0.0 m of 3.6 m 0 teeth gained"
+  tab.click("Run the week")
+  wait(17s)
+  expect clock(tab) == "Tuesday night Day 2 of 7"
+  expect height(tab) == "0.6 m of 3.6 m 6 teeth gained"
+  wait(42s)
+  expect tab.is_visible("Pause")
+  wait(2s)
+  expect tab.is_visible("Run it again")
+  expect height(tab) == "2.1 m of 3.6 m 21 teeth gained"
+}
+
+test "the week can be hurried, paused, resumed and stopped" {
+  tab = open_page()
+  tab.click("4×")
+  tab.click("Run the week")
+  wait(2100ms)
+  tab.click("Pause")
+  wait(10s)
+  expect clock(tab) == "Monday night Day 1 of 7"
+  tab.click("Resume")
+  wait(2100ms)
+  expect height(tab) == "0.6 m of 3.6 m 6 teeth gained"
+  tab.click("Stop")
+  wait(5s)
+  expect clock(tab) == "Building Sun at 10:00"
+  expect height(tab) == "0.0 m of 3.6 m 0 teeth gained"
+}
+
+test "the beam is drawn on the left in the morning, and on the right in the afternoon" {
+  tab = open_page()
+  tab.type("Preview the sun", "180")
+  expect clock(tab) == "Building Sun at 09:00"
+  expect brightness(tab, -200, 240) > 100 and brightness(tab, 200, 240) < 70
+  tab.type("Preview the sun", "540")
+  expect brightness(tab, -200, 240) < 70 and brightness(tab, 200, 240) > 100
+}
+
+test "the bucket is drawn at its height, with its shadow under it" {
+  tab = open_page()
+  tab.click("Run the week")
+  tab.type("Time", "{5 * 4320 + 1800}")
+  expect clock(tab) == "Saturday 12:00 Day 6 of 7"
+  expect height(tab) == "1.8 m of 3.6 m 18 teeth gained"
+
+  // Half way up, its rim is at a depth of 128 and its base at 168. Its wood has a red of 143.
+  expect brightness(tab, -15, 100) > 160
+  expect [138, 152].all(depth => brightness(tab, 0, depth) == 143)
+  expect brightness(tab, 0, 180) < 90
+}

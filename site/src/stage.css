@@ -1,1 +1,0 @@
-canvas { display: block; width: 100% }

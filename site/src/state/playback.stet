@@ -1,0 +1,73 @@
+// The week that's being watched, and how far it has got.
+import ../rules/calendar { Minute }
+import ../rules/design { Design }
+import ../rules/engine { Site }
+import ../rules/tempo { Beat, beats_a_second, week_beats }
+import ../rules/week { Week }
+
+pub type Phase = building | playing | paused | over
+
+pub table Speed | label: Str | factor: F64 {
+  slow          | "¼×"       | 0.25
+  normal        | "1×"       | 1.0
+  fast          | "4×"       | 4.0
+}
+
+pub var phase = Phase.building
+pub var speed = Speed.normal
+
+// The latest run is kept while building, so that its traces can guide the next change.
+pub var run: Frozen<Week>? = none
+var position = 0.0
+
+// While building, the sun can be moved to see where its beam will fall.
+pub var preview_minute: Minute = 240
+
+pub live beat: Beat = @position.to_int_clamped(0, week_beats)
+pub live last_beat = tempo.beat_at(@run?.last_minute() else 0)
+pub live minute: Minute = if @phase == :building { @preview_minute } else { tempo.minute_at(@beat) }
+
+pub fn start(design: Design, site: Site) {
+  @run = Frozen.of(Week(design, site))
+  @position = 0.0
+  @phase = :playing
+}
+
+pub fn pause() {
+  if @phase == :playing { @phase = :paused }
+}
+
+pub fn resume() {
+  if @phase == :paused { @phase = :playing }
+}
+
+pub fn stop() { @phase = :building }
+
+pub fn set_speed(chosen: Speed) { @speed = chosen }
+
+pub fn preview(chosen: Minute) { @preview_minute = chosen }
+
+pub fn seek(target: Int) {
+  if @phase == :building { return }
+  @phase = :paused
+  move_to(F64(target))
+}
+
+fn move_to(target: F64) {
+  @position = min(target, F64(@last_beat))
+  if @beat == @last_beat { @phase = :over }
+}
+
+task play {
+  run while @phase == :playing
+
+  var last_frame = await Window.next_frame()
+  while @phase == :playing {
+    now = await Window.next_frame()
+
+    // A hidden tab gets no frames, so a long gap counts as a short one.
+    seconds = min(now - last_frame, 500.0) / 1000.0
+    last_frame = now
+    move_to(@position + seconds * @speed.factor * F64(beats_a_second))
+  }
+}
