@@ -8,3 +8,7 @@
   --font-heading: "Iowan Old Style", "Palatino Linotype", Palatino, Georgia, serif;
   --sun: #f6c562;
 }
+
+.panel { display: grid; gap: 0.5rem; padding: 0.7rem 0.9rem; border-radius: 12px; background: var(--card); }
+.panel > header { display: flex; align-items: center; gap: 0.25rem; }
+.panel h2 { margin-right: auto; font-size: 1.1rem; }

@@ -16,3 +16,4 @@ h1 { color: var(--sun); font-size: 1.35rem; }
 }
 
 .theater { grid-area: theater; }
+aside { grid-area: side; display: grid; gap: 0.75rem; }

@@ -1,4 +1,7 @@
+import widgets/toasts
+import widgets/tooltips
 import ./views/stage { Stage }
+import ./views/toolbox { Toolbox }
 import ./views/transport { Transport }
 
 view Page() {
@@ -11,6 +14,11 @@ view Page() {
         <Stage/>
         <Transport/>
       </div>
+      <aside>
+        <Toolbox/>
+      </aside>
     </div>
+    <toasts.ToastList/>
+    <tooltips.Tooltips/>
   </main>
 }

@@ -25,3 +25,40 @@ pub fn brightness(tab: BrowserTab, x: Int, depth: Int) -> Int {
   (across, down) = on_canvas(tab, x, depth)
   tab.color_at(css("canvas"), across, down).r
 }
+
+pub fn peg_on_canvas(tab: BrowserTab, column: Int, tier: Int) -> (F64, F64) {
+  on_canvas(tab, 62 * column, 384 - 66 * tier)
+}
+
+pub fn point_at_peg(tab: BrowserTab, column: Int, tier: Int) {
+  (x, y) = peg_on_canvas(tab, column, tier)
+  tab.point_at(css("canvas"), x, y)
+}
+
+pub fn click_peg(tab: BrowserTab, column: Int, tier: Int) {
+  point_at_peg(tab, column, tier)
+  tab.pointer_down()
+  tab.pointer_up()
+}
+
+pub fn drag_peg(tab: BrowserTab, from: (Int, Int), to: (Int, Int)) {
+  point_at_peg(tab, from.0, from.1)
+  tab.pointer_down()
+  point_at_peg(tab, to.0, to.1)
+  tab.pointer_up()
+}
+
+pub fn place(tab: BrowserTab, kind: Str, column: Int, tier: Int) {
+  tab.click(kind)
+  click_peg(tab, column, tier)
+}
+
+// Looks for the copper at the end of a piston's body.
+pub fn shows_piston(tab: BrowserTab, column: Int, tier: Int) -> Bool {
+  brightness(tab, 62 * column + 20, 384 - 66 * tier + 7) == 168
+}
+
+pub fn run_to_end(tab: BrowserTab) {
+  tab.click("Run the week")
+  tab.click("Skip to the end")
+}

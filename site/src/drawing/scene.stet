@@ -8,12 +8,20 @@ import ../rules/sky
 import ../rules/week { Frame }
 import ./beam
 import ./cavern
+import ./guides { Guides }
 import ./heavens
 import ./parts
 import ./rigging { cable_end }
 import ./shapes { Pen, left, top, width }
 
-pub data Scene { site: Site, top_tier: Tier, design: Design, frame: Frame, minute: Minute }
+pub data Scene {
+  site: Site,
+  top_tier: Tier,
+  design: Design,
+  frame: Frame,
+  minute: Minute,
+  guides: Guides,
+}
 
 pub fn Scene.paint(self, pen: Pen) {
   scale = F64(pen.canvas.width) / width
@@ -29,6 +37,7 @@ pub fn Scene.paint(self, pen: Pen) {
   cavern.draw_front(pen, day)
   @paint_hoist(pen)
   @paint_machine(pen)
+  @guides.draw(pen)
 }
 
 fn Scene.paint_hoist(self, pen: Pen) {

@@ -45,7 +45,7 @@ pub data Link { piston: PartId, driven: PartId }
 pub fn Link.touches(self, id: PartId) -> Bool { @piston == id or @driven == id }
 
 pub fn link_between(a: PartId, b: PartId) -> Link? {
-  if (a.kind == :piston) == (b.kind == :piston) { return none }
+  if not a.kind.can_link_to(b.kind) { return none }
   if a.kind == :piston { Link { piston: a, driven: b } } else { Link { piston: b, driven: a } }
 }
 

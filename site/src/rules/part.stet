@@ -42,6 +42,9 @@ pub data Part { number: Int, peg: Peg, device: Device }
 
 pub fn Part.id(self) -> PartId { PartId { kind: @device.kind(), number: @number } }
 
+// A link always has a piston at just one end.
+pub fn Kind.can_link_to(self, other: Kind) -> Bool { (self == :piston) != (other == :piston) }
+
 pub const piston_radius = 22
 pub const latch_radius = 16
 const folded_radius = 4

@@ -1,12 +1,21 @@
 // The cave that's open, and the machine that's being built in it.
+import extra/undo { History }
+import widgets/toasts
 import ../rules/caves { CaveId }
+import ../rules/design { Design, Refusal }
+import ../rules/part { Kind, PartId }
+import ../rules/peg { Peg }
 import ../rules/week
+import ./hand
 import ./playback
 
 pub var cave_id = CaveId.first_light
 pub var design = CaveId.first_light.cave.starting_design()
+var history = History<Design>.new()
 
 pub live cave = @cave_id.cave
+pub live can_undo = @history.can_undo()
+pub live can_redo = @history.can_redo()
 
 // The machine as it's shown now: cold while it's being built, and otherwise as the week has it.
 pub live frame = match playback.run {
@@ -16,8 +25,57 @@ pub live frame = match playback.run {
 
 pub fn run_or_pause() {
   match playback.phase {
-    :building | :over => playback.start(@design, @cave.site)
+    :building | :over => {
+      hand.choose(:move)
+      playback.start(@design, @cave.site)
+    }
     :playing => playback.pause()
     :paused => playback.resume()
   }
+}
+
+pub fn spares(kind: Kind) -> Int { @design.spares(kind, @cave.kit) }
+
+pub fn place(kind: Kind, peg: Peg) {
+  kit = @cave.kit
+  change(it => _ = it.place(kind.usual, peg, kit))
+}
+
+pub fn move(id: PartId, peg: Peg) {
+  kit = @cave.kit
+  change(it => it.move(id, peg, kit))
+}
+
+pub fn toggle_link(a: PartId, b: PartId) { change(it => it.toggle_link(a, b)) }
+
+pub fn start_over() {
+  starter = @cave.starting_design()
+  change(it => it = copy starter)
+}
+
+pub fn undo() {
+  if @history.undo(edit @design) { after_change() }
+}
+
+pub fn redo() {
+  if @history.redo(edit @design) { after_change() }
+}
+
+fn change(make_change: fn(edit Design) fails Refusal) {
+  var changed = @design
+  make_change(edit changed) catch refusal {
+    toasts.show(refusal.message, kind: :warning)
+    return
+  }
+
+  if changed == @design { return }
+  @history.record(@design)
+  @design = changed
+  after_change()
+}
+
+// A week belongs to one machine, so any change ends it.
+fn after_change() {
+  playback.stop()
+  hand.let_go()
 }

@@ -1,7 +1,11 @@
 // The canvas on which the cave is drawn, and the readouts that lie over it.
 import browser
+import ../drawing/guides { Guides, peg_near }
 import ../drawing/scene { Scene }
+import ../drawing/shapes
 import ../rules/calendar
+import ../rules/part { Device }
+import ../state/hand
 import ../state/playback
 import ../state/workshop
 import ./wording { meters, teeth }
@@ -12,6 +16,49 @@ live picture = Scene {
   design: workshop.design,
   frame: workshop.frame,
   minute: playback.minute,
+  guides: Guides {
+    targets: hand.targets,
+    cursor: hand.cursor,
+    selected: hand.selected,
+    ghost: @ghost,
+    cable_from: if hand.tool == :link { hand.held?.peg } else { none },
+  },
+}
+
+live ghost: Device? = match hand.tool {
+  :link => none
+  :move => hand.held?.device
+  :place(kind) => hand.held?.device else kind.usual
+}
+
+// The pointer that's down. Any other is ignored, so that a second finger can't spoil a drag.
+var pressing: Int? = none
+
+fn follow(event: PointerEvent) {
+  if @pressing is some(id) and id != event.id { return }
+  scale = shapes.width / event.width
+  point = (shapes.left + event.x * scale, shapes.top + event.y * scale)
+  hand.point_at(peg_near(point, workshop.cave.kit.top_tier))
+}
+
+fn press(event: PointerEvent) {
+  if event.button != 0 or (@pressing is some(id) and id != event.id) { return }
+  @pressing = event.id
+  follow(event)
+  hand.press()
+}
+
+fn release(event: PointerEvent) {
+  if @pressing != event.id { return }
+  @pressing = none
+  follow(event)
+  hand.release()
+}
+
+fn cancel(event: PointerEvent) {
+  if @pressing != event.id { return }
+  @pressing = none
+  hand.let_go()
 }
 
 pub view Stage() {
@@ -23,7 +70,19 @@ pub view Stage() {
   }
 
   <div class="stage">
-    <canvas id="cave" width="1920" height="1100" role="img" aria-label="The cave"></canvas>
+    <canvas
+      id="cave"
+      width="1920"
+      height="1100"
+      role="img"
+      aria-label="The cave"
+      class.on-peg={hand.cursor is not none}
+      on.pointerdown={press(event)}
+      on.pointermove={follow(event)}
+      on.pointerup={release(event)}
+      on.pointercancel={cancel(event)}
+      on.pointerleave={if @pressing is none { hand.point_at(none) }}
+    ></canvas>
     <Readouts/>
   </div>
 }

@@ -1,0 +1,76 @@
+// The inventor's hand: the tool that's in it, where it's pointing, and what it has picked up.
+import ../rules/part { Kind, Part, PartId }
+import ../rules/peg { Peg, all_pegs }
+import ./playback
+import ./workshop
+
+pub type Tool = move | link | place(Kind)
+
+pub var tool = Tool.move
+pub var cursor: Peg? = none
+var selected_id: PartId? = none
+
+// Whether the selected part is being carried, or with the link tool, has a cable drawn out of it.
+var is_holding = false
+
+pub live selected: Part? = if @selected_id is some(id) { workshop.design.part(id) } else { none }
+pub live held: Part? = if @is_holding { @selected } else { none }
+
+// The pegs on which the hand could now put down a part, or fasten a cable.
+pub live targets = all_pegs(workshop.cave.kit.top_tier).filter(peg => is_target(peg))
+
+fn is_target(peg: Peg) -> Bool {
+  there = workshop.design.part_at(peg)
+  match (@tool, @held) {
+    (:link, none) => there is not none
+    (:link, some(part)) => there is some(other) and part.id().kind.can_link_to(other.id().kind)
+    (_, some(part)) => there is none and workshop.cave.kit.has_place(part.id().kind, peg)
+    (:place(kind), none) => there is none and workshop.cave.kit.has_place(kind, peg)
+    (:move, none) => false
+  }
+}
+
+pub fn choose(chosen: Tool) {
+  @tool = chosen
+  let_go()
+  if chosen != :move { playback.stop() }
+}
+
+pub fn select(id: PartId?) {
+  @selected_id = id
+  let_go()
+}
+
+pub fn let_go() { @is_holding = false }
+
+pub fn point_at(peg: Peg?) { @cursor = peg }
+
+// Puts down whatever is held, or else picks up or places a part.
+pub fn press() {
+  if @held is some(part) { return put_down(part) }
+  peg = @cursor else return select(none)
+  if workshop.design.part_at(peg) is some(part) {
+    @selected_id = part.id()
+    @is_holding = true
+  } else if @tool is :place(kind) {
+    workshop.place(kind, peg)
+    select(workshop.design.part_at(peg)?.id())
+    if workshop.spares(kind) == 0 { @tool = :move }
+  } else {
+    select(none)
+  }
+}
+
+// Ends a drag. After a mere click, a cable stays in the hand for a second click to fasten.
+pub fn release() {
+  part = @held else return
+  if @tool != :link or @cursor != part.peg { put_down(part) }
+}
+
+fn put_down(part: Part) {
+  let_go()
+  peg = @cursor else return
+  if peg == part.peg { return }
+  if @tool != :link { return workshop.move(part.id(), peg) }
+  if workshop.design.part_at(peg) is some(other) { workshop.toggle_link(part.id(), other.id()) }
+}
