@@ -1,5 +1,6 @@
 import widgets/toasts
 import widgets/tooltips
+import ./views/inspector { Inspector }
 import ./views/stage { Stage }
 import ./views/toolbox { Toolbox }
 import ./views/transport { Transport }
@@ -16,6 +17,7 @@ view Page() {
       </div>
       <aside>
         <Toolbox/>
+        <Inspector/>
       </aside>
     </div>
     <toasts.ToastList/>

@@ -41,6 +41,12 @@ pub fn select(id: PartId?) {
   let_go()
 }
 
+pub fn remove_selected() {
+  part = @selected else return
+  select(none)
+  workshop.remove(part.id())
+}
+
 pub fn let_go() { @is_holding = false }
 
 pub fn point_at(peg: Peg?) { @cursor = peg }

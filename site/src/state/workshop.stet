@@ -3,7 +3,7 @@ import extra/undo { History }
 import widgets/toasts
 import ../rules/caves { CaveId }
 import ../rules/design { Design, Refusal }
-import ../rules/part { Kind, PartId }
+import ../rules/part { Device, Kind, PartId }
 import ../rules/peg { Peg }
 import ../rules/week
 import ./hand
@@ -45,6 +45,13 @@ pub fn move(id: PartId, peg: Peg) {
   kit = @cave.kit
   change(it => it.move(id, peg, kit))
 }
+
+pub fn adjust(number: Int, device: Device) {
+  kit = @cave.kit
+  change(it => it.adjust(number, device, kit))
+}
+
+pub fn remove(id: PartId) { change(it => it.remove(id)) }
 
 pub fn toggle_link(a: PartId, b: PartId) { change(it => it.toggle_link(a, b)) }
 

@@ -1,0 +1,46 @@
+import test_tabs
+import ./app
+import ./driver { click_peg, height, open_page, place, run_to_end, shows_piston, text_of }
+
+with test_tabs
+
+test "five teeth are too many for paraffin, and beeswax manages them" {
+  tab = open_page()
+  click_peg(tab, -3, 0)
+  expect text_of(tab, ".forces") == "Push 60 N, load 44 N. That's enough, once the wax has melted."
+  tab.type("Teeth a stroke", "5")
+  expect text_of(tab, ".forces.danger strong") == "Push 60 N, load 72 N."
+
+  // It stalls at step 10 of 24, which is two teeth a day.
+  run_to_end(tab)
+  expect text_of(tab, ".gauges") == "0% out · 14 teeth gained"
+
+  click_peg(tab, -2, 1)
+  tab.click("Beeswax")
+  expect text_of(tab, ".forces strong") == "Push 78 N, load 72 N."
+  tab.click("Run the week")
+  tab.type("Time", "1800")
+  expect height(tab) == "0.5 m of 3.6 m 5 teeth gained"
+
+  // At noon the edge of the beam leaves it seven of its eight rays.
+  expect text_of(tab, ".gauges") == "100% out · 91 °C · 87% sun"
+}
+
+test "pistons that are ticked for one ratchet add their push" {
+  tab = open_page()
+  place(tab, "Piston", -1, 1)
+  expect text_of(tab, ".inspector h2") == "Piston 2 Floor, 1 left"
+  expect text_of(tab, ".forces") == "It isn't linked to anything yet."
+  tab.click("Ratchet 1")
+  expect text_of(tab, ".forces")
+    == "Push 120 N, load 45 N. That's enough, if the pistons are all hot at once."
+}
+
+test "a part that's removed during a week goes back in the kit" {
+  tab = open_page()
+  tab.click("Run the week")
+  click_peg(tab, -2, 1)
+  tab.click("Remove")
+  expect text_of(tab, ".spares") == "2 | 1" and text_of(tab, ".inspector") == ""
+  expect tab.is_visible("Run the week") and not shows_piston(tab, -2, 1)
+}
