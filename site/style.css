@@ -11,4 +11,5 @@
 
 .panel { display: grid; gap: 0.5rem; padding: 0.7rem 0.9rem; border-radius: 12px; background: var(--card); }
 .panel > header { display: flex; align-items: center; gap: 0.25rem; }
-.panel h2 { margin-right: auto; font-size: 1.1rem; }
+.panel :is(p, ul) { margin: 0; }
+.panel h2 { margin: 0 auto 0 0; font: 600 1.15rem var(--font-heading); letter-spacing: 0; }

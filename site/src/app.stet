@@ -3,6 +3,7 @@ import widgets/tooltips
 import ./views/inspector { Inspector }
 import ./views/stage { Stage }
 import ./views/toolbox { Toolbox }
+import ./views/traces { Traces }
 import ./views/transport { Transport }
 
 view Page() {
@@ -19,6 +20,7 @@ view Page() {
         <Toolbox/>
         <Inspector/>
       </aside>
+      <Traces/>
     </div>
     <toasts.ToastList/>
     <tooltips.Tooltips/>

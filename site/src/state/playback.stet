@@ -1,8 +1,8 @@
 // The week that's being watched, and how far it has got.
-import ../rules/calendar { Minute }
+import ../rules/calendar { Minute, days_a_week }
 import ../rules/design { Design }
 import ../rules/engine { Site }
-import ../rules/tempo { Beat, beats_a_second, week_beats }
+import ../rules/tempo { Beat, beats_a_second, day_beats, week_beats }
 import ../rules/week { Week }
 
 pub type Phase = building | playing | paused | over
@@ -19,17 +19,20 @@ pub var speed = Speed.normal
 // The latest run is kept while building, so that its traces can guide the next change.
 pub var run: Frozen<Week>? = none
 var position = 0.0
+pub var furthest: Beat = 0
 
 // While building, the sun can be moved to see where its beam will fall.
 pub var preview_minute: Minute = 240
 
 pub live beat: Beat = @position.to_int_clamped(0, week_beats)
 pub live last_beat = tempo.beat_at(@run?.last_minute() else 0)
+pub live days_watched = if @furthest == @last_beat { days_a_week } else { @furthest / day_beats }
 pub live minute: Minute = if @phase == :building { @preview_minute } else { tempo.minute_at(@beat) }
 
 pub fn start(design: Design, site: Site) {
   @run = Frozen.of(Week(design, site))
   @position = 0.0
+  @furthest = 0
   @phase = :playing
 }
 
@@ -55,6 +58,7 @@ pub fn seek(target: Int) {
 
 fn move_to(target: F64) {
   @position = min(target, F64(@last_beat))
+  @furthest = max(@furthest, @beat)
   if @beat == @last_beat { @phase = :over }
 }
 

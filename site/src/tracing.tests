@@ -1,0 +1,50 @@
+import test_tabs { BrowserTab, css }
+import ./app
+import ./driver { clock, drag_peg, open_page, run_to_end, text_of }
+
+with test_tabs
+
+// How far above the baseline a line is, at this hour. A day has 144 samples, and an hour has 10.
+fn charted(tab: BrowserTab, line: Str, day: Int, hour: Int) -> Int? {
+  points = try tab.attribute(css("svg .{line}"), "points")
+  (_, y) = points.words().list()[144 * day + 10 * (hour - 6)].cut(',')
+  112 - (try (try y).to_int())
+}
+
+test "a day's report appears only once that day has been watched" {
+  tab = open_page()
+  expect text_of(tab, ".forecast .cloudy") == "Thu"
+  tab.click("Run the week")
+  tab.type("Time", "4290")
+  expect text_of(tab, ".reports p") == ""
+  tab.type("Time", "9000")
+  tab.type("Time", "30")
+  expect text_of(tab, ".reports p") == "1 stroke | 1 stroke"
+}
+
+test "the trace of an afternoon piston shows what Thursday's cloud did" {
+  tab = open_page()
+  drag_peg(tab, (-2, 1), (3, 1))
+  run_to_end(tab)
+  reports = "1 stroke | 1 stroke | 1 stroke | too cool | 1 stroke | 1 stroke | 1 stroke"
+  expect text_of(tab, ".reports p") == reports
+  expect text_of(tab, ".meaning b") == "too cool:"
+
+  // At 15:00 a clear sky gives 75% of noon's light, and cloud leaves 35% of that.
+  lines = ["cloud", "shadow", "sun", "rod"]
+  expect lines.map(line => charted(tab, line, 0, 15)) == [75, 75, 75, -18]
+  expect lines[..2].map(line => charted(tab, line, 3, 15)) == [75, 26]
+  expect charted(tab, "heat", 0, 9) == 14
+  expect charted(tab, "heat", 0, 15) is some(74..=80)
+
+  // The trace is kept while the machine is mended.
+  drag_peg(tab, (3, 1), (-1, 1))
+  expect text_of(tab, ".traces h2") == "Last run" and text_of(tab, ".reports p") == reports
+}
+
+test "a click on a trace goes to that moment" {
+  tab = open_page()
+  run_to_end(tab)
+  tab.click(css(".plot"))
+  expect clock(tab).starts_with("Thursday 13:")
+}
