@@ -6,7 +6,7 @@ main {
 }
 
 header { display: flex; flex-wrap: wrap; align-items: center; gap: 0.25rem 1rem; padding-block: 0.5rem; }
-h1 { color: var(--sun); font-size: 1.35rem; }
+h1 { margin-right: auto; letter-spacing: 0; color: var(--sun); font-size: 1.35rem; }
 
 .bench {
   display: grid;

@@ -1,5 +1,7 @@
+import widgets/tabs
 import widgets/toasts
 import widgets/tooltips
+import ./views/briefing { Briefing, CaveTabs }
 import ./views/inspector { Inspector }
 import ./views/stage { Stage }
 import ./views/toolbox { Toolbox }
@@ -10,18 +12,20 @@ view Page() {
   <main class="dark">
     <header>
       <h1>"The Sinkhole Sun Engine"</h1>
+      <CaveTabs/>
     </header>
-    <div class="bench">
+    <tabs.Panel id="caves" class="bench">
       <div class="theater">
         <Stage/>
         <Transport/>
       </div>
       <aside>
+        <Briefing/>
         <Toolbox/>
         <Inspector/>
       </aside>
       <Traces/>
-    </div>
+    </tabs.Panel>
     <toasts.ToastList/>
     <tooltips.Tooltips/>
   </main>

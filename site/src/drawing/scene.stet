@@ -38,6 +38,7 @@ pub fn Scene.paint(self, pen: Pen) {
   @paint_hoist(pen)
   @paint_machine(pen)
   @guides.draw(pen)
+  for part in @design.parts { parts.draw_number(pen, part) }
 }
 
 fn Scene.paint_hoist(self, pen: Pen) {
@@ -62,6 +63,4 @@ fn Scene.paint_machine(self, pen: Pen) {
   for i, part in @design.parts {
     parts.draw(pen, part.device, parts.place_of(part.peg), @frame.readings[i])
   }
-
-  for part in @design.parts { parts.draw_number(pen, part) }
 }

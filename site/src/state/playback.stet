@@ -1,9 +1,10 @@
 // The week that's being watched, and how far it has got.
 import ../rules/calendar { Minute, days_a_week }
+import ../rules/caves { CaveId }
 import ../rules/design { Design }
-import ../rules/engine { Site }
 import ../rules/tempo { Beat, beats_a_second, day_beats, week_beats }
 import ../rules/week { Week }
+import ./progress
 
 pub type Phase = building | playing | paused | over
 
@@ -18,6 +19,7 @@ pub var speed = Speed.normal
 
 // The latest run is kept while building, so that its traces can guide the next change.
 pub var run: Frozen<Week>? = none
+var run_in = CaveId.first_light
 var position = 0.0
 pub var furthest: Beat = 0
 
@@ -29,8 +31,9 @@ pub live last_beat = tempo.beat_at(@run?.last_minute() else 0)
 pub live days_watched = if @furthest == @last_beat { days_a_week } else { @furthest / day_beats }
 pub live minute: Minute = if @phase == :building { @preview_minute } else { tempo.minute_at(@beat) }
 
-pub fn start(design: Design, site: Site) {
-  @run = Frozen.of(Week(design, site))
+pub fn start(design: Design, id: CaveId) {
+  @run = Frozen.of(Week(design, id.cave.site))
+  @run_in = id
   @position = 0.0
   @furthest = 0
   @phase = :playing
@@ -46,6 +49,11 @@ pub fn resume() {
 
 pub fn stop() { @phase = :building }
 
+pub fn forget() {
+  stop()
+  @run = none
+}
+
 pub fn set_speed(chosen: Speed) { @speed = chosen }
 
 pub fn preview(chosen: Minute) { @preview_minute = chosen }
@@ -59,7 +67,9 @@ pub fn seek(target: Int) {
 fn move_to(target: F64) {
   @position = min(target, F64(@last_beat))
   @furthest = max(@furthest, @beat)
-  if @beat == @last_beat { @phase = :over }
+  if @beat < @last_beat { return }
+  @phase = :over
+  if @run is some(run) and run.lifts_bucket_out() { progress.keep_time(@run_in, run.last_minute()) }
 }
 
 task play {

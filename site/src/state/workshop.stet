@@ -8,9 +8,10 @@ import ../rules/peg { Peg }
 import ../rules/week
 import ./hand
 import ./playback
+import ./progress
 
-pub var cave_id = CaveId.first_light
-pub var design = CaveId.first_light.cave.starting_design()
+pub var cave_id = progress.last_cave()
+pub var design = progress.design_for(progress.last_cave())
 var history = History<Design>.new()
 
 pub live cave = @cave_id.cave
@@ -23,11 +24,35 @@ pub live frame = match playback.run {
   else => week.at_rest(@design, @cave.site)
 }
 
+pub fn open(id: CaveId) {
+  if id == @cave_id { return }
+  @cave_id = id
+  progress.visit(id)
+  load_design()
+}
+
+live saved_design = progress.design_for(@cave_id)
+
+task follow_other_tabs {
+  restart on @saved_design
+
+  if @saved_design != @design { load_design() }
+}
+
+fn load_design() {
+  playback.forget()
+  hand.choose(:move)
+  hand.select(none)
+  hand.point_at(none)
+  @history.clear()
+  @design = progress.design_for(@cave_id)
+}
+
 pub fn run_or_pause() {
   match playback.phase {
     :building | :over => {
       hand.choose(:move)
-      playback.start(@design, @cave.site)
+      playback.start(@design, @cave_id)
     }
     :playing => playback.pause()
     :paused => playback.resume()
@@ -85,4 +110,5 @@ fn change(make_change: fn(edit Design) fails Refusal) {
 fn after_change() {
   playback.stop()
   hand.let_go()
+  progress.keep_design(@cave_id, @design)
 }

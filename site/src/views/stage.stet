@@ -8,6 +8,7 @@ import ../rules/part { Device }
 import ../state/hand
 import ../state/playback
 import ../state/workshop
+import ./verdict { Verdict }
 import ./wording { meters, teeth }
 
 live picture = Scene {
@@ -84,6 +85,7 @@ pub view Stage() {
       on.pointerleave={if @pressing is none { hand.point_at(none) }}
     ></canvas>
     <Readouts/>
+    <Verdict/>
   </div>
 }
 

@@ -1,0 +1,86 @@
+import test_tabs { BrowserTab, css }
+import ./app
+import ./driver { click_peg, drag_peg, height, open_page, place, run_to_end, shows_piston, text_of }
+
+with test_tabs
+
+// Two paraffin pistons side by side, on the first cave's one ratchet.
+fn build_pair(tab: BrowserTab, teeth_a_stroke: Int) {
+  place(tab, "Piston", -3, 1)
+  tab.click("Ratchet 1")
+  click_peg(tab, -3, 0)
+  tab.type("Teeth a stroke", "{teeth_a_stroke}")
+}
+
+test "a week that falls short says by how much, and wins nothing" {
+  tab = open_page()
+  expect text_of(tab, ".briefing dd") == "36 teeth | 14 kg | 14 °C | Thursday"
+  run_to_end(tab)
+  expect text_of(tab, ".verdict p") == "The bucket is 1.5 m short, which is 15 teeth."
+  expect tab.count(css(".medal")) == 0
+  tab.click("Keep tinkering")
+  expect text_of(tab, ".verdict") == ""
+}
+
+test "a win is remembered, and a slower one doesn't replace it" {
+  tab = open_page()
+  build_pair(tab, 8)
+  tab.click("Run the week")
+  expect text_of(tab, ".best") == ""
+  tab.click("Skip to the end")
+  expect tab.has_text(css(".verdict"), "That wins silver. For gold, have it out by Thursday.")
+  tab.type("Teeth a stroke", "6")
+  run_to_end(tab)
+  expect text_of(tab, ".verdict p").starts_with("Your time is Saturday")
+
+  tab.reload()
+  expect text_of(tab, ".best").starts_with("Best: Friday")
+  expect tab.count(css(".medal-silver")) == 1 and shows_piston(tab, -3, 1)
+}
+
+test "each cave has its own machine, traces and undo" {
+  tab = open_page()
+  build_pair(tab, 8)
+  run_to_end(tab)
+  tab.click("Next cave")
+  expect height(tab) == "0.0 m of 9.0 m 0 teeth gained"
+  expect tab.is_disabled("Undo") and tab.count(css(".plot")) == 0 and not shows_piston(tab, -3, 1)
+  tab.reload()
+  expect text_of(tab, ".briefing h2") == "Cloudy Hollow"
+
+  tab.click("Run the week")
+  tab.click("Great Deep")
+  run_to_end(tab)
+  expect text_of(tab, ".verdict p") == "The bucket is 20.0 m short, which is 200 teeth."
+}
+
+test "a change in another tab ends this tab's week, and can't be undone from here" {
+  (first, second) = (open_page(), open_page())
+  drag_peg(first, (-2, 1), (2, 1))
+  first.click("Run the week")
+  place(second, "Piston", 4, 1)
+  expect first.is_visible("Run the week") and first.is_disabled("Undo")
+  expect shows_piston(first, 2, 1) and shows_piston(first, 4, 1)
+}
+
+fn saved_piston(tier: Int) -> Text {
+  part = `{"number":1,"device":{"piston":{}},"peg":{"column":3,"tier":` + "{tier}" + `}}`
+  `{"designs":{"first_light":{"parts":[` + part + `]}}}`
+}
+
+test "a saved machine that the kit couldn't build gives way to the cave's own" {
+  tab = open_page()
+  tab.store(:local, "sinkhole.progress", saved_piston(1))
+  expect shows_piston(tab, 3, 1)
+  tab.store(:local, "sinkhole.progress", saved_piston(2))
+  tab.reload()
+  expect shows_piston(tab, -2, 1) and not shows_piston(tab, 3, 2)
+}
+
+test "building goes on when nothing can be saved" {
+  tab = open_page()
+  tab.set_storage_full(true)
+  drag_peg(tab, (-2, 1), (2, 1))
+  place(tab, "Piston", 4, 1)
+  expect shows_piston(tab, 2, 1) and shows_piston(tab, 4, 1)
+}

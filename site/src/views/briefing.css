@@ -1,0 +1,12 @@
+.caves { min-width: 0; max-width: 100%; }
+.medal { display: inline-flex; }
+.medal :global(circle) { fill: currentColor; }
+.medal-gold { color: #ffcb45; }
+.medal-silver { color: #c3ccd6; }
+
+dl { display: flex; justify-content: space-between; gap: 0.5rem; margin: 0; }
+dl > div { display: block; }
+dt { color: var(--muted-foreground); font-size: 0.75rem; }
+dd { margin: 0; color: var(--sun); font-weight: 600; }
+
+details, summary { min-height: 0; margin: 0; padding: 0; border: 0; }

@@ -1,0 +1,47 @@
+// What's said over the cave when a week ends.
+import ../rules/calendar { day_names }
+import ../rules/caves { CaveId }
+import ../rules/engine { tooth_cm }
+import ../state/playback
+import ../state/workshop
+import ./briefing { MedalIcon }
+import ./wording { meters, teeth }
+
+pub view Verdict() {
+  <div role="status">
+    if playback.phase == :over and playback.run is some(run) {
+      <div class="verdict">
+        if run.lifts_bucket_out() {
+          <Success out_at={run.last_minute()}/>
+        } else {
+          <Shortfall short_cm={run.site.depth_cm - run.final_height_cm()}/>
+        }
+      </div>
+    }
+  </div>
+}
+
+view Success(out_at: calendar.Minute) {
+  medal = workshop.cave.medal(out_at)
+
+  <h2><MedalIcon medal={medal}/>"The bucket is out!"</h2>
+  <p>
+    "Your time is {calendar.describe(out_at)}. "
+    match medal {
+      :gold => "That wins gold."
+      :silver => "That wins silver. For gold, have it out by {day_names[workshop.cave.gold_day]}."
+    }
+  </p>
+  <div class="row">
+    <button on.click={playback.stop()}>"Keep tinkering"</button>
+    if CaveId.all.get(Int(workshop.cave_id) + 1) is some(next) {
+      <button class="primary" on.click={workshop.open(next)}>"Next cave"</button>
+    }
+  </div>
+}
+
+view Shortfall(short_cm: Int) {
+  <h2>"The week is over"</h2>
+  <p>"The bucket is {meters(short_cm)} short, which is {teeth(short_cm.ceil_div(tooth_cm))}."</p>
+  <button on.click={playback.stop()}>"Keep tinkering"</button>
+}
