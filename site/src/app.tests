@@ -1,5 +1,5 @@
 import test_tabs { wait }
-import ./driver { brightness, clock, height, open_page }
+import ./driver { brightness, build_large_machine, click_peg, clock, height, open_page, text_of }
 
 with test_tabs
 
@@ -55,4 +55,20 @@ test "the bucket is drawn at its height, with its shadow under it" {
   expect brightness(tab, -15, 100) > 160
   expect [138, 152].all(depth => brightness(tab, 0, depth) == 143)
   expect brightness(tab, 0, 180) < 90
+}
+
+test "the largest machine's height is the sum of its ratchets' teeth" {
+  set_time_limit(300s)
+  tab = open_page()
+  build_large_machine(tab)
+  tab.click("Run the week")
+  tab.type("Time", "15000")
+  var teeth = 0
+  for column in [-5, -4, -3, -1, 2, 4] {
+    click_peg(tab, column, 0)
+    teeth += text_of(tab, ".gauges").words().list()[3].to_int() else panic("no count of teeth")
+  }
+
+  expect teeth > 60
+  expect height(tab) == "{teeth / 10}.{teeth % 10} m of 20.0 m {teeth} teeth gained"
 }

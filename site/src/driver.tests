@@ -62,3 +62,20 @@ pub fn run_to_end(tab: BrowserTab) {
   tab.click("Run the week")
   tab.click("Skip to the end")
 }
+
+// Builds in the last cave: two blinkers, and four more pistons with a ratchet each.
+pub fn build_large_machine(tab: BrowserTab) {
+  tab.click("Great Deep")
+  for i, (column, tier) in [(-1, 1), (1, 1), (-3, 1), (-3, 3), (3, 3), (-4, 2)] {
+    place(tab, "Piston", column, tier)
+    tab.click("Stout")
+    place(tab, "Ratchet", [-1, 2, -3, -4, 4, -5][i], 0)
+    tab.type("Teeth a stroke", "6")
+    tab.click("Piston {i + 1}")
+    if i >= 2 { continue }
+    place(tab, "Shade", column, 3)
+    tab.click("Piston {i + 1}")
+    place(tab, "Latch", 2 * column, 1)
+    tab.click("Piston {i + 1}")
+  }
+}

@@ -6,13 +6,13 @@ import ../rules/engine { Site }
 import ../rules/peg { Tier }
 import ../rules/sky
 import ../rules/week { Frame }
+import ./backdrop { Backdrop }
 import ./beam
-import ./cavern
 import ./guides { Guides }
 import ./heavens
 import ./parts
 import ./rigging { cable_end }
-import ./shapes { Pen, left, top, width }
+import ./shapes { Pen, prepare }
 
 pub data Scene {
   site: Site,
@@ -23,18 +23,14 @@ pub data Scene {
   guides: Guides,
 }
 
-pub fn Scene.paint(self, pen: Pen) {
-  scale = F64(pen.canvas.width) / width
-  pen.set_transform(scale, 0, 0, scale, -left * scale, -top * scale)
-  pen.line_cap = :round
-  pen.line_join = :round
-
+pub fn Scene.paint(self, pen: Pen, rock: Backdrop) {
+  prepare(pen)
   day = heavens.daylight(@minute)
   sun = sky.sun_at(@minute, @site.cloudy_days)
   heavens.draw(pen, @minute, @site.cloudy_days)
-  cavern.draw_back(pen, day)
+  rock.back.draw(pen, day)
   beam.draw(pen, sun, @frame.obstacles(@design.parts, @site), @minute)
-  cavern.draw_front(pen, day)
+  rock.front.draw(pen, day)
   @paint_hoist(pen)
   @paint_machine(pen)
   @guides.draw(pen)

@@ -59,10 +59,18 @@ pub fn slab(pen: Pen, corner: Point, size: Point, color: Str, rounding: F64 = 2.
   fill(pen, color)
 }
 
-pub fn label(pen: Pen, text: Str, center: Point, color: Str, size: Int = 11) {
-  pen.font = "600 {size}px system-ui, sans-serif"
+// Sets what's the same for the whole picture. Setting a font is too slow to do for each label.
+pub fn prepare(pen: Pen) {
+  scale = F64(pen.canvas.width) / width
+  pen.set_transform(scale, 0, 0, scale, -left * scale, -top * scale)
+  pen.line_cap = :round
+  pen.line_join = :round
+  pen.font = "600 11px system-ui, sans-serif"
   pen.text_align = :center
   pen.text_baseline = :middle
+}
+
+pub fn label(pen: Pen, text: Str, center: Point, color: Str) {
   pen.fill_style = color
   pen.fill_text(text, center.0, center.1)
 }

@@ -5,7 +5,7 @@
   border-radius: 12px 12px 0 0;
 }
 
-canvas { display: block; width: 100%; touch-action: pinch-zoom; }
+canvas { display: block; width: 100%; aspect-ratio: 960 / 550; touch-action: pinch-zoom; }
 .on-peg { cursor: pointer; }
 
 /* The readouts sit on the rock at each side of the mouth, and scale with the picture. */

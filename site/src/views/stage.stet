@@ -1,5 +1,6 @@
 // The canvas on which the cave is drawn, and the readouts that lie over it.
 import browser
+import ../drawing/backdrop { Backdrop }
 import ../drawing/guides { Guides, peg_near }
 import ../drawing/scene { Scene }
 import ../drawing/shapes
@@ -62,22 +63,44 @@ fn cancel(event: PointerEvent) {
   hand.let_go()
 }
 
+// The canvas has a pixel for each of the screen's, which keeps it both sharp and quick to paint.
+const most_pixels = 2400
+var pixel_width = 960
+
+fn watch_width(canvas: HTMLCanvasElement) {
+  observer = ResizeObserver(_ => {
+    pixels = canvas.get_bounding_client_rect().width * window.device_pixel_ratio
+    @pixel_width = pixels.to_int_clamped(1, most_pixels)
+  })
+
+  observer.observe(canvas)
+}
+
+var painted_rock: Backdrop? = none
+
+fn paint_on(canvas: HTMLCanvasElement) {
+  pen = canvas.get_context("2d") else return
+  if @painted_rock?.pixel_width != canvas.width { @painted_rock = Backdrop(canvas) }
+  if @painted_rock is some(rock) { @picture.paint(pen, rock) }
+}
+
 pub view Stage() {
   task paint {
-    restart on @picture
+    restart on @picture, @pixel_width
 
     await next_draw()
-    @picture.paint(document.element("canvas#cave").get_context("2d") else return)
+    paint_on(document.element("canvas#cave"))
   }
 
   <div class="stage">
     <canvas
       id="cave"
-      width="1920"
-      height="1100"
+      width={@pixel_width}
+      height={(F64(@pixel_width) * shapes.height / shapes.width).to_int_clamped(1, most_pixels)}
       role="img"
       aria-label="The cave"
       class.on-peg={hand.cursor is not none}
+      on.mount={watch_width(element)}
       on.pointerdown={press(event)}
       on.pointermove={follow(event)}
       on.pointerup={release(event)}
