@@ -1,7 +1,10 @@
+import widgets/shortcuts
 import widgets/tabs
 import widgets/toasts
 import widgets/tooltips
+import ./state/commands { commands, perform }
 import ./views/briefing { Briefing, CaveTabs }
+import ./views/help { Help }
 import ./views/inspector { Inspector }
 import ./views/stage { Stage }
 import ./views/toolbox { Toolbox }
@@ -9,10 +12,13 @@ import ./views/traces { Traces }
 import ./views/transport { Transport }
 
 view Page() {
-  <main class="dark">
+  var listener = shortcuts.Listener()
+
+  <main class="dark" on.keydown={if @listener.press(event, commands) is some(id) { perform(id) }}>
     <header>
       <h1>"The Sinkhole Sun Engine"</h1>
       <CaveTabs/>
+      <div class="extras"><Help/></div>
     </header>
     <tabs.Panel id="caves" class="bench">
       <div class="theater">

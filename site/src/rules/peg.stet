@@ -35,6 +35,13 @@ pub fn all_pegs(top_tier: Tier) -> List<Peg> {
   pegs.filter(peg => peg.exists(top_tier))
 }
 
+// The nearest peg that lies to the right or left of this one, or else above or below it.
+pub fn Peg.neighbor(self, right: Int, up: Int, top_tier: Tier) -> Peg? {
+  all_pegs(top_tier)
+    .filter(peg => peg.tier == @tier + up and (up != 0 or (peg.column - @column) * right > 0))
+    .min_by(peg => (peg.column - @column).abs())
+}
+
 table tier_name(tier: Tier) -> Str {
   0    => "Shaft"
   1    => "Floor"
@@ -50,3 +57,6 @@ pub fn Peg.describe(self) -> Text {
 expect all_pegs(1).size == 12 + 12
 expect all_pegs(3).size == 12 + 12 + 10 + 8
 expect Peg { column: -2, tier: 1 }.describe() == "Floor, 2 left"
+expect Peg { column: -1, tier: 1 }.neighbor(1, 0, 2) == Peg { column: 1, tier: 1 }
+expect Peg { column: 6, tier: 1 }.neighbor(0, 1, 2) == Peg { column: 5, tier: 2 }
+expect Peg { column: 6, tier: 1 }.neighbor(1, 0, 2) is none

@@ -51,6 +51,14 @@ pub fn let_go() { @is_holding = false }
 
 pub fn point_at(peg: Peg?) { @cursor = peg }
 
+// Moves the cursor by a peg. If there's no cursor yet, it appears at the selected part.
+pub fn step(right: Int, up: Int) {
+  @cursor = match @cursor {
+    some(peg) => peg.neighbor(right, up, workshop.cave.kit.top_tier) else peg
+    none => @selected?.peg else Peg { column: -1, tier: 1 }
+  }
+}
+
 // Puts down whatever is held, or else picks up or places a part.
 pub fn press() {
   if @held is some(part) { return put_down(part) }

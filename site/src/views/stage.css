@@ -6,6 +6,7 @@
 }
 
 canvas { display: block; width: 100%; aspect-ratio: 960 / 550; touch-action: pinch-zoom; }
+canvas:focus-visible { outline-offset: -2px; }
 .on-peg { cursor: pointer; }
 
 /* The readouts sit on the rock at each side of the mouth, and scale with the picture. */

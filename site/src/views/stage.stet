@@ -1,11 +1,12 @@
 // The canvas on which the cave is drawn, and the readouts that lie over it.
 import browser
 import ../drawing/backdrop { Backdrop }
-import ../drawing/guides { Guides, peg_near }
+import ../drawing/guides { Guides }
 import ../drawing/scene { Scene }
 import ../drawing/shapes
 import ../rules/calendar
 import ../rules/part { Device }
+import ../state/gestures
 import ../state/hand
 import ../state/playback
 import ../state/workshop
@@ -31,36 +32,6 @@ live ghost: Device? = match hand.tool {
   :link => none
   :move => hand.held?.device
   :place(kind) => hand.held?.device else kind.usual
-}
-
-// The pointer that's down. Any other is ignored, so that a second finger can't spoil a drag.
-var pressing: Int? = none
-
-fn follow(event: PointerEvent) {
-  if @pressing is some(id) and id != event.id { return }
-  scale = shapes.width / event.width
-  point = (shapes.left + event.x * scale, shapes.top + event.y * scale)
-  hand.point_at(peg_near(point, workshop.cave.kit.top_tier))
-}
-
-fn press(event: PointerEvent) {
-  if event.button != 0 or (@pressing is some(id) and id != event.id) { return }
-  @pressing = event.id
-  follow(event)
-  hand.press()
-}
-
-fn release(event: PointerEvent) {
-  if @pressing != event.id { return }
-  @pressing = none
-  follow(event)
-  hand.release()
-}
-
-fn cancel(event: PointerEvent) {
-  if @pressing != event.id { return }
-  @pressing = none
-  hand.let_go()
 }
 
 // The canvas has a pixel for each of the screen's, which keeps it both sharp and quick to paint.
@@ -97,18 +68,21 @@ pub view Stage() {
       id="cave"
       width={@pixel_width}
       height={(F64(@pixel_width) * shapes.height / shapes.width).to_int_clamped(1, most_pixels)}
-      role="img"
-      aria-label="The cave"
+      role="application"
+      tabindex="0"
+      aria-label="The cave. The arrow keys choose a peg, and Enter uses the tool there."
       class.on-peg={hand.cursor is not none}
       on.mount={watch_width(element)}
-      on.pointerdown={press(event)}
-      on.pointermove={follow(event)}
-      on.pointerup={release(event)}
-      on.pointercancel={cancel(event)}
-      on.pointerleave={if @pressing is none { hand.point_at(none) }}
+      on.pointerdown={gestures.press(event)}
+      on.pointermove={gestures.follow(event)}
+      on.pointerup={gestures.release(event)}
+      on.pointercancel={gestures.cancel(event)}
+      on.pointerleave={gestures.leave()}
+      on.keydown={gestures.press_key(event)}
     ></canvas>
     <Readouts/>
     <Verdict/>
+    <CursorStatus/>
   </div>
 }
 
@@ -125,5 +99,14 @@ view Readouts() {
   <p class="readout height">
     <strong>"{meters(workshop.frame.height_cm)} of {meters(workshop.cave.site.depth_cm)}"</strong>
     <span>"{teeth(workshop.frame.teeth)} gained"</span>
+  </p>
+}
+
+// Tells a screen reader what's at the cursor.
+view CursorStatus() {
+  <p class="sr-only cursor-status" role="status">
+    if hand.cursor is some(peg) {
+      "{peg.describe()}: {workshop.design.part_at(peg)?.id().name() else "empty"}"
+    }
   </p>
 }

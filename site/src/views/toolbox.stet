@@ -67,7 +67,7 @@ view ToolButton(tool: Tool, label: Str, children: view(), ...button) {
   </button>
 }
 
-view KindIcon(kind: Kind) {
+pub view KindIcon(kind: Kind) {
   match kind {
     :piston => <Icon name={icons.arrow_up_from_line}/>
     :ratchet => <Icon name={icons.cog}/>

@@ -1,0 +1,50 @@
+import test_tabs { BrowserTab, css, role }
+import ./app
+import ./driver { click_peg, height, open_page, point_at_peg, shows_piston, text_of }
+
+with test_tabs
+
+fn press_all(tab: BrowserTab, keys: Str) {
+  for key in keys.words() { tab.press(key) }
+}
+
+test "the first cave can be solved from the keyboard" {
+  tab = open_page()
+  tab.focus(css("canvas"))
+  press_all(tab, "1 right right enter")
+  expect text_of(tab, ".cursor-status") == "Floor, 1 right: Piston 2"
+  press_all(tab, "2 down enter l enter up enter r")
+  tab.press_in("Skip to the end", "enter")
+  expect height(tab) == "3.6 m of 3.6 m 36 teeth gained"
+}
+
+test "a drag is dropped when a key lets go of its part, removes it or starts the week" {
+  tab = open_page()
+  key = each("escape", "delete", "r")
+  point_at_peg(tab, -2, 1)
+  tab.pointer_down()
+  point_at_peg(tab, 3, 1)
+  tab.press(key)
+  tab.pointer_up()
+  expect not shows_piston(tab, 3, 1)
+  expect shows_piston(tab, -2, 1) == (key != "delete")
+}
+
+test "a loose cable goes when its part is undone" {
+  tab = open_page()
+  tab.press("1")
+  click_peg(tab, 3, 1)
+  tab.press("l")
+  click_peg(tab, 3, 1)
+  press_all(tab, "ctrl+z ctrl+shift+z")
+  click_peg(tab, -3, 0)
+  expect not tab.is_checked("Piston 2")
+}
+
+test "the shortcuts rest while the notes are open" {
+  tab = open_page()
+  tab.click("How it works")
+  expect tab.is_visible(role(:dialog))
+  press_all(tab, "r escape")
+  expect not tab.is_visible(role(:dialog)) and tab.is_visible("Run the week")
+}
