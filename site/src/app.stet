@@ -1,8 +1,11 @@
+// A puzzle in which wax pistons, warmed by a wandering sunbeam, lift a bucket out of a cave.
+import icons { Icon }
 import widgets/shortcuts
 import widgets/tabs
 import widgets/toasts
 import widgets/tooltips
 import ./state/commands { commands, perform }
+import ./state/sound
 import ./views/briefing { Briefing, CaveTabs }
 import ./views/help { Help }
 import ./views/inspector { Inspector }
@@ -18,7 +21,7 @@ view Page() {
     <header>
       <h1>"The Sinkhole Sun Engine"</h1>
       <CaveTabs/>
-      <div class="extras"><Help/></div>
+      <div class="extras"><SoundButton/><Help/></div>
     </header>
     <tabs.Panel id="caves" class="bench">
       <div class="theater">
@@ -35,4 +38,12 @@ view Page() {
     <toasts.ToastList/>
     <tooltips.Tooltips/>
   </main>
+}
+
+view SoundButton() {
+  label = if sound.is_on { "Turn the sound off" } else { "Turn the sound on" }
+
+  <button class="ghost icon" aria-label={label} data-tip={label} on.click={sound.toggle()}>
+    <Icon name={if sound.is_on { icons.volume_2 } else { icons.volume_x }}/>
+  </button>
 }

@@ -84,3 +84,10 @@ test "building goes on when nothing can be saved" {
   place(tab, "Piston", 4, 1)
   expect shows_piston(tab, 2, 1) and shows_piston(tab, 4, 1)
 }
+
+test "the sound stays off once it's turned off" {
+  tab = open_page()
+  tab.click("Turn the sound off")
+  tab.reload()
+  expect tab.is_visible("Turn the sound on")
+}
