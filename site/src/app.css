@@ -6,7 +6,7 @@ main {
 }
 
 header { display: flex; flex-wrap: wrap; align-items: center; gap: 0.25rem 1rem; padding-block: 0.5rem; }
-h1 { margin-right: auto; letter-spacing: 0; color: var(--sun); font-size: 1.35rem; }
+h1 { margin: 0 auto 0 0; letter-spacing: 0; color: var(--sun); font-size: 1.35rem; }
 
 .bench {
   display: grid;
@@ -17,3 +17,17 @@ h1 { margin-right: auto; letter-spacing: 0; color: var(--sun); font-size: 1.35re
 
 .theater { grid-area: theater; }
 aside { grid-area: side; display: grid; gap: 0.75rem; }
+.extras { display: flex; }
+
+@media (width < 66rem) {
+  header :global([role="tablist"]) { order: 1; width: 100%; }
+}
+
+/* In one column, the briefing comes first, and the tools stay next to the cave. */
+@media (width < 58rem) {
+  main { padding-inline: 0.5rem; }
+  h1 { font-size: 1.2rem; }
+  .bench { display: flex; flex-direction: column; align-items: stretch; }
+  aside { display: contents; }
+  aside :global(.briefing) { order: -1; }
+}

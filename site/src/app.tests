@@ -1,5 +1,7 @@
-import test_tabs { wait }
-import ./driver { brightness, build_large_machine, click_peg, clock, height, open_page, text_of }
+import test_tabs { css, wait }
+import ./driver {
+  brightness, build_large_machine, click_peg, clock, height, open_page, run_to_end, text_of,
+}
 
 with test_tabs
 
@@ -71,4 +73,13 @@ test "the largest machine's height is the sum of its ratchets' teeth" {
 
   expect teeth > 60
   expect height(tab) == "{teeth / 10}.{teeth % 10} m of 20.0 m {teeth} teeth gained"
+}
+
+test "the page fits a phone, and the cave is painted again at that size" {
+  tab = open_page()
+  tab.click("Warm Grotto")
+  tab.resize(360, 800)
+  expect brightness(tab, -60, 150) > 100
+  run_to_end(tab)
+  expect not tab.overflows_horizontally(css("html"))
 }

@@ -1,6 +1,5 @@
 .caves { min-width: 0; max-width: 100%; }
 .medal { display: inline-flex; }
-.medal :global(circle) { fill: currentColor; }
 .medal-gold { color: #ffcb45; }
 .medal-silver { color: #c3ccd6; }
 

@@ -1,6 +1,6 @@
 .traces { grid-area: traces; grid-template-columns: minmax(0, 1fr); }
 .scroller { display: grid; gap: 0.2rem; overflow-x: auto; }
-.line { display: grid; grid-template-columns: 6.5rem minmax(0, 1fr); gap: 0.4rem; min-width: 42rem; }
+.line { display: grid; grid-template-columns: 6.5rem minmax(0, 1fr); gap: 0.4rem; min-width: 46rem; }
 .days { display: grid; grid-template-columns: repeat(7, minmax(0, 1fr)); }
 .waiting { padding: 1.2rem; text-align: center; }
 
@@ -34,6 +34,7 @@ polyline { fill: none; stroke: var(--ink); stroke-width: 1.5; vector-effect: non
 
 .reports { min-height: 1lh; font-size: 0.75rem; }
 .reports p { display: flex; flex-wrap: wrap; align-content: start; justify-content: center; column-gap: 0.4rem; }
+.reports p + p { border-left: 1px solid #ffffff26; }
 .trouble-late { color: #f6c562; }
 .trouble-never_cooled { color: #ff9a62; }
 .trouble-shaded { color: #bda4ff; }

@@ -13,6 +13,7 @@
   box-shadow: 0 8px 40px #0008;
 }
 
+p { margin: 0; }
 h2 { display: flex; align-items: center; gap: 0.4rem; margin: 0; font: 600 1.4rem var(--font-heading); }
 
 @container (width < 30rem) {
