@@ -48,3 +48,9 @@ test "the shortcuts rest while the notes are open" {
   press_all(tab, "r escape")
   expect not tab.is_visible(role(:dialog)) and tab.is_visible("Run the week")
 }
+
+test "the key for a part that the kit lacks says so, and doesn't end the week" {
+  tab = open_page()
+  press_all(tab, "r 3")
+  expect tab.is_visible("This cave's kit has none of those to spare.") and tab.is_visible("Pause")
+}

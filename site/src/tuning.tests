@@ -44,3 +44,12 @@ test "a part that's removed during a week goes back in the kit" {
   expect text_of(tab, ".spares") == "2 | 1" and text_of(tab, ".inspector") == ""
   expect tab.is_visible("Run the week") and not shows_piston(tab, -2, 1)
 }
+
+test "with nothing selected, each linked group is summed up" {
+  tab = open_page()
+  place(tab, "Piston", 3, 1)
+  click_peg(tab, 5, 1)
+  expect text_of(tab, ".overview button") == "Piston 1 | Ratchet 1 | Piston 2"
+  expect text_of(tab, ".forces strong, .forces.warning")
+    == "Push 60 N, load 44 N. | It isn't linked to anything yet."
+}

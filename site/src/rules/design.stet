@@ -35,7 +35,7 @@ pub fn Kit.has_place(self, kind: Kind, peg: Peg) -> Bool {
 pub table Refusal | message: Str {
   taken           | "There's already a part on that peg."
   wrong_place     | "Ratchets go on the shaft under the floor, and everything else goes above it."
-  none_left       | "There are no more of those in this cave's kit."
+  none_left       | "This cave's kit has none of those to spare."
   no_piston       | "A link joins a piston to a ratchet, a shade or a latch."
   missing         | "That part has been removed."
 }

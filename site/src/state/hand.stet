@@ -1,4 +1,6 @@
 // The inventor's hand: the tool that's in it, where it's pointing, and what it has picked up.
+import widgets/toasts
+import ../rules/design { Refusal }
 import ../rules/part { Kind, Part, PartId }
 import ../rules/peg { Peg, all_pegs }
 import ./playback
@@ -31,6 +33,11 @@ fn is_target(peg: Peg) -> Bool {
 }
 
 pub fn choose(chosen: Tool) {
+  if chosen is :place(kind) and workshop.spares(kind) == 0 {
+    toasts.show(Refusal.none_left.message, kind: :warning)
+    return
+  }
+
   @tool = chosen
   let_go()
   if chosen != :move { playback.stop() }

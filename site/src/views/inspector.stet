@@ -1,4 +1,4 @@
-// The settings, links and forces of the selected part.
+// The settings, links and forces of the selected part, or else a summary of the whole machine.
 import icons { Icon }
 import ../rules/linkage { Linkage }
 import ../rules/part { Fold, Part }
@@ -11,8 +11,28 @@ import ../state/workshop
 import ./wording { celsius, teeth }
 
 pub view Inspector() {
-  part = hand.selected else return
+  if hand.selected is some(part) { <Selected part={part}/> } else { <Overview/> }
+}
 
+view Overview() {
+  if workshop.design.parts.is_empty() { return }
+
+  <section class="panel overview">
+    <h2>"Your machine"</h2>
+    for i, group in workshop.design.linked_groups() key i {
+      <div>
+        <div class="links">
+          for part in group key part.id().name() {
+            <button class="link" on.click={hand.select(part.id())}>{part.id().name()}</button>
+          }
+        </div>
+        <Forces group={group}/>
+      </div>
+    }
+  </section>
+}
+
+view Selected(part: Part) {
   <section class="panel inspector" aria-label="Selected part">
     <header>
       <h2>"{part.id().name()} " <small class="muted">{part.peg.describe()}</small></h2>
@@ -25,7 +45,6 @@ pub view Inspector() {
         <Icon name={icons.trash_2}/>
       </button>
     </header>
-    if playback.phase != :building { <Gauges part={part}/> }
     match part.device {
       :piston(piston) => <PistonSettings number={part.number} piston={piston}/>
       :ratchet(gearing) => <RatchetSettings number={part.number} gearing={gearing}/>
@@ -35,7 +54,12 @@ pub view Inspector() {
       </p>
     }
     <Links part={part}/>
-    <Forces part={part}/>
+    if workshop.design.linked_groups().first_where(it => it.has(part)) is some(group) {
+      <Forces group={group}/>
+    }
+
+    // These come last, so that no control moves when a change ends the week.
+    if playback.phase != :building { <Gauges part={part}/> }
   </section>
 }
 
@@ -125,7 +149,7 @@ view Links(part: Part) {
 
   <div class="links" role="group" aria-label="Linked to">
     <span class="muted">"Linked to"</span>
-    for other in partners key other.name() {
+    for other in partners.sorted_by(it => (Int(it.kind), it.number)) key other.name() {
       <label>
         <input
           type="checkbox"
@@ -138,8 +162,7 @@ view Links(part: Part) {
   </div>
 }
 
-view Forces(part: Part) {
-  group = workshop.design.linked_groups().first_where(it => it.has(part)) else return
+view Forces(group: [Part]) {
   linked = Linkage(group, workshop.cave.site.air)
   (push, load) = (linked.strength(), linked.outward_load(workshop.cave.site.bucket_kg))
 
