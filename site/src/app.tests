@@ -72,7 +72,7 @@ test "the largest machine's height is the sum of its ratchets' teeth" {
   }
 
   expect teeth > 60
-  expect height(tab) == "{teeth / 10}.{teeth % 10} m of 20.0 m {teeth} teeth gained"
+  expect height(tab) == "{teeth / 10}.{teeth % 10} m of 22.0 m {teeth} teeth gained"
 }
 
 test "the page fits a phone, and the cave is painted again at that size" {

@@ -51,7 +51,7 @@ test "each cave has its own machine, traces and undo" {
   tab.click("Run the week")
   tab.click("Great Deep")
   run_to_end(tab)
-  expect text_of(tab, ".verdict p") == "The bucket is 20.0 m short, which is 200 teeth."
+  expect text_of(tab, ".verdict p") == "The bucket is 22.0 m short, which is 220 teeth."
 }
 
 test "a change in another tab ends this tab's week, and can't be undone from here" {

@@ -41,7 +41,7 @@ pub table CaveId | cave: Cave {
 
 const first_light = Cave {
   title: "First Light",
-  story: "Each day the sunbeam melts this piston's wax, and its rod winds the ratchet by three teeth. That's only half of what you need.",
+  story: "Lift the bucket out within a week. Each day the sunbeam melts this piston's wax, and its rod winds the ratchet by three teeth. Run it and watch, and then build what's missing.",
   hint: "Put a second piston on the floor and a second ratchet on the shaft, and link the two. For gold, select each ratchet and give it as many teeth as its piston can push.",
   site: Site { depth_cm: 360, bucket_kg: 14, air: 14 * degree, cloudy_days: [3] },
   kit: Kit { pistons: 2, ratchets: 2, bores: [:slim] },
@@ -64,7 +64,7 @@ const cloudy_hollow = Cave {
 
 const ore_pit = Cave {
   title: "Ore Pit",
-  story: "This bucket is full of lead ore, and there's only one ratchet. No piston can wind it fast enough alone.",
+  story: "This bucket is full of ore, and there's only one ratchet. No piston can wind it fast enough alone.",
   hint: "Pistons on one ratchet add up their push, but a cold one drags. Link all three, make them stout, and keep them close enough to share the beam without shading each other.",
   site: Site { depth_cm: 350, bucket_kg: 50, air: 14 * degree, cloudy_days: [2, 5] },
   kit: Kit { pistons: 3, ratchets: 1, top_tier: 2 },
@@ -97,9 +97,9 @@ const blinker = Cave {
 
 const great_deep = Cave {
   title: "Great Deep",
-  story: "Here are twenty meters of rope, an empty scaffold and the whole workshop. Build your masterpiece.",
+  story: "Here are twenty-two meters of rope, an empty scaffold and the whole workshop. Build your masterpiece.",
   hint: "High pegs stay in the sun longest, but shade what's below them. Try a blinker on each side of the rope, and a team of stout pistons on the morning side.",
-  site: Site { depth_cm: 2000, bucket_kg: 18, air: 12 * degree, cloudy_days: [1, 4] },
+  site: Site { depth_cm: 2200, bucket_kg: 18, air: 12 * degree, cloudy_days: [1, 4] },
   kit: Kit { pistons: 6, ratchets: 6, shades: 3, latches: 3, top_tier: 3 },
   gold_day: 5,
   starter: [],
