@@ -42,6 +42,11 @@ pub fn Engine.teeth(self) -> Int { @linkages.sum(linkage => linkage.teeth()) }
 
 // Everything that casts a shadow: the bucket, and each part as it now stands.
 pub fn Engine.obstacles(self, site: Site) -> List<Surface> {
+  claim result.has(site.bucket_at(@height_cm))
+  claim every linkage in @linkages {
+    every part in linkage.parts { result.has(part.surface(linkage.stroke_of(part))) }
+  }
+
   var surfaces: List<Surface> = [site.bucket_at(@height_cm)]
   for linkage in @linkages {
     for part in linkage.parts { surfaces.push(part.surface(linkage.stroke_of(part))) }

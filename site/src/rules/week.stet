@@ -1,7 +1,7 @@
 // The record of a week's run. It's worked out at once, so that it can be watched from any moment.
 import ./calendar { Minute, week_minutes }
 import ./design { Design }
-import ./engine { Engine, Site }
+import ./engine { Engine, Site, tooth_cm }
 import ./light { Surface }
 import ./part { Part }
 import ./piston { Stroke, Temperature }
@@ -58,6 +58,11 @@ pub type Week {
 }
 
 pub fn Week.new(design: Design, site: Site) -> Week {
+  claim every frame in result.frames { frame.height_cm == tooth_cm * frame.teeth }
+  claim every i in 1..result.frames.size {
+    result.frames[i - 1].height_cm <= result.frames[i].height_cm
+  }
+
   var engine = Engine(design, site)
   var frames: List<Frame> = [read_frame(engine, design.parts)]
   while engine.minute < week_minutes and engine.height_cm < site.depth_cm {
