@@ -1,6 +1,6 @@
 import test_tabs { css, wait }
 import ./driver {
-  brightness, build_large_machine, click_peg, clock, height, open_page, run_to_end, text_of,
+  brightness, build_large_machine, click_peg, clock, height, open_page, place, run_to_end, text_of,
 }
 
 with test_tabs
@@ -82,4 +82,24 @@ test "the page fits a phone, and the cave is painted again at that size" {
   expect brightness(tab, -60, 150) > 100
   run_to_end(tab)
   expect not tab.overflows_horizontally(css("html"))
+}
+
+test "a blinker's rod and parasol are drawn out, and the parasol takes its light" {
+  tab = open_page()
+  tab.click("The Blinker")
+  place(tab, "Latch", -4, 1)
+  tab.click("Piston 1")
+  click_peg(tab, -2, 1)
+
+  // The rod's brass cap has a red of 217, and the parasol's edge has 125.
+  expect brightness(tab, -131, 280) != 217 and brightness(tab, -176, 249) != 125
+  tab.click("Run the week")
+  tab.type("Time", "930")
+  expect brightness(tab, -131, 280) == 217 and brightness(tab, -176, 249) == 125
+  expect text_of(tab, ".gauges").ends_with(" 0% sun")
+}
+
+test "nothing panics or hangs under random use" {
+  set_time_limit(300s)
+  open_page().run_random_steps(80)
 }
