@@ -5,8 +5,8 @@ import ./driver { clock, drag_peg, open_page, run_to_end, text_of }
 with test_tabs
 
 // How far above the baseline a line is, at this hour. A day has 144 samples, and an hour has 10.
-fn charted(tab: BrowserTab, line: Str, day: Int, hour: Int) -> Int? {
-  points = try tab.attribute(css("svg .{line}"), "points")
+fn charted(tab: BrowserTab, line: Str, day: Int, hour: Int, piston: Int = 1) -> Int? {
+  points = try tab.attribute(css("[aria-label='The trace of Piston {piston}'] .{line}"), "points")
   (_, y) = points.words().list()[144 * day + 10 * (hour - 6)].cut(',')
   112 - (try (try y).to_int())
 }
@@ -20,6 +20,11 @@ test "a day's report appears only once that day has been watched" {
   tab.type("Time", "9000")
   tab.type("Time", "30")
   expect text_of(tab, ".reports p") == "1 stroke | 1 stroke"
+
+  // The chart stays uncovered as far as it was watched, which is 9,000 beats out of 30,240.
+  plot = tab.bounding_box(css(".plot"))
+  expect 0.29 < (tab.bounding_box(css(".curtain")).x - plot.x) / plot.width < 0.3
+  expect (tab.bounding_box(css(".playhead")).x - plot.x).abs() < 2.0
 }
 
 test "the trace of an afternoon piston shows what Thursday's cloud did" {
@@ -47,4 +52,17 @@ test "a click on a trace goes to that moment" {
   run_to_end(tab)
   tab.click(css(".plot"))
   expect clock(tab).starts_with("Thursday 13:")
+}
+
+test "in the warm cave, one piston never cools, and it shades the other" {
+  tab = open_page()
+  tab.click("Warm Grotto")
+  run_to_end(tab)
+  expect text_of(tab, ".reports p:nth-child(2)") == "never cooled | 1 stroke shaded"
+
+  // At 11:00 the sun gives 97%, and the upper piston's shadow covers six of the lower one's rays.
+  expect charted(tab, "sun", 0, 11) == 97
+  expect ["shadow", "sun"].map(line => charted(tab, line, 0, 11, piston: 2)) == [97, 24]
+  expect charted(tab, "heat", 0, 11) is some(90..=108)
+  expect charted(tab, "heat", 0, 11, piston: 2) is some(49..=65)
 }

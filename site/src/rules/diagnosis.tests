@@ -45,3 +45,8 @@ test "a piston isn't blamed for a day that ended before its turn" {
   )
   expect daily_reports(week, 0) == [DayReport { strokes: 0, troubles: [] }]
 }
+
+test "a stroke counts each time the rod goes all the way out from home" {
+  stops = [24, 0, 12, 24, 12, 24, 0, 23, 0, 24]
+  expect count_strokes(stops.map(stroke => Reading { stroke })) == 2
+}
