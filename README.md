@@ -29,7 +29,7 @@ Some things that you might not expect:
 The rules are in site/src/rules/, and use whole numbers only. The proofs are about calls that return, and don't rule out a panic.
 
 **A piston warms according to the light that actually reaches it.**
-- Proved: each minute, its wax moves toward a temperature that's set by that light, and never past it. More light never leaves it cooler. With no light it doesn't rise, if it's at least as warm as the air.
+- Proved: each minute, its wax moves toward a temperature that's set by that light, at least until it's within a degree, and never past it. More light never leaves it cooler. With no light it doesn't rise, if it's at least as warm as the air.
 - Proved: it gets nothing when it's outside the beam or wholly in one thing's shadow, and everything when it's wholly in the beam with nothing in the way. Every part and the bucket are among the things that cast shadows.
 - Only tested: the amount of light in a partial shadow, the parts' sizes, the sun's path and the clouds.
 
