@@ -1,6 +1,6 @@
 import test_tabs { BrowserTab, css }
 import ./app
-import ./driver { clock, drag_peg, open_page, run_to_end, text_of }
+import ./driver { click_peg, clock, drag_peg, height, open_page, place, run_to_end, text_of }
 
 with test_tabs
 
@@ -10,6 +10,13 @@ fn charted(tab: BrowserTab, line: Str, day: Int, hour: Int, piston: Int = 1) -> 
   (_, y) = points.words().list()[144 * day + 10 * (hour - 6)].cut(',')
   112 - (try (try y).to_int())
 }
+
+// What's written under one piston's trace, day by day.
+fn reports_of(tab: BrowserTab, piston: Int) -> List<Text> {
+  tab.texts(css(".line:has([aria-label='The trace of Piston {piston}']) .reports p"))
+}
+
+fn all_week(report: Text) -> List<Text> { List.filled(7, report) }
 
 test "a day's report appears only once that day has been watched" {
   tab = open_page()
@@ -65,4 +72,64 @@ test "in the warm cave, one piston never cools, and it shades the other" {
   expect ["shadow", "sun"].map(line => charted(tab, line, 0, 11, piston: 2)) == [97, 24]
   expect charted(tab, "heat", 0, 11) is some(90..=108)
   expect charted(tab, "heat", 0, 11, piston: 2) is some(49..=65)
+}
+
+test "a rod that never leaves home only stalls, and fires late once it can lift its load" {
+  tab = open_page()
+  tab.click("Ore Pit")
+  click_peg(tab, -2, 1)
+  tab.click("Beeswax")
+  run_to_end(tab)
+  expect height(tab) == "0.0 m of 3.5 m 0 teeth gained"
+  expect reports_of(tab, 1) == all_week("stalled")
+  expect text_of(tab, ".meaning b") == "stalled:"
+  expect not text_of(tab, ".traces").contains("fired late")
+
+  click_peg(tab, -1, 0)
+  tab.type("Teeth a stroke", "3")
+  tab.click("Run the week")
+
+  // The advice waits until a day with the mark is on show.
+  tab.type("Time", "4290")
+  expect text_of(tab, ".meaning") == ""
+  tab.click("Skip to the end")
+  expect height(tab) == "2.1 m of 3.5 m 21 teeth gained"
+  expect reports_of(tab, 1) == all_week("1 stroke fired late")
+  expect text_of(tab, ".meaning b") == "fired late:"
+}
+
+test "a rod that gets only part of the way hasn't fired, though it gains teeth" {
+  tab = open_page()
+  drag_peg(tab, (-2, 1), (-3, 1))
+  tab.click("Beeswax")
+  click_peg(tab, -3, 0)
+  tab.type("Teeth a stroke", "6")
+  run_to_end(tab)
+  expect height(tab) == "2.8 m of 3.6 m 28 teeth gained"
+  expect reports_of(tab, 1) == all_week("stalled")
+
+  tab.type("Teeth a stroke", "5")
+  run_to_end(tab)
+  expect height(tab) == "3.5 m of 3.6 m 35 teeth gained"
+  expect reports_of(tab, 1) == all_week("1 stroke fired late")
+}
+
+test "nobody is late in a team that stalls, and only the slow one is in a team that fires" {
+  tab = open_page()
+  tab.click("Ore Pit")
+  place(tab, "Piston", -3, 1)
+  tab.click("Stout")
+  tab.click("Ratchet 1")
+  run_to_end(tab)
+  expect height(tab) == "2.8 m of 3.5 m 28 teeth gained"
+  expect reports_of(tab, 1) == all_week("stalled")
+  expect reports_of(tab, 2) == all_week("stalled")
+
+  place(tab, "Piston", -1, 1)
+  tab.click("Stout")
+  tab.click("Ratchet 1")
+  run_to_end(tab)
+  mondays = [1, 2, 3].map(piston => reports_of(tab, piston)[0])
+  expect mondays == ["1 stroke", "1 stroke fired late", "1 stroke"]
+  expect clock(tab) == "Sunday 10:20" and height(tab) == "3.5 m of 3.5 m 35 teeth gained"
 }
