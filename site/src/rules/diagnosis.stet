@@ -17,7 +17,9 @@ pub table Trouble | label: Str     | meaning: Str {
 }
 
 // Only full strokes are counted, from home to fully out.
-pub data DayReport { strokes: Int, troubles: List<Trouble> }
+pub type DayReport { pub readonly strokes: Int, pub readonly troubles: List<Trouble> }
+  // No report says both that a piston fired and that it didn't.
+  claim if @troubles.has(:late) { not @troubles.has(:stalled) and not @troubles.has(:too_cool) }
 
 // The light that a part would have had with nothing in its way, under this sky.
 pub fn open_light(week: Week, index: Size, minute: Minute, cloudy_days: [Int]) -> Light {
@@ -46,6 +48,15 @@ fn Day.is_molten(self, reading: Reading) -> Bool {
 }
 
 fn Day.fired_late(self) -> Bool {
+  // The rod got out, but two hours after the beam came it hadn't, and nor had this wax melted.
+  spec was_slow = any lit_at, offered in @offered {
+    offered > 0 and every minute, reading in @readings {
+      if minute <= lit_at + 2 * 60 { reading.stroke < full_stroke and not @is_molten(reading) }
+    }
+  }
+
+  claim result == (was_slow and any reading in @readings { reading.stroke == full_stroke })
+
   lit_at = @offered.find_where(it => it > 0) else return false
   fired_at =
     @readings.find_where(it => it.stroke == full_stroke or @is_molten(it)) else return false
@@ -68,9 +79,25 @@ fn Day.had(self, trouble: Trouble) -> Bool {
   }
 }
 
+// Whether the record has this part fully out at any time from one dawn to the next.
+spec fn got_out(week: Week, index: Size, day: Int) -> Bool {
+  any minute in day * day_minutes..=(day + 1) * day_minutes {
+    week.frames.get(minute)?.readings.get(index)?.stroke == full_stroke
+  }
+}
+
 // Reports on the part at `index`, for each day that was begun. A day that was cut short by the
 // bucket coming out has no troubles, since the piston may not have had its turn.
 pub fn daily_reports(week: Week, index: Size) -> List<DayReport> {
+  // No mark contradicts what the rod did that day.
+  claim every day, report in result {
+    if got_out(week, index, day) {
+      not report.troubles.has(:stalled) and not report.troubles.has(:too_cool)
+    } else {
+      not report.troubles.has(:late)
+    }
+  }
+
   :piston(piston) = week.design.parts[index].device else return []
   var reports = List<DayReport>()
   for dawn in 0..week.last_minute() by day_minutes {
