@@ -131,5 +131,6 @@ test "nobody is late in a team that stalls, and only the slow one is in a team t
   run_to_end(tab)
   mondays = [1, 2, 3].map(piston => reports_of(tab, piston)[0])
   expect mondays == ["1 stroke", "1 stroke fired late", "1 stroke"]
-  expect clock(tab) == "Sunday 10:20" and height(tab) == "3.5 m of 3.5 m 35 teeth gained"
+  expect clock(tab) == "Sunday 10:20 Day 7 of 7"
+  expect height(tab) == "3.5 m of 3.5 m 35 teeth gained"
 }

@@ -47,6 +47,8 @@ fn Day.is_molten(self, reading: Reading) -> Bool {
   @piston.percent_molten(reading.temperature) == 100
 }
 
+fn Day.fell_short(self) -> Bool { @readings.all(it => it.stroke < full_stroke) }
+
 fn Day.fired_late(self) -> Bool {
   // The rod got out, but two hours after the beam came it hadn't, and nor had this wax melted.
   spec was_slow = any lit_at, offered in @offered {
@@ -57,10 +59,13 @@ fn Day.fired_late(self) -> Bool {
 
   claim result == (was_slow and any reading in @readings { reading.stroke == full_stroke })
 
+  if @fell_short() { return false }
   lit_at = @offered.find_where(it => it > 0) else return false
-  fired_at =
+
+  // A piston has done its part once its own wax has melted, so it isn't blamed for a slow partner.
+  ready_at =
     @readings.find_where(it => it.stroke == full_stroke or @is_molten(it)) else return false
-  fired_at - lit_at > late_after_minutes
+  ready_at - lit_at > late_after_minutes
 }
 
 fn Day.never_cooled(self) -> Bool {
@@ -69,13 +74,12 @@ fn Day.never_cooled(self) -> Bool {
 }
 
 fn Day.had(self, trouble: Trouble) -> Bool {
-  fell_short = @readings.all(it => it.stroke < full_stroke)
   match trouble {
     :late => @fired_late()
     :never_cooled => @never_cooled()
     :shaded => 100 * @readings.sum(it => it.light) < (100 - shaded_percent) * @offered.sum()
-    :stalled => fell_short and @readings.any(it => @is_molten(it))
-    :too_cool => fell_short and not @readings.any(it => @is_molten(it))
+    :stalled => @fell_short() and @readings.any(it => @is_molten(it))
+    :too_cool => @fell_short() and not @readings.any(it => @is_molten(it))
   }
 }
 
