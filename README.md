@@ -24,6 +24,25 @@ Some things that you might not expect:
 - Pistons, shades, latches and the bucket cast shadows. Rods, ropes, scaffolding and plants don't.
 - Wax starts at the air's temperature, so in the warm cave soft wax makes one stroke without any sun.
 
+## Reading the traces
+
+A day runs from one dawn (06:00) to the next, and includes both. Its strokes and marks appear once it has been watched. A mark's advice appears under the traces only when some day on show has that mark.
+
+A **stroke** is counted each time the rod goes from home to all the way out within one day. It has to come right home before it can make another. A rod that gets only part of the way makes no stroke and hasn't fired, even if it gains teeth.
+
+| Mark | A piston's day gets it exactly when |
+|-|-|
+| fired late | Its rod got all the way out that day, but by two hours after the beam came, it hadn't yet been all the way out, and its own wax hadn't yet been fully molten. |
+| never cooled | At the dawn that ends the day, its rod isn't home and its wax is at least 1% molten. |
+| shaded | Shadows of parts or the bucket took over 30% of the light that it would have had that day. Light lost to cloud doesn't count. |
+| stalled | Its rod was never all the way out that day, though its wax was fully molten at some time. |
+| too cool | Its rod was never all the way out that day, and its wax was never fully molten. |
+
+- The beam comes in the first minute that any light would reach the piston, if no part or bucket were in the way.
+- In a team, a piston whose own wax melted in time isn't blamed for a slow partner.
+- A day has at most one of "fired late", "stalled" and "too cool". The other two marks can go with any of them.
+- A day that's cut short by the bucket coming out has its strokes counted, and gets no marks.
+
 ## The rules, and what's proved
 
 The rules are in site/src/rules/, and use whole numbers only. The proofs are about calls that return, and don't rule out a panic.
@@ -44,9 +63,14 @@ The rules are in site/src/rules/, and use whole numbers only. The proofs are abo
 **The bucket's height always matches the teeth gained.**
 - Proved: it's always 10 cm for each tooth that the ratchets have gained, and each recorded minute's height matches its count of teeth.
 
+**A piston that didn't fire is never marked "fired late".**
+- Proved: no day's report has "fired late" unless the week's record has that piston's rod all the way out that day, and none has "stalled" or "too cool" if it does. No report has "fired late" together with either of those.
+- Proved: from a day's readings, lateness is judged just as the table says, given when the beam came and when the wax was molten.
+- Only tested: finding those two times, that a mark which is due gets into the report, the rest of the other four marks' rules, and the count of strokes.
+
 It's also proved that no two parts share a peg.
 
-All that's on the screen is only tested, by page tests that read back figures, traces and the canvas's pixels. So are the daily reports, saving, and that each cave can be won for gold (site/src/rules/caves.tests has spoilers). Nothing checks how the sound sounds.
+All that's on the screen is only tested, by page tests that read back figures, traces and the canvas's pixels. So is saving, and that each cave can be won for gold (site/src/rules/caves.tests has spoilers). Nothing checks how the sound sounds.
 
 ## The code
 

@@ -1,6 +1,7 @@
 import ./design { Placement }
 import ./engine { Site }
 import ./part { slim, stout }
+import ./piston { Stroke }
 import ./samples { deep_site, run }
 
 // How the first piston does on Tuesday.
@@ -49,4 +50,55 @@ test "a piston isn't blamed for a day that ended before its turn" {
 test "a stroke counts each time the rod goes all the way out from home" {
   stops = [24, 0, 12, 24, 12, 24, 0, 23, 0, 24]
   expect count_strokes(stops.map(stroke => Reading { stroke })) == 2
+}
+
+// The marks of a made-up day for paraffin, which melts from 40 to 48 °C. The beam is on its peg
+// from minute 100 to minute 199.
+fn marks(reading_at: fn(Int) -> Reading) -> List<Trouble> {
+  day = Day {
+    piston: Piston { wax: :paraffin },
+    readings: List.filled_by(1441, minute => reading_at(minute)),
+    offered: List.filled_by(1441, minute => beam(minute, 1000)),
+  }
+
+  Trouble.all.filter(trouble => day.had(trouble))
+}
+
+fn beam(minute: Int, strength: Light) -> Light {
+  if 100 <= minute < 200 { strength } else { 0 }
+}
+
+// The wax is molten from one minute, and the rod is at `reach` from another, both until dusk.
+fn marks_when(molten_at: Int, out_at: Int, reach: Stroke = 24) -> List<Trouble> {
+  marks(minute => Reading {
+    stroke: if out_at <= minute < 720 { reach } else { 0 },
+    temperature: if molten_at <= minute < 720 { 48_000 } else { 47_999 },
+    light: beam(minute, 1000),
+  })
+}
+
+test "a piston is late only if both its wax and its rod take over two hours" {
+  expect marks_when(220, 400) == []
+  expect marks_when(400, 220) == []
+  expect marks_when(221, 221) == [:late]
+}
+
+test "a rod that gets out can be late, though its own wax never fully melts" {
+  expect marks_when(720, 221) == [:late]
+}
+
+test "a rod that stops one step short isn't late, whether or not its wax melts" {
+  expect marks_when(221, 221, reach: 23) == [:stalled]
+  expect marks_when(720, 221, reach: 23) == [:too_cool]
+}
+
+test "a piston is shaded only if it loses over 30% of its light" {
+  expect marks(minute => Reading { light: beam(minute, 700) }) == [:too_cool]
+  expect marks(minute => Reading { light: beam(minute, 699) }) == [:shaded, :too_cool]
+}
+
+test "a piston never cooled if its rod isn't home by dawn, and its wax is at least 1% molten" {
+  expect marks(_ => Reading { stroke: 1, temperature: 40_080 }).has(:never_cooled)
+  expect not marks(_ => Reading { stroke: 1, temperature: 40_079 }).has(:never_cooled)
+  expect not marks(_ => Reading { stroke: 0, temperature: 40_080 }).has(:never_cooled)
 }
