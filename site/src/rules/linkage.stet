@@ -57,6 +57,7 @@ pub type Linkage {
   pub readonly stroke: Stroke = 0,
   latch: Latch = Latch {},
 }
+  claim every wheel in @wheels { wheel.ratchet.is_seated(@stroke) }
 
 pub fn Linkage.new(parts: [Part], air: Air) -> Linkage {
   claim result.teeth() == 0
@@ -123,6 +124,11 @@ pub fn Linkage.after_minute(self, conditions: Conditions) -> Linkage {
   }
 
   claim result.teeth() >= @teeth()
+
+  // Each ratchet's lever goes with the rods.
+  claim every i, wheel in @wheels {
+    wheel.ratchet.turns_into(result.wheels[i].ratchet, @stroke, result.stroke)
+  }
 
   cylinders = @cylinders.map(cylinder => cylinder.exposed_to(conditions))
   latch = @latch.following(@stroke)
