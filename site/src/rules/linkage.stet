@@ -1,9 +1,12 @@
 // Parts that are linked move as one. Their pistons' thrusts add up, and so do their loads.
 import ./light { Surface }
-import ./part { Part }
-import ./piston { Air, Piston, Stroke, Temperature, full_stroke }
+import ./part { Kind, Part }
+import ./peg { Peg }
+import ./piston { Air, Piston, Stroke, Temperature, degree, full_stroke }
 import ./ratchet { Ratchet }
 import ./sky { Light, Sun }
+
+part proofs/linkage
 
 // Every part drags by this many newtons, whichever way it moves.
 pub const friction = 1
@@ -16,7 +19,7 @@ pub data Conditions { sun: Sun, obstacles: List<Surface>, air: Air, bucket_kg: S
 
 // A piston at work.
 pub data Cylinder {
-  number: Int,
+  peg: Peg,
   piston: Piston,
   surface: Surface,
   temperature: Temperature,
@@ -24,6 +27,7 @@ pub data Cylinder {
 }
 
 pub fn Cylinder.exposed_to(self, conditions: Conditions) -> Cylinder {
+  claim result == Cylinder { ..self, light: result.light, temperature: result.temperature }
   claim result.light == light.reaching(@surface, conditions.sun, conditions.obstacles)
   claim result.temperature == @piston.warmed(@temperature, result.light, conditions.air)
 
@@ -39,7 +43,7 @@ pub fn Cylinder.exposed_to(self, conditions: Conditions) -> Cylinder {
 }
 
 // A ratchet at work.
-pub data Wheel { number: Int, ratchet: Ratchet }
+pub data Wheel { peg: Peg, ratchet: Ratchet }
 
 // A latch holds its shades still while the rods travel, and is tripped at each end of the stroke.
 type Latch { is_thrown: Bool = false, position: Stroke = 0 }
@@ -50,6 +54,26 @@ fn Latch.following(self, stroke: Stroke) -> Latch {
   Latch { is_thrown, position: (@position + swing).clamp(0, full_stroke) }
 }
 
+spec fn of_kind(parts: [Part], kind: Kind) -> [Part] {
+  parts.filter(part => part.device.kind() == kind)
+}
+
+// There's a cylinder for each piston among the parts, on its peg and with its settings.
+spec fn are_cylinders_of(cylinders: [Cylinder], parts: [Part]) -> Bool {
+  cylinders.size == of_kind(parts, :piston).size and every i, part in of_kind(parts, :piston) {
+    part.peg == cylinders[i].peg
+      and part.device == :piston(cylinders[i].piston)
+      and part.surface(0) == cylinders[i].surface
+  }
+}
+
+// Likewise, there's a wheel for each ratchet.
+spec fn are_wheels_of(wheels: [Wheel], parts: [Part]) -> Bool {
+  wheels.size == of_kind(parts, :ratchet).size and every i, part in of_kind(parts, :ratchet) {
+    part.peg == wheels[i].peg and part.device == :ratchet(wheels[i].ratchet.gearing)
+  }
+}
+
 pub type Linkage {
   pub readonly parts: List<Part>,
   pub readonly cylinders: List<Cylinder>,
@@ -57,21 +81,27 @@ pub type Linkage {
   pub readonly stroke: Stroke = 0,
   latch: Latch = Latch {},
 }
+  claim are_cylinders_of(@cylinders, @parts)
+  claim are_wheels_of(@wheels, @parts)
   claim every wheel in @wheels { wheel.ratchet.is_seated(@stroke) }
 
 pub fn Linkage.new(parts: [Part], air: Air) -> Linkage {
   claim result.teeth() == 0
+  claim result.parts == parts
+  claim every part: Part { result.stroke_of(part) == 0 }
+  claim every cylinder in result.cylinders { cylinder.temperature == air and cylinder.light == 0 }
+  claim every wheel in result.wheels { wheel.ratchet.teeth == 0 }
 
   var cylinders = List<Cylinder>(), wheels = List<Wheel>()
   for part in parts {
     invariant wheels.sum(wheel => wheel.ratchet.teeth) == 0
 
-    number = part.number
+    peg = part.peg
     match part.device {
       :piston(piston) => {
-        cylinders.push(Cylinder { number, piston, surface: part.surface(0), temperature: air })
+        cylinders.push(Cylinder { peg, piston, surface: part.surface(0), temperature: air })
       }
-      :ratchet(gearing) => wheels.push(Wheel { number, ratchet: Ratchet(gearing) })
+      :ratchet(gearing) => wheels.push(Wheel { peg, ratchet: Ratchet(gearing) })
       :shade(_) | :latch => continue
     }
   }
@@ -89,10 +119,22 @@ fn thrust(cylinders: [Cylinder], stroke: Stroke) -> Int {
 }
 
 // On the way home the pawls only slide over the teeth, while the winch holds the bucket.
-pub fn Linkage.homeward_load(self) -> Int { friction * @parts.size }
+pub fn Linkage.homeward_load(self) -> Int {
+  claim result == @parts.size
+
+  friction * @parts.size
+}
+
+// What a part adds to the load on the way out: a newton, and the bucket once for each tooth.
+pub spec fn burden(part: Part, bucket_kg: Int) -> Int {
+  if part.device is :ratchet(teeth) { 1 + bucket_kg * teeth } else { 1 }
+}
 
 // On the way out, each ratchet bears the bucket.
 pub fn Linkage.outward_load(self, bucket_kg: Size) -> Int {
+  claim result == @parts.sum(part => burden(part, bucket_kg))
+
+  proof wheels_bear_the_burden(@wheels, @parts, bucket_kg)
   @homeward_load() + bucket_kg * @wheels.sum(wheel => wheel.ratchet.gearing)
 }
 
@@ -115,6 +157,17 @@ pub fn Linkage.after_minute(self, conditions: Conditions) -> Linkage {
   claim (result.stroke > @stroke)
     == (@stroke < full_stroke and push > @outward_load(conditions.bucket_kg))
   claim (result.stroke < @stroke) == (@stroke > 0 and -push > @homeward_load())
+
+  // Solid wax never moves it out. Molten wax always does, if the workshop says that it's enough.
+  claim if result.stroke > @stroke {
+    any it in result.cylinders { it.temperature > it.piston.wax.softens_at * degree }
+  }
+
+  claim if every it in result.cylinders { it.temperature >= it.piston.wax.molten_at * degree } {
+    if @strength() > @outward_load(conditions.bucket_kg) {
+      result.stroke == min(@stroke + 1, full_stroke)
+    }
+  }
 
   // No ratchet slips back, and none gains a tooth unless the pistons outweigh the bucket.
   claim result.wheels.size == @wheels.size

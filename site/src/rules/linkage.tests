@@ -42,6 +42,11 @@ test "two hot pistons lift what one can't, but a cold one holds its partner back
   expect linked([paraffin, :ratchet(1), paraffin]).left_in(1000, bucket_kg: 50).teeth() == 0
 }
 
+test "every part drags by a newton each way, and every ratchet bears the bucket on the way out" {
+  linkage = linked([paraffin, :ratchet(3), :latch, :ratchet(5)])
+  expect (linkage.outward_load(10), linkage.homeward_load()) == (84, 4)
+}
+
 fn Linkage.shade_stroke(self) -> Stroke { @stroke_of(@parts[1]) }
 
 // This light settles the wax just under 43 degrees, which leaves the rod part of the way out.

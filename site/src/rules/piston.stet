@@ -59,14 +59,19 @@ pub proof fn only_light_warms(
 }
 
 pub fn Piston.percent_molten(self, temperature: Temperature) -> Int {
+  claim 0 <= result <= 100
+  claim (result == 100) == (temperature >= @wax.molten_at * degree)
+  claim if temperature <= @wax.softens_at * degree { result == 0 }
+
   range = (@wax.molten_at - @wax.softens_at) * degree
   (temperature - @wax.softens_at * degree).clamp(0, range) * 100 / range
 }
 
 // The wax's push less the return spring's pull, so it's negative when the spring is winning.
 pub fn Piston.thrust(self, temperature: Temperature, stroke: Stroke) -> Int {
-  // Solid wax never pushes.
+  // Solid wax never pushes, and molten wax always does.
   claim if temperature <= @wax.softens_at * degree { result < 0 }
+  claim if temperature >= @wax.molten_at * degree { result > 0 }
 
   spring_percent = 20 + 20 * stroke / full_stroke
   @wax.force * @bore.area * (@percent_molten(temperature) - spring_percent) / 100
@@ -74,3 +79,15 @@ pub fn Piston.thrust(self, temperature: Temperature, stroke: Stroke) -> Int {
 
 // The thrust that molten wax still has at the end of a stroke.
 pub fn Piston.strength(self) -> Int { @thrust(@wax.molten_at * degree, full_stroke) }
+
+// Warmer wax never pushes less, and the spring never weakens on the way out.
+pub proof fn only_warmth_pushes(
+  piston: Piston,
+  cool: Temperature,
+  warm: Temperature,
+  near: Stroke,
+  far: Stroke,
+) {
+  require cool <= warm, near <= far
+  claim piston.thrust(cool, far) <= piston.thrust(warm, near)
+}

@@ -23,11 +23,11 @@ fn read_part(engine: Engine, part: Part) -> Reading {
   stroke = linkage.stroke_of(part)
   match part.device {
     :piston(_) => {
-      cylinder = linkage.cylinders.first_where(it => it.number == part.number) else panic("no wax")
+      cylinder = linkage.cylinders.first_where(it => it.peg == part.peg) else panic("no wax")
       Reading { stroke, temperature: cylinder.temperature, light: cylinder.light }
     }
     :ratchet(_) => {
-      wheel = linkage.wheels.first_where(it => it.number == part.number) else panic("no wheel")
+      wheel = linkage.wheels.first_where(it => it.peg == part.peg) else panic("no wheel")
       Reading { stroke, teeth: wheel.ratchet.teeth }
     }
     :shade(_) | :latch => Reading { stroke }

@@ -1,3 +1,4 @@
+import json
 import ./part { Device, slim }
 import ./peg { Peg }
 import ./piston { Piston }
@@ -34,6 +35,13 @@ test "a piston that shades itself strokes again and again, if a latch makes it s
   ]
   expect run([parts]).final_height_cm() <= 70
   expect run([parts + [(:latch, -2, 1)]]).final_height_cm() >= 140
+}
+
+test "each piston is shown its own light, even if two have one number" {
+  lit = `{"number":1,"device":{"piston":{}},"peg":{"column":1,"tier":1}}`
+  dark = `{"number":1,"device":{"piston":{}},"peg":{"column":5,"tier":1}}`
+  twins = json.decode<Design>(`{"parts":[` + lit + "," + dark + `]}`)
+  expect Week(twins, deep_site).frames[calendar.noon].readings.map(it => it.light) == [1000, 0]
 }
 
 data Group { piston: Piston, gearing: Gearing, column: peg.Column, extras: List<(Device, Peg)> }
