@@ -49,6 +49,18 @@ pub data Wheel { peg: Peg, ratchet: Ratchet }
 type Latch { is_thrown: Bool = false, position: Stroke = 0 }
 
 fn Latch.following(self, stroke: Stroke) -> Latch {
+  claim match stroke {
+    0 => not result.is_thrown
+    piston.full_stroke => result.is_thrown
+    else => result.is_thrown == @is_thrown
+  }
+
+  claim if result.is_thrown {
+    result.position == min(@position + snap_speed, full_stroke)
+  } else {
+    result.position == max(@position - snap_speed, 0)
+  }
+
   is_thrown = stroke == full_stroke or (@is_thrown and stroke > 0)
   swing = if is_thrown { snap_speed } else { -snap_speed }
   Latch { is_thrown, position: (@position + swing).clamp(0, full_stroke) }
@@ -84,6 +96,12 @@ pub type Linkage {
   claim are_cylinders_of(@cylinders, @parts)
   claim are_wheels_of(@wheels, @parts)
   claim every wheel in @wheels { wheel.ratchet.is_seated(@stroke) }
+  // The latch is never caught half way over, unless the rods are within three steps of an end.
+  claim if @latch.is_thrown {
+    @latch.position >= min(6 * (full_stroke - @stroke), full_stroke)
+  } else {
+    @latch.position <= max(full_stroke - 6 * @stroke, 0)
+  }
 
 pub fn Linkage.new(parts: [Part], air: Air) -> Linkage {
   claim result.teeth() == 0
@@ -138,8 +156,15 @@ pub fn Linkage.outward_load(self, bucket_kg: Size) -> Int {
   @homeward_load() + bucket_kg * @wheels.sum(wheel => wheel.ratchet.gearing)
 }
 
+// Whether a part goes with the latch of its group, and not with the rods.
+pub spec fn is_held(part: Part, group: [Part]) -> Bool {
+  part.device is :latch or (part.device is :shade(_) and any it in group { it.device is :latch })
+}
+
 // How far this part has moved. Shades follow the rods, unless there's a latch to hold them.
 pub fn Linkage.stroke_of(self, part: Part) -> Stroke {
+  claim result == if is_held(part, @parts) { @latch.position } else { @stroke }
+
   match part.device {
     :latch => @latch.position
     :shade(_) if @parts.any(other => other.device is :latch) => @latch.position
@@ -181,6 +206,14 @@ pub fn Linkage.after_minute(self, conditions: Conditions) -> Linkage {
   // Each ratchet's lever goes with the rods.
   claim every i, wheel in @wheels {
     wheel.ratchet.turns_into(result.wheels[i].ratchet, @stroke, result.stroke)
+  }
+
+  // The latch is tripped only by the ends of the stroke, so nothing that it holds moves in between.
+  claim result.latch == @latch.following(@stroke)
+  claim if 4 <= @stroke <= full_stroke - 4 {
+    every part in @parts {
+      if is_held(part, @parts) { result.stroke_of(part) == @stroke_of(part) }
+    }
   }
 
   cylinders = @cylinders.map(cylinder => cylinder.exposed_to(conditions))

@@ -65,3 +65,13 @@ test "a latch holds the shade until the piston gets to the far end, each way" {
   expect coming_home.stroke < 24 and coming_home.shade_stroke() == 24
   expect coming_home.left_in(0).shade_stroke() == 0
 }
+
+test "a latch snaps over in the four minutes after the rod gets to an end" {
+  var latch = Latch {}, positions = List<Stroke>()
+  for stroke in [23, 24, 23, 22, 21, 20, 1, 0, 0, 1, 2, 3] {
+    latch = latch.following(stroke)
+    positions.push(latch.position)
+  }
+
+  expect positions == [0, 6, 12, 18, 24, 24, 24, 18, 12, 6, 0, 0]
+}
