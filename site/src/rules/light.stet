@@ -39,12 +39,33 @@ spec fn is_beside(sun: Sun, upper: Surface, lower: Surface) -> Bool {
   offset(sun, upper, lower) > (upper.radius + lower.radius) * 1000
 }
 
+// Whether the line from a point back to the sun passes through `upper`. Here `x` is in thousandths.
+spec fn looks_through(x: Int, depth: Int, sun: Sun, upper: Surface) -> Bool {
+  crossing = x - sun.slant * (depth - upper.depth)
+  (upper.x - upper.radius) * 1000 <= crossing <= (upper.x + upper.radius) * 1000
+}
+
+// Whether the sun can be seen from the middle of one eighth of a surface.
+spec fn sees_sun(target: Surface, eighth: Int, sun: Sun, obstacles: [Surface]) -> Bool {
+  x = 1000 * target.x + (250 * eighth - 875) * target.radius
+  looks_through(x, target.depth, sun, Surface { x: 0, depth: 0, radius: mouth_radius })
+    and every other in obstacles {
+      other.depth >= target.depth or not looks_through(x, target.depth, sun, other)
+    }
+}
+
+// A surface gets an eighth of the sun's light for each eighth of it that sees the sun.
+pub spec fn light_on(target: Surface, sun: Sun, obstacles: [Surface]) -> Int {
+  sun.light * range_list(0, 8).count(eighth => sees_sun(target, eighth, sun, obstacles)) / 8
+}
+
 pub fn reaching(target: Surface, sun: Sun, obstacles: [Surface]) -> Light {
   spec mouth = Surface { x: 0, depth: 0, radius: mouth_radius }
   spec is_clear = every other in obstacles {
     other.depth >= target.depth or is_beside(sun, other, target)
   }
 
+  claim result == light_on(target, sun, obstacles)
   claim result <= sun.light
   claim if is_wholly_under(sun, mouth, target) and is_clear { result == sun.light }
   claim if is_beside(sun, mouth, target) { result == 0 }
@@ -59,6 +80,18 @@ pub fn reaching(target: Surface, sun: Sun, obstacles: [Surface]) -> Light {
   }
 
   sun.light * lit / ray_count
+}
+
+// Another obstacle never adds light, and nor does a wider one. Their order doesn't matter, and nor
+// does anything that's level with the target or below it.
+pub proof fn shadows_never_add_light(target: Surface, sun: Sun, fewer: [Surface], more: [Surface]) {
+  require every small in fewer {
+    small.depth >= target.depth or any large in more {
+      large.x == small.x and large.depth == small.depth and large.radius >= small.radius
+    }
+  }
+
+  claim light_on(target, sun, more) <= light_on(target, sun, fewer)
 }
 
 // The depth at which something stops the ray that crosses the mouth at `x`, if anything does.

@@ -30,3 +30,12 @@ test "a point is lit just when the drawn ray gets that far" (x: i8, places: List
   is_drawn_lit = (stopping_depth(x, sun, obstacles) else 999) >= 200
   expect reaching(point, sun, obstacles) == (if is_drawn_lit { 800 } else { 0 })
 }
+
+test "a shadow's edge takes an eighth of the light as it reaches the middle of each eighth" {
+  // The bulb reaches from 40 to 80, so those middles are at 42.5, 47.5 and so on.
+  lights = [42, 43, 47, 48, 77, 78].map(edge => {
+    reaching(bulb, overhead, [Surface { x: 0, depth: 200, radius: edge }])
+  })
+
+  expect lights == [800, 700, 700, 600, 100, 0]
+}
