@@ -4,6 +4,8 @@ import ./part { Device, Kind, Part, PartId }
 import ./peg { Column, Peg, Tier, shaft_tier }
 import ./piston { Bore }
 
+part proofs/design
+
 // What a cave gives the inventor to build with.
 pub data Kit {
   pistons: Int,
@@ -123,17 +125,76 @@ pub fn Design.toggle_link(edit self, a: PartId, b: PartId) {
   if @links.has(link) { @links.retain(other => other != link) } else { @links.push(link) }
 }
 
+// Links name their parts, so they're only clear if no two parts have one name.
+pub spec fn Design.has_distinct_ids(self) -> Bool {
+  every later in 0..@parts.size {
+    every earlier in 0..later { @parts[earlier].id() != @parts[later].id() }
+  }
+}
+
+spec fn Design.joins(self, a: Part, b: Part) -> Bool {
+  @parts.has(a) and @parts.has(b) and any link in @links {
+    (link.piston, link.driven) == (a.id(), b.id()) or (link.piston, link.driven) == (b.id(), a.id())
+  }
+}
+
+spec data Chain { parts: List<Part> }
+
+spec fn Design.is_chain(self, chain: Chain, from: Part, to: Part) -> Bool {
+  chain.parts.first() == from
+    and chain.parts.last() == to
+    and every i in 1..chain.parts.size { @joins(chain.parts[i - 1], chain.parts[i]) }
+}
+
+// Whether a chain of links, of any length, leads from one part to the other.
+spec fn Design.connects(self, from: Part, to: Part) -> Bool {
+  opaque
+  any chain: Chain { @is_chain(chain, from, to) }
+}
+
+spec fn are_together(groups: [List<Part>], a: Part, b: Part) -> Bool {
+  any group in groups { group.has(a) and group.has(b) }
+}
+
+// Each part is in just one group, and the groups hold nothing else.
+pub spec fn is_partition(groups: [List<Part>], parts: [Part]) -> Bool {
+  is_permutation(groups.flat_map(group => group), parts)
+    and (every part in parts { groups.count(group => group.has(part)) == 1 })
+    and every group in groups {
+      group.size > 0 and every part in group { parts.has(part) }
+    }
+}
+
 // Sorts the parts into groups that move as one, since a chain of links joins them.
 pub fn Design.linked_groups(self) -> List<List<Part>> {
+  claim is_partition(result, @parts)
+  claim if @has_distinct_ids() {
+    every a in @parts {
+      every b in @parts { are_together(result, a, b) == @connects(a, b) }
+    }
+  }
+
   var groups: List<List<Part>> = @parts.map(part => [part])
-  for link in @links {
+  proof @start_apart(groups)
+  for at, link in @links {
+    invariant is_partition(groups, @parts)
+    invariant if @has_distinct_ids() {
+      @connects_each(groups) and holds_links(groups, @links[..at])
+    }
+
     first = groups.find_where(group => group.any(part => link.touches(part.id()))) else continue
     last = groups.find_last_where(group => group.any(part => link.touches(part.id()))) else continue
     if first == last { continue }
+    spec before = groups
     joining = groups.remove(last)
     groups[first].append(joining)
+    proof merging_keeps_the_parts(before, groups, first, last, @parts)
+    proof @merging_follows_a_link(before, groups, first, last, link)
+    proof @merging_holds_the_link(before, groups, first, last, link)
+    proof merging_parts_nothing(before, groups, first, last, @links[..at])
   }
 
+  proof @chains_stay_together(groups)
   groups
 }
 
