@@ -57,11 +57,20 @@ pub type Design { pub readonly parts: List<Part> = [], pub readonly links: List<
   claim every later in 0..@parts.size {
     every earlier in 0..later { @parts[earlier].peg != @parts[later].peg }
   }
+  // No change gives two parts one name. A saved design may have that, and is then refused by
+  // `fits`.
+  claim every method {
+    if (old self).has_distinct_ids() { @has_distinct_ids() }
+  }
 
 pub Link is Json
 pub Design is Json
 
-pub fn Design.new() -> Design { Design {} }
+pub fn Design.new() -> Design {
+  claim result.parts.is_empty() and result.links.is_empty()
+
+  Design {}
+}
 
 pub fn Design.part(self, id: PartId) -> Part? { @parts.first_where(part => part.id() == id) }
 
@@ -77,6 +86,9 @@ pub fn Design.are_linked(self, a: PartId, b: PartId) -> Bool {
 
 pub fn Design.place(edit self, device: Device, peg: Peg, kit: Kit) -> PartId {
   claim if fails { identical(self, old self) }
+  claim if succeeds {
+    @parts == old @parts + [Part { number: result.number, peg, device }] and @links == old @links
+  }
 
   kind = device.kind()
   if @spares(kind, kit) <= 0 or not kit.stocks(device) { fail Refusal.none_left }
@@ -95,6 +107,7 @@ fn Design.position(self, id: PartId) -> Size {
 
 pub fn Design.move(edit self, id: PartId, peg: Peg, kit: Kit) {
   claim if fails { identical(self, old self) }
+  claim @links == old @links
 
   at = @position(id)
   if @parts[at].peg == peg { return }
@@ -105,12 +118,24 @@ pub fn Design.move(edit self, id: PartId, peg: Peg, kit: Kit) {
 
 // Changes the settings of the part that has this number, and the same kind as `device`.
 pub fn Design.adjust(edit self, number: Int, device: Device, kit: Kit) {
+  claim if fails { identical(self, old self) }
+  claim @links == old @links
+
   if not kit.stocks(device) { fail Refusal.none_left }
   at = @position(PartId { kind: device.kind(), number })
   @parts[at].device = device
 }
 
 pub fn Design.remove(edit self, id: PartId) {
+  claim if fails { identical(self, old self) }
+
+  // Its links go with it, so a new part that takes its name doesn't take those too.
+  claim if succeeds {
+    every link: Link {
+      @links.has(link) == (old @links.has(link) and link.piston != id and link.driven != id)
+    }
+  }
+
   at = @position(id)
   _ = @parts.remove(at)
   @links.retain(link => not link.touches(id))
@@ -119,6 +144,11 @@ pub fn Design.remove(edit self, id: PartId) {
 // Joins two parts, or parts them if they're joined already.
 pub fn Design.toggle_link(edit self, a: PartId, b: PartId) {
   claim if fails { identical(self, old self) }
+  claim @parts == old @parts
+  claim if succeeds { @are_linked(a, b) != old @are_linked(a, b) }
+  claim every link: Link {
+    (link.touches(a) and link.touches(b)) or @links.has(link) == old @links.has(link)
+  }
 
   if @part(a) is none or @part(b) is none { fail Refusal.missing }
   link = link_between(a, b) else fail Refusal.no_piston
@@ -200,6 +230,8 @@ pub fn Design.linked_groups(self) -> List<List<Part>> {
 
 // Whether this could have been built from the kit. A saved design may have been edited by hand.
 pub fn Design.fits(self, kit: Kit) -> Bool {
+  claim if result { @has_distinct_ids() }
+
   Kind.all.all(kind => @spares(kind, kit) >= 0)
     and @parts.all(part => @is_sound_part(part, kit))
     and @links.all(link => @is_sound_link(link))
@@ -224,6 +256,8 @@ pub type Placement = (Device, Column, Tier)
 
 // Builds a design in which each piston is linked to every other kind of part in its group.
 pub fn assemble(groups: [List<Placement>], kit: Kit) -> Design {
+  claim if succeeds { result.has_distinct_ids() }
+
   var design = Design()
   for group in groups {
     var ids = List<PartId>()
