@@ -1,8 +1,9 @@
 // A machine at work in its cave, a minute at a time.
 import ./calendar { Minute, week_minutes }
-import ./design { Design }
+import ./design { Design, is_partition }
 import ./light { Surface }
 import ./linkage { Conditions, Linkage }
+import ./part { Part }
 import ./peg { floor_depth }
 import ./piston { Air }
 import ./sky
@@ -32,19 +33,38 @@ pub type Engine {
   // The bucket's height always matches the teeth gained.
   claim @height_cm == tooth_cm * @linkages.sum(linkage => linkage.teeth())
 
+pub spec fn Engine.groups(self) -> [List<Part>] { @linkages.map(linkage => linkage.parts) }
+
 pub fn Engine.new(design: Design, site: Site) -> Engine {
   claim result.height_cm == 0
+  claim result.minute == 0
+  claim every linkage in result.linkages { linkage.is_at_rest(site.air) }
+
+  // It's the machine that was designed, with each part in just one linkage.
+  claim result.groups() == design.linked_groups()
+  claim is_partition(result.groups(), design.parts)
 
   Engine { linkages: design.linked_groups().map(group => Linkage(group, site.air)) }
 }
 
-pub fn Engine.teeth(self) -> Int { @linkages.sum(linkage => linkage.teeth()) }
+pub fn Engine.teeth(self) -> Int {
+  claim result == @linkages.sum(linkage => linkage.exact_teeth())
+
+  @linkages.sum(linkage => linkage.teeth())
+}
 
 // Everything that casts a shadow: the bucket, and each part as it now stands.
 pub fn Engine.obstacles(self, site: Site) -> List<Surface> {
   claim result.has(site.bucket_at(@height_cm))
   claim every linkage in @linkages {
     every part in linkage.parts { result.has(part.surface(linkage.stroke_of(part))) }
+  }
+
+  // Nothing else casts one.
+  claim every surface in result {
+    surface == site.bucket_at(@height_cm) or any linkage in @linkages {
+      any part in linkage.parts { surface == part.surface(linkage.stroke_of(part)) }
+    }
   }
 
   var surfaces: List<Surface> = [site.bucket_at(@height_cm)]
@@ -67,6 +87,7 @@ fn Engine.next_conditions(self, site: Site) -> Conditions {
 pub fn Engine.after_minute(self, site: Site) -> Engine {
   require @minute < week_minutes
   claim result.linkages == @linkages.map(linkage => linkage.after_minute(@next_conditions(site)))
+  claim result.minute == @minute + 1 and result.groups() == @groups()
 
   // The bucket never sinks.
   claim result.height_cm >= @height_cm

@@ -66,7 +66,7 @@ fn Latch.following(self, stroke: Stroke) -> Latch {
   Latch { is_thrown, position: (@position + swing).clamp(0, full_stroke) }
 }
 
-spec fn of_kind(parts: [Part], kind: Kind) -> [Part] {
+pub spec fn of_kind(parts: [Part], kind: Kind) -> [Part] {
   parts.filter(part => part.device.kind() == kind)
 }
 
@@ -103,12 +103,17 @@ pub type Linkage {
     @latch.position <= max(full_stroke - 6 * @stroke, 0)
   }
 
+pub spec fn Linkage.is_at_rest(self, air: Air) -> Bool {
+  @stroke == 0
+    and @latch.position == 0
+    and (every cylinder in @cylinders { cylinder.temperature == air and cylinder.light == 0 })
+    and every wheel in @wheels { wheel.ratchet.teeth == 0 }
+}
+
 pub fn Linkage.new(parts: [Part], air: Air) -> Linkage {
   claim result.teeth() == 0
   claim result.parts == parts
-  claim every part: Part { result.stroke_of(part) == 0 }
-  claim every cylinder in result.cylinders { cylinder.temperature == air and cylinder.light == 0 }
-  claim every wheel in result.wheels { wheel.ratchet.teeth == 0 }
+  claim result.is_at_rest(air)
 
   var cylinders = List<Cylinder>(), wheels = List<Wheel>()
   for part in parts {
@@ -127,7 +132,14 @@ pub fn Linkage.new(parts: [Part], air: Air) -> Linkage {
   Linkage { parts, cylinders, wheels }
 }
 
-pub fn Linkage.teeth(self) -> Int { @wheels.sum(wheel => wheel.ratchet.teeth) }
+// The ratchets' teeth as a proof adds them up, with no limit.
+pub spec fn Linkage.exact_teeth(self) -> Int { @wheels.sum(wheel => wheel.ratchet.teeth) }
+
+pub fn Linkage.teeth(self) -> Int {
+  claim result == @exact_teeth()
+
+  @wheels.sum(wheel => wheel.ratchet.teeth)
+}
 
 // What the pistons can push through a whole stroke, if they're all molten at once.
 pub fn Linkage.strength(self) -> Int { @cylinders.sum(it => it.piston.strength()) }

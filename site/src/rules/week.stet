@@ -1,11 +1,15 @@
 // The record of a week's run. It's worked out at once, so that it can be watched from any moment.
 import ./calendar { Minute, week_minutes }
-import ./design { Design }
+import ./design { Design, is_partition }
 import ./engine { Engine, Site, tooth_cm }
+import ./laws
 import ./light { Surface }
-import ./part { Part }
+import ./linkage { Linkage, of_kind }
+import ./part { Kind, Part }
 import ./piston { Stroke, Temperature }
 import ./sky { Light }
+
+part proofs/week
 
 // The state of one part. Only a piston has a temperature and light, and only a ratchet has teeth.
 pub data Reading {
@@ -18,7 +22,39 @@ pub data Reading {
 // One minute of the week. Its readings are in the same order as the design's parts.
 pub data Frame { teeth: Int, height_cm: Int, readings: List<Reading> }
 
+pub spec fn Frame.reading_of(self, part: Part, parts: [Part]) -> Reading {
+  at = parts.find(part) else return Reading {}
+  @readings.get(at) else Reading {}
+}
+
+// The state that a linkage has for one of its parts.
+spec fn state_in(linkage: Linkage, part: Part) -> Reading {
+  cylinder = linkage.cylinders.first_where(it => it.peg == part.peg)
+  wheel = linkage.wheels.first_where(it => it.peg == part.peg)
+  Reading {
+    stroke: linkage.stroke_of(part),
+    temperature: if part.device is :piston(_) { cylinder?.temperature else 0 } else { 0 },
+    light: if part.device is :piston(_) { cylinder?.light else 0 } else { 0 },
+    teeth: if part.device is :ratchet(_) { wheel?.ratchet.teeth else 0 } else { 0 },
+  }
+}
+
+// Every figure in the frame is the engine's own.
+spec fn Frame.shows(self, engine: Engine, parts: [Part]) -> Bool {
+  @height_cm == engine.height_cm == tooth_cm * @teeth
+    and @teeth == engine.linkages.sum(linkage => linkage.exact_teeth())
+    and @readings.size == parts.size
+    and is_partition(engine.groups(), parts)
+    and every linkage in engine.linkages {
+      every part in linkage.parts { @reading_of(part, parts) == state_in(linkage, part) }
+    }
+}
+
 fn read_part(engine: Engine, part: Part) -> Reading {
+  claim any linkage in engine.linkages {
+    linkage.parts.has(part) and result == state_in(linkage, part)
+  }
+
   linkage = engine.linkages.first_where(it => it.parts.has(part)) else panic("the part is missing")
   stroke = linkage.stroke_of(part)
   match part.device {
@@ -35,6 +71,10 @@ fn read_part(engine: Engine, part: Part) -> Reading {
 }
 
 fn read_frame(engine: Engine, parts: [Part]) -> Frame {
+  proved require is_partition(engine.groups(), parts)
+  claim result.shows(engine, parts)
+
+  proof design.groups_are_apart(engine.groups(), parts)
   readings = parts.map(part => read_part(engine, part))
   Frame { teeth: engine.teeth(), height_cm: engine.height_cm, readings }
 }
@@ -56,6 +96,7 @@ pub type Week {
   pub readonly site: Site,
   pub readonly frames: List<Frame>,
 }
+  claim every frame in @frames { laws.height_matches_teeth(frame, @design.parts) }
 
 pub fn Week.new(design: Design, site: Site) -> Week {
   claim every frame in result.frames { frame.height_cm == tooth_cm * frame.teeth }
@@ -65,9 +106,14 @@ pub fn Week.new(design: Design, site: Site) -> Week {
 
   var engine = Engine(design, site)
   var frames: List<Frame> = [read_frame(engine, design.parts)]
+  proof teeth_add_up(frames[0], engine, design)
   while engine.minute < week_minutes and engine.height_cm < site.depth_cm {
+    invariant frames.size == engine.minute + 1 and frames[engine.minute].shows(engine, design.parts)
+    invariant every frame in frames { laws.height_matches_teeth(frame, design.parts) }
+
     engine = engine.after_minute(site)
     frames.push(read_frame(engine, design.parts))
+    proof teeth_add_up(frames[engine.minute], engine, design)
   }
 
   Week { design, site, frames }
