@@ -21,8 +21,15 @@ pub data Site { depth_cm: Depth, bucket_kg: Size, air: Air, cloudy_days: List<In
 
 // The bucket's rim. It starts with its base on the floor, and ends with that just above the mouth.
 pub fn Site.bucket_at(self, height_cm: Int) -> Surface {
+  claim result == @exact_bucket_at(height_cm)
+
   risen = (floor_depth + 4) * height_cm / @depth_cm
   Surface { x: 0, depth: floor_depth - bucket_height - risen, radius: bucket_radius }
+}
+
+// The same for proofs, which need an answer even for a height that would overflow.
+pub spec fn Site.exact_bucket_at(self, height_cm: Int) -> Surface {
+  Surface { x: 0, depth: Int.of(300 - 344 * height_cm / @depth_cm) else 0, radius: 20 }
 }
 
 pub type Engine {
@@ -55,14 +62,14 @@ pub fn Engine.teeth(self) -> Int {
 
 // Everything that casts a shadow: the bucket, and each part as it now stands.
 pub fn Engine.obstacles(self, site: Site) -> List<Surface> {
-  claim result.has(site.bucket_at(@height_cm))
+  claim result.has(site.exact_bucket_at(@height_cm))
   claim every linkage in @linkages {
     every part in linkage.parts { result.has(part.surface(linkage.stroke_of(part))) }
   }
 
   // Nothing else casts one.
   claim every surface in result {
-    surface == site.bucket_at(@height_cm) or any linkage in @linkages {
+    surface == site.exact_bucket_at(@height_cm) or any linkage in @linkages {
       any part in linkage.parts { surface == part.surface(linkage.stroke_of(part)) }
     }
   }
@@ -75,7 +82,7 @@ pub fn Engine.obstacles(self, site: Site) -> List<Surface> {
   surfaces
 }
 
-fn Engine.next_conditions(self, site: Site) -> Conditions {
+pub fn Engine.next_conditions(self, site: Site) -> Conditions {
   Conditions {
     sun: sky.sun_at(@minute + 1, site.cloudy_days),
     obstacles: @obstacles(site),
@@ -84,10 +91,21 @@ fn Engine.next_conditions(self, site: Site) -> Conditions {
   }
 }
 
+// Whether `next` is a minute later, with each linkage moved on under the same conditions.
+pub spec fn Engine.turns_into(self, next: Engine, site: Site) -> Bool {
+  next.minute == @minute + 1
+    and next.groups() == @groups()
+    and @next_conditions(site) returns _
+    and every i, linkage in @linkages {
+      linkage.after_minute(@next_conditions(site)) returns _
+        and next.linkages[i] == linkage.after_minute(@next_conditions(site))
+    }
+}
+
 pub fn Engine.after_minute(self, site: Site) -> Engine {
   require @minute < week_minutes
   claim result.linkages == @linkages.map(linkage => linkage.after_minute(@next_conditions(site)))
-  claim result.minute == @minute + 1 and result.groups() == @groups()
+  claim @turns_into(result, site)
 
   // The bucket never sinks.
   claim result.height_cm >= @height_cm

@@ -24,9 +24,14 @@ pub fn cloud_cover(minute: Minute, cloudy_days: [Int]) -> Int {
 }
 
 // Like a real sunbeam, this one hurries at each end of the day, and lingers around noon.
-fn slant(from_noon: Int) -> Int { (5 * from_noon + 3 * from_noon.pow(3) / (noon * noon)) / 2 }
+fn slant(from_noon: Int) -> Int {
+  require -noon <= from_noon <= noon
+
+  (5 * from_noon + 3 * from_noon.pow(3) / (noon * noon)) / 2
+}
 
 pub fn sun_at(minute: Minute, cloudy_days: [Int]) -> Sun {
+  claim never panics
   claim if calendar.is_night(minute) { result.light == 0 }
   claim (result.light > 0) == (0 < minute % day_minutes < daylight_minutes)
 

@@ -3,11 +3,11 @@ import ./calendar { Minute, week_minutes }
 import ./design { Design, is_partition }
 import ./engine { Engine, Site, tooth_cm }
 import ./laws
-import ./light { Surface }
-import ./linkage { Linkage, of_kind }
+import ./light { Surface, light_on }
+import ./linkage { Conditions, Linkage, of_kind }
 import ./part { Kind, Part }
 import ./piston { Stroke, Temperature }
-import ./sky { Light }
+import ./sky { Light, Sun }
 
 part proofs/week
 
@@ -81,10 +81,15 @@ fn read_frame(engine: Engine, parts: [Part]) -> Frame {
 
 // The machine as it stands before the first dawn.
 pub fn at_rest(design: Design, site: Site) -> Frame {
+  claim laws.is_at_rest(result, design.parts, site)
+
   read_frame(Engine(design, site), design.parts)
 }
 
 pub fn Frame.obstacles(self, parts: [Part], site: Site) -> List<Surface> {
+  // The beam is drawn past the same things that shade the pistons.
+  claim if parts.all_distinct(part => part.peg) { result == laws.shadows(self, parts, site) }
+
   var surfaces: List<Surface> = [site.bucket_at(@height_cm)]
   for i, part in parts { surfaces.push(part.surface(@readings[i].stroke)) }
   surfaces
@@ -97,6 +102,11 @@ pub type Week {
   pub readonly frames: List<Frame>,
 }
   claim every frame in @frames { laws.height_matches_teeth(frame, @design.parts) }
+  claim 1 <= @frames.size <= week_minutes + 1
+  claim laws.is_at_rest(@frames[0], @design.parts, @site)
+  claim every minute in 1..@frames.size {
+    laws.light_warms_pistons(@frames[minute - 1], @frames[minute], minute, @design.parts, @site)
+  }
 
 pub fn Week.new(design: Design, site: Site) -> Week {
   claim every frame in result.frames { frame.height_cm == tooth_cm * frame.teeth }
@@ -110,10 +120,17 @@ pub fn Week.new(design: Design, site: Site) -> Week {
   while engine.minute < week_minutes and engine.height_cm < site.depth_cm {
     invariant frames.size == engine.minute + 1 and frames[engine.minute].shows(engine, design.parts)
     invariant every frame in frames { laws.height_matches_teeth(frame, design.parts) }
+    invariant laws.is_at_rest(frames[0], design.parts, site)
+    invariant every minute in 1..frames.size {
+      laws.light_warms_pistons(frames[minute - 1], frames[minute], minute, design.parts, site)
+    }
 
+    spec before = Snapshot { engine, frame: frames[engine.minute] }
     engine = engine.after_minute(site)
     frames.push(read_frame(engine, design.parts))
+    spec now = Snapshot { engine, frame: frames[engine.minute] }
     proof teeth_add_up(frames[engine.minute], engine, design)
+    proof warming_is_shown(before, now, design, site)
   }
 
   Week { design, site, frames }

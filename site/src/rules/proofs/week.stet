@@ -87,3 +87,88 @@ proof fn teeth_add_up(frame: Frame, engine: Engine, built: Design) {
     reading => reading.teeth,
   )
 }
+
+spec data Snapshot { engine: Engine, frame: Frame }
+
+// The frames show an engine at the start of a minute, and at its end.
+spec fn is_minute(before: Snapshot, now: Snapshot, built: Design, site: Site) -> Bool {
+  before.frame.shows(before.engine, built.parts)
+    and now.frame.shows(now.engine, built.parts)
+    and before.engine.turns_into(now.engine, site)
+}
+
+proof fn parts_are_in_linkages(engine: Engine, parts: [Part]) {
+  require is_partition(engine.groups(), parts)
+  claim every part in parts {
+    any linkage in engine.linkages { linkage.parts.has(part) }
+  }
+
+  claim every linkage in engine.linkages {
+    every part in linkage.parts { parts.has(part) }
+  }
+
+  prove every i, linkage in engine.linkages { linkage.parts == engine.groups()[i] }
+}
+
+// The engine lists its obstacles by linkage, and the frame in the design's order.
+proof fn shadows_are_shown(
+  frame: Frame,
+  engine: Engine,
+  parts: [Part],
+  site: Site,
+  target: Surface,
+  sun: Sun,
+) {
+  require frame.shows(engine, parts), engine.obstacles(site) returns _
+  claim light_on(target, sun, engine.obstacles(site))
+    == light_on(target, sun, laws.shadows(frame, parts, site))
+
+  parts_are_in_linkages(engine, parts)
+  (listed, shown) = (engine.obstacles(site), laws.shadows(frame, parts, site))
+  prove every i, part in parts {
+    shown[i + 1] == part.surface(frame.reading_of(part, parts).stroke)
+  }
+
+  prove every surface in listed { shown.has(surface) }
+  prove every surface in shown { listed.has(surface) }
+  light.shadows_never_add_light(target, sun, listed, shown)
+  light.shadows_never_add_light(target, sun, shown, listed)
+}
+
+proof fn warming_is_shown(before: Snapshot, now: Snapshot, built: Design, site: Site) {
+  require is_minute(before, now, built, site)
+  claim laws.light_warms_pistons(before.frame, now.frame, now.engine.minute, built.parts, site)
+
+  (parts, conditions) = (built.parts, before.engine.next_conditions(site))
+  pegs_stay_distinct(before.engine, built)
+  parts_are_in_linkages(before.engine, parts)
+  prove conditions.sun == sky.sun_at(now.engine.minute, site.cloudy_days)
+  prove every i, linkage in before.engine.linkages {
+    every part in linkage.parts {
+      (was, reading) = (before.frame.reading_of(part, parts), now.frame.reading_of(part, parts))
+      if part.device is :piston(piston) {
+        reading.light
+            == light_on(part.surface(0), conditions.sun, laws.shadows(before.frame, parts, site))
+          and reading.temperature == piston.warmed(was.temperature, reading.light, site.air)
+      }
+    }
+  } by {
+    piston_is_exposed(linkage, now.engine.linkages[i], conditions, part)
+    shadows_are_shown(before.frame, before.engine, parts, site, part.surface(0), conditions.sun)
+  }
+}
+
+proof fn piston_is_exposed(before: Linkage, now: Linkage, conditions: Conditions, part: Part) {
+  require before.after_minute(conditions) returns _, now == before.after_minute(conditions)
+  require before.parts.all_distinct(it => it.peg), before.parts.has(part)
+  claim if part.device is :piston(piston) {
+    (was, reading) = (state_in(before, part), state_in(now, part))
+    reading.light == light_on(part.surface(0), conditions.sun, conditions.obstacles)
+      and reading.temperature == piston.warmed(was.temperature, reading.light, conditions.air)
+  }
+
+  states_are_found(before)
+  states_are_found(now)
+  at = of_kind(before.parts, :piston).find(part) else return
+  prove now.cylinders[at] == before.cylinders[at].exposed_to(conditions)
+}
