@@ -163,6 +163,7 @@ pub spec fn burden(part: Part, bucket_kg: Int) -> Int {
 // On the way out, each ratchet bears the bucket.
 pub fn Linkage.outward_load(self, bucket_kg: Size) -> Int {
   claim result == @parts.sum(part => burden(part, bucket_kg))
+  claim every wheel in @wheels { result > bucket_kg * wheel.ratchet.gearing }
 
   proof wheels_bear_the_burden(@wheels, @parts, bucket_kg)
   @homeward_load() + bucket_kg * @wheels.sum(wheel => wheel.ratchet.gearing)
@@ -185,7 +186,7 @@ pub fn Linkage.stroke_of(self, part: Part) -> Stroke {
 }
 
 pub fn Linkage.after_minute(self, conditions: Conditions) -> Linkage {
-  spec push = thrust(result.cylinders, @stroke)
+  spec push = result.cylinders.sum(it => it.piston.thrust(it.temperature, @stroke))
   claim result.parts == @parts
   claim result.cylinders == @cylinders.map(cylinder => cylinder.exposed_to(conditions))
 

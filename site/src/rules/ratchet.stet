@@ -52,6 +52,13 @@ pub fn Ratchet.drawn_back_to(self, stroke: Stroke) -> Ratchet {
   Ratchet { ..self, seat: @seat - 1 }
 }
 
+// A tooth is gained only as the lever goes out past the edge of one.
+pub proof fn gains_only_at_an_edge(ratchet: Ratchet, next: Ratchet, from: Stroke, to: Stroke) {
+  require ratchet.is_seated(from), ratchet.turns_into(next, from, to)
+  claim next.teeth == ratchet.teeth
+    or to * ratchet.gearing / full_stroke > from * ratchet.gearing / full_stroke
+}
+
 // Whether these are a lever's positions, one after another, and its ratchet at each of them.
 spec fn is_history(strokes: [Stroke], ratchets: [Ratchet]) -> Bool {
   strokes.size == ratchets.size > 0

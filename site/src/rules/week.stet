@@ -2,7 +2,7 @@
 import ./calendar { Minute, week_minutes }
 import ./design { Design, is_partition }
 import ./engine { Engine, Site, tooth_cm }
-import ./laws
+import ./laws { thrust_of }
 import ./light { Surface, light_on }
 import ./linkage { Conditions, Linkage, of_kind }
 import ./part { Kind, Part }
@@ -101,14 +101,13 @@ pub type Week {
   pub readonly site: Site,
   pub readonly frames: List<Frame>,
 }
-  claim every frame in @frames { laws.height_matches_teeth(frame, @design.parts) }
   claim 1 <= @frames.size <= week_minutes + 1
-  claim laws.is_at_rest(@frames[0], @design.parts, @site)
-  claim every minute in 1..@frames.size {
-    laws.light_warms_pistons(@frames[minute - 1], @frames[minute], minute, @design.parts, @site)
-  }
+  claim every frame in @frames[..@frames.size - 1] { frame.height_cm < @site.depth_cm }
+  claim @frames.size == week_minutes + 1 or @frames[@frames.size - 1].height_cm >= @site.depth_cm
+  claim laws.are_kept(@frames, @design.parts, @design.linked_groups(), @site)
 
 pub fn Week.new(design: Design, site: Site) -> Week {
+  claim result.design == design and result.site == site
   claim every frame in result.frames { frame.height_cm == tooth_cm * frame.teeth }
   claim every i in 1..result.frames.size {
     result.frames[i - 1].height_cm <= result.frames[i].height_cm
@@ -116,21 +115,22 @@ pub fn Week.new(design: Design, site: Site) -> Week {
 
   var engine = Engine(design, site)
   var frames: List<Frame> = [read_frame(engine, design.parts)]
+  spec groups = engine.groups()
   proof teeth_add_up(frames[0], engine, design)
   while engine.minute < week_minutes and engine.height_cm < site.depth_cm {
     invariant frames.size == engine.minute + 1 and frames[engine.minute].shows(engine, design.parts)
-    invariant every frame in frames { laws.height_matches_teeth(frame, design.parts) }
-    invariant laws.is_at_rest(frames[0], design.parts, site)
-    invariant every minute in 1..frames.size {
-      laws.light_warms_pistons(frames[minute - 1], frames[minute], minute, design.parts, site)
-    }
+    invariant engine.groups() == groups and laws.are_kept(frames, design.parts, groups, site)
 
     spec before = Snapshot { engine, frame: frames[engine.minute] }
     engine = engine.after_minute(site)
     frames.push(read_frame(engine, design.parts))
-    spec now = Snapshot { engine, frame: frames[engine.minute] }
-    proof teeth_add_up(frames[engine.minute], engine, design)
-    proof warming_is_shown(before, now, design, site)
+    proof a_minute_keeps_the_laws(
+      frames,
+      before,
+      Snapshot { engine, frame: frames[engine.minute] },
+      design,
+      site,
+    )
   }
 
   Week { design, site, frames }

@@ -1,5 +1,7 @@
 part of week
 
+import ../ratchet
+
 // A part's state is that of its own cylinder or wheel, since no other is on its peg.
 proof fn states_are_found(linkage: Linkage) {
   require linkage.parts.all_distinct(part => part.peg)
@@ -171,4 +173,106 @@ proof fn piston_is_exposed(before: Linkage, now: Linkage, conditions: Conditions
   states_are_found(now)
   at = of_kind(before.parts, :piston).find(part) else return
   prove now.cylinders[at] == before.cylinders[at].exposed_to(conditions)
+}
+
+proof fn linkage_moves(before: Linkage, now: Linkage, conditions: Conditions) {
+  require before.after_minute(conditions) returns _, now == before.after_minute(conditions)
+  require before.parts.all_distinct(it => it.peg)
+
+  spec push = now.parts.sum(it => thrust_of(it, state_in(now, it).temperature, before.stroke))
+  claim now.stroke
+    == before.stroke + laws.step_for(now.parts, before.stroke, push, conditions.bucket_kg)
+
+  states_are_found(now)
+  only_one_kind_counts(
+    now.parts,
+    :piston,
+    it => thrust_of(it, state_in(now, it).temperature, before.stroke),
+  )
+  sums_agree(
+    of_kind(now.parts, :piston),
+    it => thrust_of(it, state_in(now, it).temperature, before.stroke),
+    now.cylinders,
+    it => it.piston.thrust(it.temperature, before.stroke),
+  )
+}
+
+proof fn moving_is_shown(before: Snapshot, now: Snapshot, built: Design, site: Site, at: Int) {
+  require is_minute(before, now, built, site), 0 <= at < now.engine.linkages.size
+  claim laws.thrust_moves_group(before.frame, now.frame, now.engine.groups()[at], built.parts, site)
+
+  (was, moved) = (before.engine.linkages[at], now.engine.linkages[at])
+  pegs_stay_distinct(before.engine, built)
+  linkage_moves(was, moved, before.engine.next_conditions(site))
+  prove now.engine.groups()[at] == moved.parts == was.parts
+  prove every part in moved.parts {
+    before.frame.reading_of(part, built.parts) == state_in(was, part)
+  }
+
+  prove every part in moved.parts {
+    now.frame.reading_of(part, built.parts) == state_in(moved, part)
+  }
+
+  sum_same(
+    moved.parts,
+    it => thrust_of(it, state_in(moved, it).temperature, was.stroke),
+    it => thrust_of(it, now.frame.reading_of(it, built.parts).temperature, was.stroke),
+  )
+}
+
+proof fn wheel_holds(before: Linkage, now: Linkage, conditions: Conditions, part: Part) {
+  require before.after_minute(conditions) returns _, now == before.after_minute(conditions)
+  require before.parts.all_distinct(it => it.peg), before.parts.has(part)
+  claim laws.holds(part, state_in(before, part), state_in(now, part))
+
+  states_are_found(before)
+  states_are_found(now)
+  at = of_kind(before.parts, :ratchet).find(part) else return
+  ratchet.gains_only_at_an_edge(
+    before.wheels[at].ratchet,
+    now.wheels[at].ratchet,
+    before.stroke,
+    now.stroke,
+  )
+}
+
+proof fn gains_are_shown(before: Snapshot, now: Snapshot, built: Design, site: Site) {
+  require is_minute(before, now, built, site)
+  claim laws.ratchets_hold(before.frame, now.frame, built.parts)
+
+  parts = built.parts
+  pegs_stay_distinct(before.engine, built)
+  parts_are_in_linkages(before.engine, parts)
+  prove every i, linkage in before.engine.linkages {
+    every part in linkage.parts {
+      laws.holds(part, before.frame.reading_of(part, parts), now.frame.reading_of(part, parts))
+    }
+  } by {
+    wheel_holds(linkage, now.engine.linkages[i], before.engine.next_conditions(site), part)
+  }
+}
+
+proof fn a_minute_keeps_the_laws(
+  frames: [Frame],
+  before: Snapshot,
+  now: Snapshot,
+  built: Design,
+  site: Site,
+) {
+  spec minute = now.engine.minute
+
+  require is_minute(before, now, built, site), frames.size == minute + 1
+  require frames[minute - 1] == before.frame, frames[minute] == now.frame
+  require laws.are_kept(frames[..minute], built.parts, now.engine.groups(), site)
+
+  claim laws.are_kept(frames, built.parts, now.engine.groups(), site)
+
+  teeth_add_up(now.frame, now.engine, built)
+  warming_is_shown(before, now, built, site)
+  gains_are_shown(before, now, built, site)
+  prove every at, group in now.engine.groups() {
+    laws.thrust_moves_group(before.frame, now.frame, group, built.parts, site)
+  } by {
+    moving_is_shown(before, now, built, site, at)
+  }
 }
