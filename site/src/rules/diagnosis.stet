@@ -1,7 +1,8 @@
 // Reads a week's record, and says how each piston did on each day.
 import ./calendar { Minute, day_minutes }
-import ./light
-import ./piston { Piston, full_stroke }
+import ./light { light_on }
+import ./part { Part }
+import ./piston { Piston, Wax, degree, full_stroke }
 import ./sky { Light }
 import ./week { Reading, Week }
 
@@ -26,9 +27,30 @@ pub fn open_light(week: Week, index: Size, minute: Minute, cloudy_days: [Int]) -
   light.reaching(week.design.parts[index].surface(0), sky.sun_at(minute, cloudy_days), [])
 }
 
+// Whether the rod has been home before this minute, and not all the way out since.
+spec fn has_come_home(readings: [Reading], minute: Int) -> Bool {
+  any home in 0..minute {
+    readings.get(home)?.stroke == 0
+      and every later in home..minute { readings.get(later)?.stroke != full_stroke }
+  }
+}
+
+spec fn strokes_in(readings: [Reading]) -> Int {
+  range_list(0, readings.size).count(minute => ends_stroke(readings, minute))
+}
+
+spec fn ends_stroke(readings: [Reading], minute: Int) -> Bool {
+  readings.get(minute)?.stroke == full_stroke and has_come_home(readings, minute)
+}
+
 fn count_strokes(readings: [Reading]) -> Int {
+  claim result == strokes_in(readings)
+
   var strokes = 0, has_been_home = false
-  for reading in readings {
+  for at, reading in readings {
+    invariant has_been_home == has_come_home(readings, at)
+    invariant strokes == range_list(0, at).count(minute => ends_stroke(readings, minute))
+
     if reading.stroke == 0 { has_been_home = true }
     if reading.stroke == full_stroke and has_been_home {
       strokes += 1
@@ -73,7 +95,30 @@ fn Day.never_cooled(self) -> Bool {
   dawn.stroke > 0 and @piston.percent_molten(dawn.temperature) > 0
 }
 
+// The README's table of marks.
+spec fn is_due(mark: Trouble, wax: Wax, readings: [Reading], offered: [Light]) -> Bool {
+  opaque
+  fired = any reading in readings { reading.stroke == full_stroke }
+  melted = any reading in readings { reading.temperature >= wax.molten_at * degree }
+  match mark {
+    :late => fired and any lit_at, strength in offered {
+      strength > 0 and every minute, reading in readings {
+        minute > lit_at + 2 * 60
+          or (reading.stroke < full_stroke and reading.temperature < wax.molten_at * degree)
+      }
+    }
+    :never_cooled => readings.last() is some(dawn)
+      and dawn.stroke > 0
+      and 100 * dawn.temperature >= (99 * wax.softens_at + wax.molten_at) * degree
+    :shaded => 100 * (offered.sum() - readings.sum(it => it.light)) > 30 * offered.sum()
+    :stalled => not fired and melted
+    :too_cool => not fired and not melted
+  }
+}
+
 fn Day.had(self, trouble: Trouble) -> Bool {
+  claim result == is_due(trouble, @piston.wax, @readings, @offered)
+
   match trouble {
     :late => @fired_late()
     :never_cooled => @never_cooled()
@@ -90,9 +135,43 @@ spec fn got_out(week: Week, index: Size, day: Int) -> Bool {
   }
 }
 
+// A day's minutes include both its dawns, as far as the record goes.
+spec fn minutes_of(week: Week, day: Int) -> [Int] {
+  range_list(day * day_minutes, min((day + 1) * day_minutes + 1, week.frames.size))
+}
+
+spec fn readings_on(week: Week, index: Size, day: Int) -> [Reading] {
+  minutes_of(week, day).map(minute => week.frames.get(minute)?.readings.get(index) else Reading {})
+}
+
+spec fn offered_on(week: Week, part: Part, day: Int) -> [Light] {
+  minutes_of(week, day).map(minute => {
+    light_on(part.surface(0), sky.sun_at(Minute.of(minute) else 0, week.site.cloudy_days), [])
+  })
+}
+
+// The report has the day's strokes, and if the day was whole, each mark that's due and no other.
+spec fn is_report_on(report: DayReport, week: Week, index: Size, day: Int) -> Bool {
+  opaque
+  part = week.design.parts.get(index) else return false
+  :piston(piston) = part.device else return false
+  (readings, offered) = (readings_on(week, index, day), offered_on(week, part, day))
+  report.strokes == strokes_in(readings) and every mark: Trouble {
+    report.troubles.has(mark)
+      == (readings.size > day_minutes and is_due(mark, piston.wax, readings, offered))
+  }
+}
+
 // Reports on the part at `index`, for each day that was begun. A day that was cut short by the
 // bucket coming out has no troubles, since the piston may not have had its turn.
 pub fn daily_reports(week: Week, index: Size) -> List<DayReport> {
+  // No day is left out, and each has the right report.
+  claim if week.design.parts.get(index)?.device is some(:piston(_)) {
+    result.size == (week.frames.size - 1).ceil_div(day_minutes)
+  }
+
+  claim every day, report in result { is_report_on(report, week, index, day) }
+
   // No mark contradicts what the rod did that day.
   claim every day, report in result {
     if got_out(week, index, day) {
@@ -105,6 +184,9 @@ pub fn daily_reports(week: Week, index: Size) -> List<DayReport> {
   :piston(piston) = week.design.parts[index].device else return []
   var reports = List<DayReport>()
   for dawn in 0..week.last_minute() by day_minutes {
+    invariant dawn == reports.size * day_minutes
+    invariant every at, report in reports { is_report_on(report, week, index, at) }
+
     length = min(day_minutes, week.last_minute() - dawn)
     day = Day {
       piston,
@@ -115,6 +197,8 @@ pub fn daily_reports(week: Week, index: Size) -> List<DayReport> {
       ),
     }
 
+    prove day.readings == readings_on(week, index, reports.size)
+    prove day.offered == offered_on(week, week.design.parts[index], reports.size)
     troubles = Trouble.all.filter(trouble => length == day_minutes and day.had(trouble))
     reports.push(DayReport { strokes: count_strokes(day.readings), troubles })
   }

@@ -47,6 +47,13 @@ test "a piston isn't blamed for a day that ended before its turn" {
   expect daily_reports(week, 0) == [DayReport { strokes: 0, troubles: [] }]
 }
 
+test "a piston has a report for each day that was begun, and other parts have none" {
+  machine: List<Placement> = [(stout(:soft), -2, 1), (:ratchet(3), -2, 0)]
+  (depth_cm, days) = each((30, 1), (40, 2), (210, 7), (220, 7))
+  week = run([machine], site: Site { ..deep_site, depth_cm })
+  expect (daily_reports(week, 0).size, daily_reports(week, 1).size) == (days, 0)
+}
+
 test "a stroke counts each time the rod goes all the way out from home" {
   stops = [24, 0, 12, 24, 12, 24, 0, 23, 0, 24]
   expect count_strokes(stops.map(stroke => Reading { stroke })) == 2

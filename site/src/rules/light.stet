@@ -55,7 +55,7 @@ spec fn sees_sun(target: Surface, eighth: Int, sun: Sun, obstacles: [Surface]) -
 }
 
 // A surface gets an eighth of the sun's light for each eighth of it that sees the sun.
-pub spec fn light_on(target: Surface, sun: Sun, obstacles: [Surface]) -> Int {
+pub spec fn light_on(target: Surface, sun: Sun, obstacles: [Surface]) -> Light {
   sun.light * range_list(0, 8).count(eighth => sees_sun(target, eighth, sun, obstacles)) / 8
 }
 

@@ -37,6 +37,13 @@ test "a piston that shades itself strokes again and again, if a latch makes it s
   expect run([parts + [(:latch, -2, 1)]]).final_height_cm() >= 140
 }
 
+test "a rising bucket's shadow can cool a quick piston, which then fires again that day" {
+  site = Site { ..deep_site, depth_cm: 40 }
+  week = run([[(slim(:paraffin), -2, 1), (:ratchet(3), -2, 0)]], site: site)
+  expect week.frames[200].readings[0].light == 0
+  expect week.lifts_bucket_out() and calendar.day_of(week.last_minute()) == 0
+}
+
 test "each piston is shown its own light, even if two have one number" {
   lit = `{"number":1,"device":{"piston":{}},"peg":{"column":1,"tier":1}}`
   dark = `{"number":1,"device":{"piston":{}},"peg":{"column":5,"tier":1}}`
