@@ -1,3 +1,4 @@
+import ./model { expect_plain_week }
 import ./week { Week }
 
 fn medal_won(id: CaveId, groups: [List<Placement>]) -> Medal? {
@@ -45,6 +46,14 @@ test "no cave is solved by the machine that it starts with, and each can be solv
   id = each(CaveId.all)
   expect medal_won(id, id.cave.starter) is none
   expect medal_won(id, gold_machine(id)) == :gold
+}
+
+test "each cave's first machine, and its gold one, run as the plain model says" {
+  set_time_limit(120s)
+  id = each(CaveId.all)
+  for groups in [id.cave.starter, gold_machine(id)] {
+    expect_plain_week(design.assemble(groups, id.cave.kit), id.cave.site)
+  }
 }
 
 test "following a hint in the plainest way is enough for silver" {

@@ -1,9 +1,10 @@
 import json
-import ./part { Device, slim }
+import ./model { expect_plain_week }
+import ./part { Device, PartId, slim }
 import ./peg { Peg }
 import ./piston { Piston }
 import ./ratchet { Gearing }
-import ./samples { deep_site, large_kit, run }
+import ./samples { deep_site, large_kit, random_machine, run }
 
 test "one stroke a day, at three teeth of 10 cm, lifts the bucket by 210 cm" {
   week = run([[(slim(:paraffin), -2, 1), (:ratchet(3), -2, 0)]])
@@ -51,20 +52,27 @@ test "each piston is shown its own light, even if two have one number" {
   expect Week(twins, deep_site).frames[calendar.noon].readings.map(it => it.light) == [1000, 0]
 }
 
-data Group { piston: Piston, gearing: Gearing, column: peg.Column, extras: List<(Device, Peg)> }
+type UpperTier = peg.Tier where it >= 1
 
-// Leaves out any part that can't go where it's asked to.
+data Group {
+  piston: Piston,
+  gearing: Gearing,
+  column: peg.Column,
+  tier: UpperTier,
+  extras: List<(Device, Peg)>,
+}
+
+// Leaves out any part that can't go where it's asked to. Extra pistons join their group's team.
 fn build(groups: [Group]) -> Design {
   var design = Design()
   for group in groups {
-    column = group.column
-    piston = design.place(:piston(group.piston), Peg { column, tier: 1 }, large_kit) catch _ {
-      continue
-    }
-
-    for (device, peg) in [(Device.ratchet(group.gearing), Peg { column, tier: 0 })] + group.extras {
+    piston = (Device.piston(group.piston), Peg { column: group.column, tier: group.tier })
+    ratchet = (Device.ratchet(group.gearing), Peg { column: group.column, tier: 0 })
+    var ids = List<PartId>()
+    for (device, peg) in [piston, ratchet] + group.extras {
       id = design.place(device, peg, large_kit) catch _ { continue }
-      design.toggle_link(piston, id) catch _ { continue }
+      for other in ids.filter(it => it.kind.can_link_to(id.kind)) { design.toggle_link(id, other) }
+      ids.push(id)
     }
   }
 
@@ -76,7 +84,7 @@ test "the record of any machine agrees with the rules" (groups: [Group; 3]) {
   site = Site { ..deep_site, depth_cm: 120, cloudy_days: [1] }
   week = Week(build(groups), site)
   parts = week.design.parts
-  for minute in 1..=week.last_minute() by 7 {
+  for minute in 1..=week.last_minute() {
     (before, now) = (week.frames[minute - 1], week.frames[minute])
     expect now.height_cm == 10 * now.readings.sum(it => it.teeth) == 10 * now.teeth
     sun = sky.sun_at(minute, site.cloudy_days)
@@ -88,4 +96,30 @@ test "the record of any machine agrees with the rules" (groups: [Group; 3]) {
         == piston.warmed(before.readings[i].temperature, reaching, site.air)
     }
   }
+}
+
+test "any machine's record is the plain model's, at every minute" (seed: Int) {
+  set_time_limit(120s)
+  (machine, site) = random_machine(seed)
+  expect_plain_week(machine, site)
+}
+
+test "the random machines have teams, scaffolds and latches that do real work" {
+  set_time_limit(120s)
+  var working = List<List<Part>>()
+  for seed in 0..20 {
+    (machine, site) = random_machine(seed)
+    week = Week(machine, site)
+    last = week.frames[week.last_minute()]
+    for i, part in machine.parts {
+      if last.readings[i].teeth == 0 { continue }
+      working.extend(machine.linked_groups().filter(it => it.has(part) and not working.has(it)))
+    }
+  }
+
+  expect working.count(group => group.count(it => it.device is :piston(_)) >= 2) >= 5
+  expect working.count(group => group.any(it => it.device is :piston(_) and it.peg.tier > 1)) >= 5
+  expect working.count(group => {
+    group.any(it => it.device is :latch) and group.any(it => it.device is :shade(_))
+  }) >= 3
 }
