@@ -8,10 +8,10 @@ part proofs/design
 
 // What a cave gives the inventor to build with.
 pub data Kit {
-  pistons: Int,
-  ratchets: Int,
-  shades: Int = 0,
-  latches: Int = 0,
+  pistons: Size,
+  ratchets: Size,
+  shades: Size = 0,
+  latches: Size = 0,
   top_tier: Tier = 1,
   bores: List<Bore> = [:slim, :stout],
 }
@@ -86,6 +86,7 @@ pub fn Design.are_linked(self, a: PartId, b: PartId) -> Bool {
 
 pub fn Design.place(edit self, device: Device, peg: Peg, kit: Kit) -> PartId {
   claim if fails { identical(self, old self) }
+  claim if old @fits(kit) { @fits(kit) }
   claim if succeeds {
     @parts == old @parts + [Part { number: result.number, peg, device }] and @links == old @links
   }
@@ -96,7 +97,15 @@ pub fn Design.place(edit self, device: Device, peg: Peg, kit: Kit) -> PartId {
   if @parts.any(part => part.peg == peg) { fail Refusal.taken }
 
   var number = 1
-  while @part(PartId { kind, number }) is not none { number += 1 }
+  while @part(PartId { kind, number }) is not none {
+    invariant number - 1
+      <= @parts.count(part => part.device.kind() == kind and part.number < number)
+
+    proof one_more_is_counted(@parts, kind, number)
+    number += 1
+  }
+
+  prove number <= kit.supply(kind)
   @parts.push(Part { number, peg, device })
   PartId { kind, number }
 }
@@ -108,6 +117,7 @@ fn Design.position(self, id: PartId) -> Size {
 pub fn Design.move(edit self, id: PartId, peg: Peg, kit: Kit) {
   claim if fails { identical(self, old self) }
   claim @links == old @links
+  claim if old @fits(kit) { @fits(kit) }
 
   at = @position(id)
   if @parts[at].peg == peg { return }
@@ -120,6 +130,7 @@ pub fn Design.move(edit self, id: PartId, peg: Peg, kit: Kit) {
 pub fn Design.adjust(edit self, number: Int, device: Device, kit: Kit) {
   claim if fails { identical(self, old self) }
   claim @links == old @links
+  claim if old @fits(kit) { @fits(kit) }
 
   if not kit.stocks(device) { fail Refusal.none_left }
   at = @position(PartId { kind: device.kind(), number })
@@ -128,6 +139,9 @@ pub fn Design.adjust(edit self, number: Int, device: Device, kit: Kit) {
 
 pub fn Design.remove(edit self, id: PartId) {
   claim if fails { identical(self, old self) }
+  claim every kit: Kit {
+    if old @fits(kit) { @fits(kit) }
+  }
 
   // Its links go with it, so a new part that takes its name doesn't take those too.
   claim if succeeds {
@@ -145,6 +159,10 @@ pub fn Design.remove(edit self, id: PartId) {
 pub fn Design.toggle_link(edit self, a: PartId, b: PartId) {
   claim if fails { identical(self, old self) }
   claim @parts == old @parts
+  claim every kit: Kit {
+    if old @fits(kit) { @fits(kit) }
+  }
+
   claim if succeeds { @are_linked(a, b) != old @are_linked(a, b) }
   claim every link: Link {
     (link.touches(a) and link.touches(b)) or @links.has(link) == old @links.has(link)

@@ -59,6 +59,29 @@ test "a chain of links makes one group" {
   expect design.linked_groups().map(group => group.size) == [2, 2, 1]
 }
 
+test "a saved design doesn't fit if any part or link couldn't have been built" {
+  var design = Design()
+  (piston, ratchet) = (design.add(:piston, 1, 1), design.add(:ratchet, 1, 0))
+  shade = design.add(:shade, 1, 2)
+  design.toggle_link(piston, ratchet)
+  sound = Part { number: 3, peg: Peg { column: 2, tier: 2 }, device: Kind.piston.usual }
+  expect Design { ..design, parts: design.parts + [sound] }.fits(kit)
+
+  for number in [0, 1, 4] {
+    expect not Design { ..design, parts: design.parts + [Part { ..sound, number }] }.fits(kit)
+  }
+
+  unsound_links = [
+    Link { piston: ratchet, driven: piston },
+    Link { piston: shade, driven: ratchet },
+    Link { piston: sound.id(), driven: ratchet },
+    Link { piston, driven: PartId { kind: :latch, number: 1 } },
+  ]
+  for link in unsound_links {
+    expect not Design { ..design, links: design.links + [link] }.fits(kit)
+  }
+}
+
 type Change = place(Device, Peg) | move(u8, Peg) | remove(u8) | link(u8, u8)
 
 fn Design.pick(self, choice: u8) -> PartId {

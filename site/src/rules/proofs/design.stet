@@ -177,3 +177,9 @@ proof fn Design.chains_stay_together(self, groups: [List<Part>]) {
     prove every i in 0..chain.parts.size { group.has(chain.parts[i]) }
   }
 }
+
+proof fn one_more_is_counted(parts: [Part], kind: Kind, number: Int) {
+  require any part in parts { part.device.kind() == kind and part.number == number }
+  claim parts.count(part => part.device.kind() == kind and part.number < number)
+    < parts.count(part => part.device.kind() == kind and part.number < number + 1)
+}
