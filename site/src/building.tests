@@ -91,3 +91,14 @@ test "a part can be looked at during a week, but moving it ends the week" {
   drag_peg(tab, (-2, 1), (1, 1))
   expect clock(tab) == "Building Sun at 10:00"
 }
+
+test "undoing a change ends the week, and so do redoing it and starting over" {
+  tab = open_page()
+  drag_peg(tab, (-2, 1), (4, 1))
+  for button in ["Undo", "Redo", "Start over"] {
+    tab.click("Run the week")
+    expect clock(tab).starts_with("Monday")
+    tab.click(button)
+    expect clock(tab) == "Building Sun at 10:00"
+  }
+}

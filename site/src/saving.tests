@@ -38,6 +38,17 @@ test "a win is remembered, and a slower one doesn't replace it" {
   expect tab.count(css(".medal-silver")) == 1 and shows_piston(tab, -3, 1)
 }
 
+test "a win counts only for the cave that it was won in" {
+  tab = open_page()
+  tab.click("The Blinker")
+  place(tab, "Latch", -4, 1)
+  tab.click("Piston 1")
+  run_to_end(tab)
+  expect text_of(tab, ".best").starts_with("Best: ") and tab.count(css(".caves .medal")) == 1
+  tab.click("First Light")
+  expect text_of(tab, ".best") == ""
+}
+
 test "each cave has its own machine, traces and undo" {
   tab = open_page()
   build_pair(tab, 8)

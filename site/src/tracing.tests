@@ -133,4 +133,7 @@ test "nobody is late in a team that stalls, and only the slow one is in a team t
   expect mondays == ["1 stroke", "1 stroke fired late", "1 stroke"]
   expect clock(tab) == "Sunday 10:20 Day 7 of 7"
   expect height(tab) == "3.5 m of 3.5 m 35 teeth gained"
+
+  // Sunday was cut short, so it has its stroke but no mark.
+  expect reports_of(tab, 2).get(6) == "1 stroke"
 }

@@ -140,4 +140,8 @@ pub fn Week.last_minute(self) -> Minute { @frames.size - 1 }
 
 pub fn Week.final_height_cm(self) -> Int { @frames[@last_minute()].height_cm }
 
-pub fn Week.lifts_bucket_out(self) -> Bool { @final_height_cm() >= @site.depth_cm }
+pub fn Week.lifts_bucket_out(self) -> Bool {
+  claim result == any frame in @frames { frame.height_cm >= @site.depth_cm }
+
+  @final_height_cm() >= @site.depth_cm
+}

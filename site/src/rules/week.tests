@@ -19,6 +19,14 @@ test "the week ends in the minute that the bucket is out" {
   expect week.frames[week.last_minute() - 1].height_cm == 40
 }
 
+test "a bucket is out though its last teeth take it past the top" {
+  pair: List<design.Placement> = [
+    (slim(:paraffin), -2, 1), (:ratchet(1), 1, 0), (:ratchet(1), 2, 0),
+  ]
+  week = run([pair], site: Site { ..deep_site, depth_cm: 10 })
+  expect week.lifts_bucket_out() and week.final_height_cm() == 20
+}
+
 test "nothing is lifted by an empty cave, or by parts that aren't linked" {
   expect run([]).final_height_cm() == 0
   expect run([[(slim(:paraffin), -2, 1)], [(:ratchet(3), -2, 0)]]).final_height_cm() == 0

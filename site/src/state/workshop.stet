@@ -24,6 +24,11 @@ pub live frame = match playback.run {
   else => week.at_rest(@design, @cave.site)
 }
 
+// The frame's readings are drawn on this design's parts, so it has to be from a week of this
+// design.
+tested claim playback.phase == :building
+  or (playback.run is some(run) and run.design == @design and run.site == @cave.site)
+
 pub fn open(id: CaveId) {
   if id == @cave_id { return }
   @cave_id = id
