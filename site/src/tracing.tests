@@ -54,6 +54,13 @@ test "the trace of an afternoon piston shows what Thursday's cloud did" {
   expect text_of(tab, ".traces h2") == "Last run" and text_of(tab, ".reports p") == reports
 }
 
+test "the band on a trace covers its wax's melting range" {
+  tab = open_page()
+  run_to_end(tab)
+  expect tab.attribute(css("rect.melting"), "y") == "{112 - 48}"
+  expect tab.attribute(css("rect.melting"), "height") == "{48 - 40}"
+}
+
 test "a click on a trace goes to that moment" {
   tab = open_page()
   run_to_end(tab)

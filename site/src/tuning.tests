@@ -36,6 +36,17 @@ test "pistons that are ticked for one ratchet add their push" {
     == "Push 120 N, load 45 N. That's enough, if the pistons are all hot at once."
 }
 
+test "a push that only equals its load isn't called enough" {
+  tab = open_page()
+  tab.click("The Blinker")
+  click_peg(tab, -2, 1)
+  tab.click("Soft")
+  click_peg(tab, -3, 0)
+  tab.type("Teeth a stroke", "3")
+  expect text_of(tab, ".forces.danger")
+    == "Push 36 N, load 36 N. That's too heavy to be sure of a full stroke."
+}
+
 test "a part that's removed during a week goes back in the kit" {
   tab = open_page()
   tab.click("Run the week")
