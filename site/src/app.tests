@@ -97,6 +97,28 @@ test "a blinker's rod and parasol are drawn out, and the parasol takes its light
   tab.type("Time", "930")
   expect brightness(tab, -131, 280) == 217 and brightness(tab, -176, 249) == 125
   expect text_of(tab, ".gauges").ends_with(" 0% sun")
+
+  // The beam is drawn beside the parasol, and not under it.
+  expect brightness(tab, -215, 264) > 100 and brightness(tab, -180, 264) < 70
+}
+
+test "each piston's rod is drawn out at its own time of day" {
+  tab = open_page()
+  place(tab, "Piston", 3, 1)
+  tab.click("Run the week")
+  tab.type("Time", "1200")
+  expect brightness(tab, -131, 280) == 217 and brightness(tab, 179, 280) != 217
+  tab.type("Time", "2700")
+  expect brightness(tab, -131, 280) != 217 and brightness(tab, 179, 280) == 217
+}
+
+test "the beam is drawn dim on a cloudy afternoon" {
+  tab = open_page()
+  tab.click("Run the week")
+  tab.type("Time", "{2 * 4320 + 2700}")
+  expect clock(tab).starts_with("Wednesday 15:00") and brightness(tab, 200, 240) > 120
+  tab.type("Time", "{3 * 4320 + 2700}")
+  expect clock(tab).starts_with("Thursday 15:00") and 50 < brightness(tab, 200, 240) < 80
 }
 
 test "nothing panics or hangs under random use" {
