@@ -49,7 +49,6 @@ fn count_strokes(readings: [Reading]) -> Int {
   var strokes = 0, has_been_home = false
   for at, reading in readings {
     invariant has_been_home == has_come_home(readings, at)
-    invariant strokes == range_list(0, at).count(minute => ends_stroke(readings, minute))
 
     if reading.stroke == 0 { has_been_home = true }
     if reading.stroke == full_stroke and has_been_home {

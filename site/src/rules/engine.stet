@@ -113,7 +113,6 @@ pub fn Engine.after_minute(self, site: Site) -> Engine {
   conditions = @next_conditions(site)
   var linkages = List<Linkage>(), height_cm = @height_cm
   for at, linkage in @linkages {
-    invariant height_cm >= @height_cm
     invariant height_cm - @height_cm
       == tooth_cm * (linkages.sum(it => it.teeth()) - @linkages[..at].sum(it => it.teeth()))
 

@@ -74,7 +74,6 @@ fn read_frame(engine: Engine, parts: [Part]) -> Frame {
   proved require is_partition(engine.groups(), parts)
   claim result.shows(engine, parts)
 
-  proof design.groups_are_apart(engine.groups(), parts)
   readings = parts.map(part => read_part(engine, part))
   Frame { teeth: engine.teeth(), height_cm: engine.height_cm, readings }
 }

@@ -1,3 +1,5 @@
+// Why `linked_groups` is right. Each merge follows a link, so a group holds only connected parts.
+// Once every link is inside a group, no chain can leave one, so it holds all of them.
 part of design
 
 // A chain of links joins any two parts that share a group.
@@ -102,11 +104,13 @@ proof fn Design.merging_follows_a_link(
     every b in before[last] { @connects(a, b) and @connects(b, a) }
   } by {
     @link_joins_chains(a, near, far, b)
+
+    // A chain can cross the link in either direction.
     @link_joins_chains(b, far, near, a)
   }
 }
 
-pub proof fn groups_are_apart(groups: [List<Part>], parts: [Part]) {
+proof fn groups_are_apart(groups: [List<Part>], parts: [Part]) {
   require is_partition(groups, parts)
   claim every j in 0..groups.size {
     every i in 0..j {
@@ -132,7 +136,6 @@ proof fn Design.merging_holds_the_link(
 
   // A link has only two ends.
   prove every i, group in before { i == first or i == last or not link.reaches(group) }
-  prove every i, group in after { i == first or not link.reaches(group) }
 }
 
 proof fn merging_parts_nothing(
@@ -178,6 +181,7 @@ proof fn Design.chains_stay_together(self, groups: [List<Part>]) {
   }
 }
 
+// For `place`: each number that it passes over belongs to one more part.
 proof fn one_more_is_counted(parts: [Part], kind: Kind, number: Int) {
   require any part in parts { part.device.kind() == kind and part.number == number }
   claim parts.count(part => part.device.kind() == kind and part.number < number)

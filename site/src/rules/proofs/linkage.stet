@@ -1,5 +1,6 @@
 part of linkage
 
+// The load that's added up from the wheels is the one that the parts call for.
 proof fn wheels_bear_the_burden(wheels: [Wheel], parts: [Part], bucket_kg: Size) {
   require are_wheels_of(wheels, parts)
   claim parts.sum(part => burden(part, bucket_kg))

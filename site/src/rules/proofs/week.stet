@@ -1,3 +1,5 @@
+// Carries what's proved of the engine's linkages over to the frames that show them, one law at a
+// time. The last lemma puts them together.
 part of week
 
 import ../ratchet
@@ -13,20 +15,13 @@ proof fn states_are_found(linkage: Linkage) {
   claim every i, part in of_kind(linkage.parts, :ratchet) {
     state_in(linkage, part).teeth == linkage.wheels[i].ratchet.teeth
   }
-
-  prove of_kind(linkage.parts, :piston).all_distinct(part => part.peg)
-  prove of_kind(linkage.parts, :ratchet).all_distinct(part => part.peg)
 }
 
 proof fn pegs_stay_distinct(engine: Engine, built: Design) {
   require is_partition(engine.groups(), built.parts)
   claim every linkage in engine.linkages { linkage.parts.all_distinct(part => part.peg) }
 
-  prove built.parts.all_distinct(part => part.peg)
-
-  permutation_distinct(engine.groups().flat_map(group => group), built.parts, part => part.peg)
   pieces_stay_distinct(engine.groups())
-  prove every i, linkage in engine.linkages { linkage.parts == engine.groups()[i] }
 }
 
 proof fn pieces_stay_distinct(groups: [List<Part>]) {
@@ -44,8 +39,6 @@ proof fn readings_are_in_order(frame: Frame, built: Design) {
 proof fn sums_agree<A: Exact, B: Exact>(xs: [A], f: fn(A) -> Int, ys: [B], g: fn(B) -> Int) {
   require xs.size == ys.size, every i, x in xs { f(x) == g(ys[i]) }
   claim xs.sum(f) == ys.sum(g)
-
-  prove every n in 0..=xs.size { xs[..n].sum(f) == ys[..n].sum(g) }
 }
 
 proof fn only_one_kind_counts(parts: [Part], kind: Kind, f: fn(Part) -> Int) {
@@ -53,6 +46,7 @@ proof fn only_one_kind_counts(parts: [Part], kind: Kind, f: fn(Part) -> Int) {
   claim parts.sum(f) == of_kind(parts, kind).sum(f)
 }
 
+// The ratchets' teeth have the same sum by linkage as they do in the design's order.
 proof fn teeth_add_up(frame: Frame, engine: Engine, built: Design) {
   require frame.shows(engine, built.parts)
   claim laws.height_matches_teeth(frame, built.parts)
@@ -108,8 +102,6 @@ proof fn parts_are_in_linkages(engine: Engine, parts: [Part]) {
   claim every linkage in engine.linkages {
     every part in linkage.parts { parts.has(part) }
   }
-
-  prove every i, linkage in engine.linkages { linkage.parts == engine.groups()[i] }
 }
 
 // The engine lists its obstacles by linkage, and the frame in the design's order.
@@ -131,7 +123,6 @@ proof fn shadows_are_shown(
     shown[i + 1] == part.surface(frame.reading_of(part, parts).stroke)
   }
 
-  prove every surface in listed { shown.has(surface) }
   prove every surface in shown { listed.has(surface) }
   light.shadows_never_add_light(target, sun, listed, shown)
   light.shadows_never_add_light(target, sun, shown, listed)
@@ -144,7 +135,6 @@ proof fn warming_is_shown(before: Snapshot, now: Snapshot, built: Design, site: 
   (parts, conditions) = (built.parts, before.engine.next_conditions(site))
   pegs_stay_distinct(before.engine, built)
   parts_are_in_linkages(before.engine, parts)
-  prove conditions.sun == sky.sun_at(now.engine.minute, site.cloudy_days)
   prove every i, linkage in before.engine.linkages {
     every part in linkage.parts {
       (was, reading) = (before.frame.reading_of(part, parts), now.frame.reading_of(part, parts))
@@ -184,11 +174,6 @@ proof fn linkage_moves(before: Linkage, now: Linkage, conditions: Conditions) {
     == before.stroke + laws.step_for(now.parts, before.stroke, push, conditions.bucket_kg)
 
   states_are_found(now)
-  only_one_kind_counts(
-    now.parts,
-    :piston,
-    it => thrust_of(it, state_in(now, it).temperature, before.stroke),
-  )
   sums_agree(
     of_kind(now.parts, :piston),
     it => thrust_of(it, state_in(now, it).temperature, before.stroke),
@@ -204,7 +189,6 @@ proof fn moving_is_shown(before: Snapshot, now: Snapshot, built: Design, site: S
   (was, moved) = (before.engine.linkages[at], now.engine.linkages[at])
   pegs_stay_distinct(before.engine, built)
   linkage_moves(was, moved, before.engine.next_conditions(site))
-  prove now.engine.groups()[at] == moved.parts == was.parts
   prove every part in moved.parts {
     before.frame.reading_of(part, built.parts) == state_in(was, part)
   }
