@@ -45,38 +45,50 @@ A **stroke** is counted each time the rod goes from home to all the way out with
 
 ## The rules, and what's proved
 
-The rules are in site/src/rules/, and use whole numbers only. The proofs are about calls that return, and don't rule out a panic.
+The rules are in site/src/rules/, and use whole numbers only. A run is worked out as a record of every minute, and the page shows that record. rules/laws.stet states the spec's four rules of it, and they're proved for every machine, cave and minute. The proofs are about calls that return, and don't rule out a panic. They stop at the record and the days' reports: nothing on the screen is proved.
 
 **A piston warms according to the light that actually reaches it.**
-- Proved: each minute, its wax moves toward a temperature that's set by that light, at least until it's within a degree, and never past it. More light never leaves it cooler. With no light it doesn't rise, if it's at least as warm as the air.
-- Proved: it gets nothing when it's outside the beam or wholly in one thing's shadow, and everything when it's wholly in the beam with nothing in the way. Every part and the bucket are among the things that cast shadows.
-- Only tested: the amount of light in a partial shadow, the parts' sizes, the sun's path and the clouds.
+- Proved: its recorded light is what gets past the bucket and the machine's parts, as they stood a minute before. It gets an eighth of the sun's light for each eighth of it whose middle can see the sun.
+- Proved: it gets nothing when it's outside the beam or wholly in one thing's shadow, and everything when it's wholly in the beam with nothing in the way. Another obstacle, or a wider one, never adds light.
+- Proved: its wax starts at the air's temperature. Each minute it moves toward a temperature that's set by that light, at least until it's within a degree, and never past it. More light never leaves it cooler. With no light it doesn't rise, if it's at least as warm as the air.
+- Proved: the sun shines just between dawn and dusk, while its beam moves only to the right. There's cloud just from noon on a cloudy day, and it never moves or brightens the beam.
+- Only tested: how fast wax warms, the parts' sizes and the pegs' places, the sun's exact angle and strength, and how much of it cloud takes.
 
 **It moves only if it can overcome its load.**
-- Proved: linked parts take one step, out or home, exactly when there's room and their net thrust exceeds their load. No ratchet gains a tooth unless that thrust exceeds the bucket's load on it. Solid wax never pushes.
-- Only tested: the sizes of the forces, which parts count as linked, and the latch.
+- Proved: linked parts move as one, apart from what a latch holds. They take one step, out or home, exactly when there's room and their net thrust exceeds their load. That's 1 N for each part, and on the way out, 1 N for each kilogram of the bucket for each tooth that a ratchet is set to.
+- Proved: no ratchet gains a tooth unless that thrust exceeds the bucket's load on it. Solid wax never pushes, and warmer wax never pushes less. If the push that the workshop gives for a group exceeds its load, it goes on out for as long as all its wax is molten.
+- Proved: each part is in just one group. Two parts share a group exactly when a chain of links joins them, provided that no two parts have one name. Building never gives two parts one name, and a machine that fits its kit has no such pair.
+- Proved: a latch is thrown only by the rod getting all the way out, and let go only by its getting home. It holds just its own group's shades, and they stay still unless the rod is within three steps of an end.
+- Only tested: how hard each wax and each spring pushes.
 
 **Ratchets advance by whole teeth and never slip back.**
-- Proved: each minute, each ratchet gains either one tooth or none, and the bucket never sinks during a week.
-- Only tested: a full stroke gains as many teeth as the ratchet is set to, and a trembling lever gains no extra.
+- Proved: each minute, each ratchet's recorded teeth stay as they are, or go up by one as its lever goes out past the edge of a tooth. The bucket never sinks during a week.
+- Proved of the engine's ratchets: one gains a tooth exactly when its lever gets a whole tooth beyond its pawl. A stroke from home to fully out, without turning back, gains just the teeth that it's set to. A lever that trembles within less than a tooth gains one at most.
+- Only tested: that a week's record gains every tooth that's due. Each minute of it is proved to show the engine's teeth, but no one claim follows a stroke through the record.
 
 **The bucket's height always matches the teeth gained.**
-- Proved: it's always 10 cm for each tooth that the ratchets have gained, and each recorded minute's height matches its count of teeth.
+- Proved: at every recorded minute, the ratchets' teeth add up to the total, and the height is 10 cm for each. A week starts with none, and ends in the first minute that the bucket is out, or else when Sunday does.
 
-**A piston that didn't fire is never marked "fired late".**
+**A day gets just the marks that it's due, and a piston that didn't fire is never marked "fired late".**
+- Proved: a piston has a report for each day that was begun. It has that day's count of strokes, and just the marks that "Reading the traces" calls for, or none if the day was cut short.
 - Proved: no day's report has "fired late" unless the week's record has that piston's rod all the way out that day, and none has "stalled" or "too cool" if it does. No report has "fired late" together with either of those.
-- Proved: from a day's readings, lateness is judged just as the table says, given when the beam came and when the wax was molten.
-- Only tested: finding those two times, that a mark which is due gets into the report, the rest of the other four marks' rules, and the count of strokes.
+- Only tested: the order of a day's marks, when its report and advice appear, and the traces' lines.
 
-It's also proved that no two parts share a peg.
+**A machine stays within its cave's kit.**
+- Proved: no two parts share a peg. Placing, moving, tuning, linking or removing a part keeps a machine within its kit, and changes nothing if it's refused. A part that's removed takes its links with it.
+- Checked at run time: a saved machine that doesn't fit its kit gives way to the cave's own. Saved data that's been edited to put two parts on one peg can't be read at all, so every cave's machine and time start afresh.
+- Only tested: what counts as fitting the kit, and that a fair change is accepted.
 
-All that's on the screen is only tested, by page tests that read back figures, traces and the canvas's pixels. So is saving, and that each cave can be won for gold (site/src/rules/caves.tests has spoilers). Nothing checks how the sound sounds.
+What the proofs leave open about a week is tested against a plain model, rules/model.tests, which has its own copy of every number. It's compared with the record at every minute, for each cave's first and gold machines, and for random ones with teams, scaffolds and latches. So to retune a number, change it there too.
+
+The screen is tested by page tests that read back figures, traces and the canvas's pixels. After each of their events, a `tested claim` checks that the week on show is that of the machine and the cave on show. Saving and medals are only tested too, and so is that each cave can be won for gold (site/src/rules/caves.tests has spoilers). Nothing checks how the sound sounds, or how the wheels, latches and cables are drawn.
 
 ## The code
 
 | In site/src/ | |
 |-|-|
 | rules/ | Light, wax, linkages, the week's record and the caves, with no vars or views |
+| rules/proofs/ | The lemmas behind the longer proofs |
 | state/ | The design, the hand that edits it, playback and saving |
 | drawing/ | The canvas's picture, and the traces' lines |
 | views/ | The markup and its styles |
