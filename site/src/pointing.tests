@@ -27,3 +27,46 @@ test "a click on a piston only selects it, when the page is scrolled down to the
   tab.pointer_up()
   expect text_of(tab, ".inspector h2") == "Piston 3 Floor, 3 right"
 }
+
+// What may come between a press and its release, though the player only meant to click.
+type Upset = scrolling | resizing | trembling
+
+test "a click selects the part that was pressed and changes nothing, whatever upsets it" {
+  set_time_limit(120s)
+  (tool, upset) = (each("Move", "Link", "Piston"), each(Upset.all))
+  tab = open_page()
+  tab.resize(1280, 630)
+  tab.click("Warm Grotto")
+  tab.click(tool)
+
+  // It's pressed in a corner of its cell, where the least slip reaches another peg's.
+  (x, y) = peg_on_canvas(tab, -2, 1)
+  (far_x, far_y) = peg_on_canvas(tab, -1, 0)
+  corner = ((x + far_x) / 2.0, (y + far_y) / 2.0)
+  tab.point_at(css("canvas"), corner.0 - 2.0, corner.1 - 2.0)
+  tab.pointer_down()
+  match upset {
+    :scrolling => _ = scroll_with(tab, "end")
+    :resizing => tab.resize(1000, 630)
+    :trembling => tab.point_at(css("canvas"), corner.0 + 2.0, corner.1 + 2.0)
+  }
+
+  tab.pointer_up()
+  expect text_of(tab, ".inspector h2") == "Piston 2 Floor, 2 left"
+  expect tab.is_disabled("Undo") and text_of(tab, "[data-kind]") == ""
+  expect text_of(tab, ".advice").starts_with("Now choose") == (tool == "Link")
+}
+
+test "on a phone, a part can be dragged just to the next peg, or there and back" {
+  tab = open_page()
+  tab.resize(320, 800)
+  (x, y) = peg_on_canvas(tab, -2, 1)
+  (columns, ending) = each((List.filled(1, -3), "3 left"), ([-3, -2], "2 left"))
+  tab.finger_down(css("canvas"), x, y)
+  for column in columns {
+    tab.finger_move(css("canvas"), peg_on_canvas(tab, column, 1).0, y)
+  }
+
+  tab.finger_up()
+  expect text_of(tab, ".inspector h2") == "Piston 1 Floor, {ending}"
+}
