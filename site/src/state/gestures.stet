@@ -1,35 +1,51 @@
 // Turns the canvas's events into movements of the inventor's hand.
 import ../drawing/guides { peg_near }
-import ../drawing/shapes
+import ../drawing/shapes { Point }
 import ./hand
 import ./workshop
 
-// The pointer that's down. Any other is ignored, so that a second finger can't spoil a drag.
-var pressing: Int? = none
+// A press is a click until the pointer has gone this many pixels from where it came down. That's
+// measured in the window, since selecting a part can shorten the page and so move the canvas.
+const drag_distance = 6.0
 
-pub fn follow(event: PointerEvent) {
-  if @pressing is some(id) and id != event.id { return }
+data Press { id: Int, start: Point, is_drag: Bool = false }
+
+// The pointer that's down. Any other is ignored, so that a second finger can't spoil a drag.
+var pressing: Press? = none
+
+fn aim(event: PointerEvent) {
   scale = shapes.width / event.width
   point = (shapes.left + event.x * scale, shapes.top + event.y * scale)
   hand.point_at(peg_near(point, workshop.cave.kit.top_tier))
 }
 
+pub fn follow(event: PointerEvent) {
+  if edit @pressing is some(down) {
+    if down.id != event.id { return }
+    distance = (event.client_x - down.start.0).hypot(event.client_y - down.start.1)
+    if distance >= drag_distance { down.is_drag = true }
+    if not down.is_drag { return }
+  }
+
+  aim(event)
+}
+
 pub fn press(event: PointerEvent) {
-  if event.button != 0 or (@pressing is some(id) and id != event.id) { return }
-  @pressing = event.id
-  follow(event)
+  if event.button != 0 or (@pressing is some(down) and down.id != event.id) { return }
+  @pressing = Press { id: event.id, start: (event.client_x, event.client_y) }
+  aim(event)
   hand.press()
 }
 
 pub fn release(event: PointerEvent) {
-  if @pressing != event.id { return }
-  @pressing = none
+  if @pressing?.id != event.id { return }
   follow(event)
+  @pressing = none
   hand.release()
 }
 
 pub fn cancel(event: PointerEvent) {
-  if @pressing != event.id { return }
+  if @pressing?.id != event.id { return }
   @pressing = none
   hand.let_go()
 }
