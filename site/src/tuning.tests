@@ -1,4 +1,4 @@
-import test_tabs
+import test_tabs { css }
 import ./app
 import ./driver { click_peg, height, open_page, place, run_to_end, shows_piston, text_of }
 
@@ -63,4 +63,25 @@ test "with nothing selected, each linked group is summed up" {
   expect text_of(tab, ".overview button") == "Piston 1 | Ratchet 1 | Piston 2"
   expect text_of(tab, ".forces strong, .forces.warning")
     == "Push 60 N, load 44 N. | It isn't linked to anything yet."
+}
+
+test "a player who does just what the first cave's hint says wins gold" {
+  tab = open_page()
+  tab.click(css("summary"))
+  names_beeswax = tab.has_text(css("details p"), "beeswax")
+  place(tab, "Piston", -1, 1)
+  place(tab, "Ratchet", -1, 0)
+  tab.click("Piston 2")
+  for (piston, ratchet) in [(-2, -3), (-1, -1)] {
+    click_peg(tab, piston, 1)
+    if names_beeswax { tab.click("Beeswax") }
+    click_peg(tab, ratchet, 0)
+    for teeth in reverse 1..=8 {
+      tab.type("Teeth a stroke", "{teeth}")
+      if tab.has_text(css(".forces"), "That's enough") { break }
+    }
+  }
+
+  run_to_end(tab)
+  expect tab.has_text(css(".verdict"), "That wins gold.")
 }
