@@ -1,4 +1,5 @@
 import ./model { expect_plain_week }
+import ./piston { Piston }
 import ./week { Week }
 
 fn medal_won(id: CaveId, groups: [List<Placement>]) -> Medal? {
@@ -62,6 +63,35 @@ test "following a hint in the plainest way is enough for silver" {
   team: List<Placement> = [(stout(:paraffin), -3, 1), (stout(:paraffin), -1, 1)]
   expect medal_won(:ore_pit, [ore_pit.starter[0] + team]) == :silver
   expect medal_won(:blinker, [blinker.starter[0] + [(:latch, -4, 1)]]) == :silver
+}
+
+// What a player builds by doing as the cave's hint says.
+table hinted_machine(id: CaveId) -> List<List<Placement>> {
+  :first_light                               => [
+    [(slim(:beeswax), -2, 1), (:ratchet(5), -3, 0)],
+    [(slim(:beeswax), -1, 1), (:ratchet(5), -1, 0)],
+  ]
+  :ore_pit                                   => [ore_pit.starter[0] + [(stout(:paraffin), -3, 1), (stout(:paraffin), -1, 1)]]
+  :great_deep                                => [
+    [(stout(:paraffin), -1, 1), (:ratchet(6), -1, 0), (:shade(:opens), -1, 3), (:latch, -6, 1)],
+    [(stout(:paraffin), 1, 1), (:ratchet(6), 2, 0), (:shade(:opens), 1, 3), (:latch, 3, 1)],
+    [
+      (stout(:paraffin), -4, 1), (stout(:paraffin), -3, 1), (stout(:paraffin), -2, 2),
+      (:ratchet(8), -3, 0), (:ratchet(8), -4, 0),
+    ],
+  ]
+  :cloudy_hollow or :warm_grotto or :blinker => gold_machine(id)
+}
+
+test "each hint leads to a win, in gold if it says so, and names any wax that has to be chosen" {
+  id = each(CaveId.all)
+  hint = id.cave.hint.lower_ascii()
+  medal = medal_won(id, hinted_machine(id))
+  expect medal == :gold or (medal == :silver and not hint.contains("gold"))
+  for (device, _, _) in hinted_machine(id).flat_map(group => group) {
+    :piston(piston) = device else continue
+    expect piston.wax == Piston {}.wax or hint.contains(piston.wax.name)
+  }
 }
 
 test "gold is still won on the night of the cave's day" {
