@@ -42,7 +42,7 @@ pub table CaveId | cave: Cave {
 const first_light = Cave {
   title: "First Light",
   story: "Lift the bucket out within a week. Each day the sunbeam melts this piston's wax, and its rod winds the ratchet by three teeth. Run it and watch, and then build what's missing.",
-  hint: "Put a second piston on the floor and a second ratchet on the shaft, and link the two. For gold, select each ratchet and give it as many teeth as its piston can push.",
+  hint: "Put a second piston on the floor and a second ratchet on the shaft, and link the two. For gold, put the new piston next to the first, fill both with beeswax, and give each ratchet as many teeth as its piston can push.",
   site: Site { depth_cm: 360, bucket_kg: 14, air: 14 * degree, cloudy_days: [3] },
   kit: Kit { pistons: 2, ratchets: 2, bores: [:slim] },
   gold_day: 3,
