@@ -99,6 +99,17 @@ test "a saved machine with two parts of one name gives way too, and the best tim
   expect text_of(tab, ".best") == "Best: Monday 07:00"
 }
 
+test "a saved machine with two parts on one peg gives way too, and the best time is kept" {
+  first = `{"number":1,"device":{"piston":{}},"peg":{"column":3,"tier":1}}`
+  second = `{"number":2,"device":{"piston":{}},"peg":{"column":3,"tier":1}}`
+  designs = `"designs":{"first_light":{"parts":[` + first + "," + second + `]}}`
+  tab = open_page()
+  tab.store(:local, "sinkhole.progress", `{"best_times":{"first_light":60},` + designs + `}`)
+  tab.reload()
+  expect shows_piston(tab, -2, 1) and not shows_piston(tab, 3, 1)
+  expect text_of(tab, ".best") == "Best: Monday 07:00"
+}
+
 test "building goes on when nothing can be saved" {
   tab = open_page()
   tab.set_storage_full(true)
