@@ -1,4 +1,4 @@
-import test_tabs { BrowserTab, css }
+import test_tabs { BrowserTab, css, open_blank_tab }
 import ./app
 import ./driver { click_peg, drag_peg, height, open_page, place, run_to_end, shows_piston, text_of }
 
@@ -108,6 +108,42 @@ test "a saved machine with two parts on one peg gives way too, and the best time
   tab.reload()
   expect shows_piston(tab, -2, 1) and not shows_piston(tab, 3, 1)
   expect text_of(tab, ".best") == "Best: Monday 07:00"
+}
+
+test "whatever is wrong with one saved machine or time, every other one is kept" {
+  set_time_limit(300s)
+  sound = `{"parts":[{"number":1,"device":{"piston":{}},"peg":{"column":3,"tier":1}}]}`
+  (machine, time) = each(
+    (sound.replace(`"column":3`, `"column":7`), "120"),
+    (sound.replace(`{}`, `{"wax":"tallow"}`), "120"),
+    (sound.replace(`{"piston":{}}`, `{"mirror":2}`), "120"),
+    (sound.replace(`"number":1,`, ""), "120"),
+    ("null", "120"),
+    (sound, "20000"),
+    (sound, `"Friday"`),
+  )
+
+  designs = `{"first_light":` + sound + `,"ore_pit":` + machine + `,"blinker":` + sound + "}"
+  times = `{"first_light":60,"ore_pit":` + time + `,"blinker":180}`
+  saved = `{"designs":` + designs + `,"best_times":` + times + "}"
+  tab = open_blank_tab()
+  tab.store(:local, "sinkhole.progress", saved)
+  tab.store(:local, "sinkhole.cave", `"great_deep"`)
+  tab.visit("/")
+
+  // A save writes everything again, and the text that it replaces can still be had.
+  place(tab, "Piston", 1, 1)
+  tab.reload()
+  expect tab.stored_keys(:local).any(key => tab.stored(:local, key) == saved)
+
+  for (position, has_machine, best) in [
+    (1, true, "Best: Monday 07:00"),
+    (3, machine == sound, if time == "120" { "Best: Monday 08:00" } else { "" }),
+    (5, true, "Best: Monday 09:00"),
+  ] {
+    tab.click(css("[role=tab]:nth-of-type({position})"))
+    expect (shows_piston(tab, 3, 1), text_of(tab, ".best")) == (has_machine, best)
+  }
 }
 
 test "building goes on when nothing can be saved" {
