@@ -9,7 +9,26 @@ import ../rules/design { Design }
 data Progress { designs: Map<Text, Design> = Map(), best_times: Map<Text, Minute> = Map() }
 Progress is Json
 
-live saved = storage.slot("sinkhole.progress", Progress {})
+// A machine or a time that can't be read is left out, and doesn't take the rest with it.
+fn read_progress(text: Str) -> Progress? {
+  if json.try_decode<Progress>(text) is some(whole) { return whole }
+  parsed = json.parse(text) catch _ { return none }
+  Progress {
+    designs: readable_entries<Design>(parsed.at("designs")),
+    best_times: readable_entries<Minute>(parsed.at("best_times")),
+  }
+}
+
+fn readable_entries<T: Json + Owned>(object: json.Node) -> Map<Text, T> {
+  var entries = Map<Text, T>()
+  for member in object.as_object() else json.no_members {
+    entries[member.name] = member.value.decode<T>() catch _ { continue }
+  }
+
+  entries
+}
+
+live saved = storage.slot("sinkhole.progress", Progress {}, from_text: read_progress)
 live visited = storage.slot("sinkhole.cave", Text(CaveId.first_light.name))
 
 pub fn last_cave() -> CaveId { CaveId.from_name(@visited.value) else :first_light }
