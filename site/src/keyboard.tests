@@ -54,3 +54,11 @@ test "the key for a part that the kit lacks says so, and doesn't end the week" {
   press_all(tab, "r 3")
   expect tab.is_visible("This cave's kit has none of those to spare.") and tab.is_visible("Pause")
 }
+
+test "holding R down runs the week, and doesn't pause it again" {
+  tab = open_page()
+  tab.key_down("r")
+  tab.key_repeat("r")
+  tab.key_up("r")
+  expect tab.is_visible("Pause")
+}
