@@ -1,5 +1,6 @@
-import test_tabs { BrowserTab, css, role }
+import test_tabs { BrowserTab, css, open_tab, role }
 import ./app
+import ./state/commands { commands }
 import ./driver { click_peg, height, open_page, point_at_peg, shows_piston, text_of }
 
 with test_tabs
@@ -61,4 +62,37 @@ test "holding R down runs the week, and doesn't pause it again" {
   tab.key_repeat("r")
   tab.key_up("r")
   expect tab.is_visible("Pause")
+}
+
+// What the page shows after a key is pressed, with the one spare piston placed and selected.
+fn screen_after(key: Str, repeats: Int, browser: Str) -> Text {
+  tab = open_tab("/", browser: browser)
+  tab.set_frame_rate(2)
+  tab.focus(css("canvas"))
+  press_all(tab, "1 right right enter")
+  tab.key_down(key)
+  for _ in 0..repeats { tab.key_repeat(key) }
+  tab.key_up(key)
+  tab.screen()
+}
+
+test "holding a key does what one press does, for every key but the arrows, Undo and Redo" {
+  set_time_limit(300s)
+  shortcuts = commands.filter(it => it.id is not (:undo | :redo)).map(it => Text(it.keys))
+  key = each(shortcuts + ["enter", "space"])
+  expect screen_after(key, 3, "held") == screen_after(key, 0, "pressed")
+}
+
+test "holding the keys for Undo or Redo goes on through the changes" {
+  tab = open_page()
+  tab.focus(css("canvas"))
+  press_all(tab, "1 right right enter 2 down enter")
+  tab.key_down("ctrl")
+  for (is_redo, spares) in [(false, "1 | 1"), (true, "0 | 0")] {
+    if is_redo { tab.key_down("shift") }
+    tab.key_down("z")
+    tab.key_repeat("z")
+    tab.key_up("z")
+    expect text_of(tab, ".spares") == spares
+  }
 }
