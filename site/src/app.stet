@@ -17,7 +17,10 @@ import ./views/transport { Transport }
 view Page() {
   var listener = shortcuts.Listener()
 
-  <main class="dark" on.keydown={if @listener.press(event, commands) is some(id) { perform(id) }}>
+  <main
+    class="dark"
+    on.keydown={if @listener.press(event, commands) is some(id) { perform(id, event.repeat) }}
+  >
     <header>
       <h1>"The Sinkhole Sun Engine"</h1>
       <CaveTabs/>

@@ -19,7 +19,9 @@ pub const commands: List<Command<Action>> = [
   Command { id: :redo, label: "Redo a change", keys: "mod+shift+z" },
 ]
 
-pub fn perform(chosen: Action) {
+pub fn perform(chosen: Action, is_repeat: Bool) {
+  // A key that's held down acts once, unless it's stepping through the changes.
+  if is_repeat and chosen is not (:undo | :redo) { return }
   match chosen {
     :run_or_pause => workshop.run_or_pause()
     :choose(tool) => hand.choose(tool)
