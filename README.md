@@ -76,8 +76,9 @@ The rules are in site/src/rules/, and use whole numbers only. A run is worked ou
 
 **A machine stays within its cave's kit.**
 - Proved: no two parts share a peg. Placing, moving, tuning, linking or removing a part keeps a machine within its kit, and changes nothing if it's refused. A part that's removed takes its links with it.
+- Proved: moving or tuning a part changes just its peg or its settings, and removing one leaves every other part, provided that no two have one name.
 - Checked at run time: a saved machine that can't be read, or doesn't fit its kit, gives way to the cave's own. The other machines and the best times are kept, unless the saved text isn't JSON at all.
-- Only tested: what counts as fitting the kit, and that a fair change is accepted.
+- Only tested: what counts as fitting the kit, that a fair change is accepted, and which change a click or a drag asks for.
 
 What the proofs leave open about a week is tested against a plain model, rules/model.tests, which has its own copy of every number. It's compared with the record at every minute, for each cave's first and gold machines, and for random ones with teams, scaffolds and latches. So to retune a number, change it there too.
 

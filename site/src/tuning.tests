@@ -1,6 +1,8 @@
 import test_tabs { css }
 import ./app
-import ./driver { click_peg, height, open_page, place, run_to_end, shows_piston, text_of }
+import ./driver {
+  brightness, click_peg, drag_peg, height, open_page, place, run_to_end, shows_piston, text_of,
+}
 
 with test_tabs
 
@@ -45,6 +47,19 @@ test "a push that only equals its load isn't called enough" {
   tab.type("Teeth a stroke", "3")
   expect text_of(tab, ".forces.danger")
     == "Push 36 N, load 36 N. That's too heavy to be sure of a full stroke."
+}
+
+test "a shade that's set to fold stands open at first, and keeps that setting when it's moved" {
+  tab = open_page()
+  tab.click("The Blinker")
+  click_peg(tab, -2, 2)
+
+  // The parasol's edge has a red of 125.
+  expect brightness(tab, -176, 249) != 125
+  tab.click("Folds")
+  expect brightness(tab, -176, 249) == 125
+  drag_peg(tab, (-2, 2), (-3, 2))
+  expect brightness(tab, -176 - 62, 249) == 125
 }
 
 test "a part that's removed during a week goes back in the kit" {

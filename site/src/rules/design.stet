@@ -119,6 +119,11 @@ pub fn Design.move(edit self, id: PartId, peg: Peg, kit: Kit) {
   claim @links == old @links
   claim if old @fits(kit) { @fits(kit) }
 
+  // That part's peg is all that changes.
+  claim if succeeds and old @has_distinct_ids() {
+    @parts == (old @parts).map(it => if it.id() == id { Part { ..it, peg } } else { it })
+  }
+
   at = @position(id)
   if @parts[at].peg == peg { return }
   if not kit.has_place(id.kind, peg) { fail Refusal.wrong_place }
@@ -132,6 +137,12 @@ pub fn Design.adjust(edit self, number: Int, device: Device, kit: Kit) {
   claim @links == old @links
   claim if old @fits(kit) { @fits(kit) }
 
+  // That part's settings are all that changes.
+  spec id = PartId { kind: device.kind(), number }
+  claim if succeeds and old @has_distinct_ids() {
+    @parts == (old @parts).map(it => if it.id() == id { Part { ..it, device } } else { it })
+  }
+
   if not kit.stocks(device) { fail Refusal.none_left }
   at = @position(PartId { kind: device.kind(), number })
   @parts[at].device = device
@@ -141,6 +152,13 @@ pub fn Design.remove(edit self, id: PartId) {
   claim if fails { identical(self, old self) }
   claim every kit: Kit {
     if old @fits(kit) { @fits(kit) }
+  }
+
+  // That part goes, and no other.
+  claim if succeeds and old @has_distinct_ids() {
+    every part: Part {
+      @parts.has(part) == (old @parts.has(part) and part.id() != id)
+    }
   }
 
   // Its links go with it, so a new part that takes its name doesn't take those too.
