@@ -8,6 +8,15 @@ It's written in Stet, whose pages are experimental. It has been tried only in Ch
     stet test           # needs Node 22.15 or later, and Chromium
     stet prove
 
+## Questions for the owner
+
+The spec doesn't settle these, so each stays as it's built until you say otherwise.
+
+1. **Should Undo outlast a visit to another cave?** It doesn't, and Start over doesn't ask first. So Start over, followed by a change of cave or a reload, loses a machine for good. Each cave could keep its own Undo, or Start over could ask.
+2. **Should the machine that set a best time be kept?** Only the time is, so further tinkering overwrites a gold machine. It could be saved beside the time, with a button to bring it back.
+3. **May warm air alone lift the bucket?** In Warm Grotto, soft wax starts molten, and the first machine gains two teeth by 06:30 on Monday without any sun. The rod could start out instead, and gain nothing.
+4. **May the bucket's own shadow earn teeth?** It can cool a piston so that the rod draws back and pushes again. If the rod doesn't come right home, those teeth belong to no counted stroke. The traces could show each day's teeth too.
+
 ## How to play
 
 1. Choose a part in the workshop, and click a peg. Drag a part to move it, or click it to tune it.
@@ -19,7 +28,8 @@ A ratchet lifts the bucket by 10 cm a tooth. A shade is a parasol that opens or 
 
 Some things that you might not expect:
 
-- Any change to the machine ends the week, and the next run starts from Monday. So does a change in another tab, which also clears Undo.
+- Any change to the machine ends the week, even one in another tab, and so does taking up Link or a new part. The next run starts from Monday.
+- Undo is cleared by leaving the cave, by a reload, and by a change to that machine in another tab.
 - Nights pass five times as fast as days, in the picture and in the traces.
 - Pistons, shades, latches and the bucket cast shadows. Rods, ropes, scaffolding and plants don't.
 - Wax starts at the air's temperature, so in the warm cave soft wax makes one stroke without any sun.
@@ -82,7 +92,7 @@ The rules are in site/src/rules/, and use whole numbers only. A run is worked ou
 
 What the proofs leave open about a week is tested against a plain model, rules/model.tests, which has its own copy of every number. It's compared with the record at every minute, for each cave's first and gold machines, and for random ones with teams, scaffolds and latches. So to retune a number, change it there too.
 
-The screen is tested by page tests that read back figures, traces and the canvas's pixels. After each of their events, a `tested claim` checks that the week on show is that of the machine and the cave on show. Saving and medals are only tested too, and so is that each cave can be won for gold (site/src/rules/caves.tests has spoilers). Nothing checks how the sound sounds, or how the wheels, latches and cables are drawn.
+The screen is tested by page tests that read back figures, traces and the canvas's pixels. After each of their events, a `tested claim` checks that the week on show is that of the machine and the cave on show. Saving and medals are only tested too, and so is that each cave can be won for gold, and won by following its hint (site/src/rules/caves.tests has spoilers). Nothing checks how the sound sounds, or how the wheels, latches and cables are drawn.
 
 ## The code
 
