@@ -14,8 +14,6 @@ The spec doesn't settle these, so each stays as it's built until you say otherwi
 
 1. **Should Undo outlast a visit to another cave?** It doesn't, and Start over doesn't ask first. So Start over, followed by a change of cave or a reload, loses a machine for good. Each cave could keep its own Undo, or Start over could ask.
 2. **Should the machine that set a best time be kept?** Only the time is, so further tinkering overwrites a gold machine. It could be saved beside the time, with a button to bring it back.
-3. **May warm air alone lift the bucket?** In Warm Grotto, soft wax starts molten, and the first machine gains two teeth by 06:30 on Monday without any sun. The rod could start out instead, and gain nothing.
-4. **May the bucket's own shadow earn teeth?** It can cool a piston so that the rod draws back and pushes again. If the rod doesn't come right home, those teeth belong to no counted stroke. The traces could show each day's teeth too.
 
 ## How to play
 
@@ -32,7 +30,8 @@ Some things that you might not expect:
 - Undo is cleared by leaving the cave, by a reload, and by a change to that machine in another tab.
 - Nights pass five times as fast as days, in the picture and in the traces.
 - Pistons, shades, latches and the bucket cast shadows. Rods, ropes, scaffolding and plants don't.
-- Wax starts at the air's temperature, so in the warm cave soft wax makes one stroke without any sun.
+- Warm air alone may lift the bucket. Wax starts at the air's temperature, so in Warm Grotto soft wax makes one stroke without any sun.
+- A rod that the bucket's shadow has cooled may draw back, push again and lift the bucket. If it didn't come right home, those teeth belong to no counted stroke.
 
 ## Reading the traces
 

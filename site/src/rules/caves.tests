@@ -98,3 +98,9 @@ test "gold is still won on the night of the cave's day" {
   expect first_light.medal(4 * 1440 - 1) == :gold
   expect first_light.medal(4 * 1440) == :silver
 }
+
+test "warm air alone lifts the bucket, before any sun has reached a piston" {
+  frames = Week(warm_grotto.starting_design(), warm_grotto.site).frames[..=30]
+  expect frames.all(frame => frame.readings.all(it => it.light == 0))
+  expect frames[30].teeth == 2
+}
