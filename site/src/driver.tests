@@ -63,6 +63,11 @@ pub fn run_to_end(tab: BrowserTab) {
   tab.click("Skip to the end")
 }
 
+pub fn start_over(tab: BrowserTab) {
+  tab.click("Start over")
+  tab.click("Yes, start over")
+}
+
 // Builds in the last cave: two blinkers, and four more pistons with a ratchet each.
 pub fn build_large_machine(tab: BrowserTab) {
   tab.click("Great Deep")
