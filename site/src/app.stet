@@ -1,11 +1,13 @@
 // A puzzle in which wax pistons, warmed by a wandering sunbeam, lift a bucket out of a cave.
 import icons { Icon }
+import widgets/dialog
 import widgets/shortcuts
 import widgets/tabs
 import widgets/toasts
 import widgets/tooltips
 import ./state/commands { commands, perform }
 import ./state/sound
+import ./state/workshop
 import ./views/briefing { Briefing, CaveTabs }
 import ./views/help { Help }
 import ./views/inspector { Inspector }
@@ -13,6 +15,9 @@ import ./views/stage { Stage }
 import ./views/toolbox { Toolbox }
 import ./views/traces { Traces }
 import ./views/transport { Transport }
+
+// No button, key or task starts over unless the player has agreed to it.
+claim before workshop.start_over() { dialog.confirm returned true }
 
 view Page() {
   var listener = shortcuts.Listener()

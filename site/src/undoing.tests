@@ -1,6 +1,7 @@
+import random
 import test_tabs { BrowserTab, css, role }
 import ./app
-import ./driver { open_page, place, start_over, text_of }
+import ./driver { click_peg, clock, open_page, place, start_over, text_of }
 
 with test_tabs
 
@@ -28,4 +29,88 @@ test "Start over asks first, and can be undone after a visit to another cave" {
   expect pistons(tab) == 3
   tab.click("Redo")
   expect pistons(tab) == 1
+}
+
+test "cancelling Start over leaves the machine, Undo, Redo and the week alone" {
+  tab = open_page()
+  for (kind, tier) in [("Piston", 1), ("Ratchet", 0)] { place(tab, kind, 3, tier) }
+  tab.click("Undo")
+  tab.click("Run the week")
+  tab.type("Time", "9000")
+  before = tab.screen()
+  tab.click("Start over")
+  if each(true, false) { tab.click("Cancel") } else { tab.press("escape") }
+  expect tab.screen() == before and clock(tab).starts_with("Wednesday")
+}
+
+// Each of these starts with one group, whose push and load tell both its cave and its teeth.
+table Sample | title: Str    | column: Int | teeth: Int | push: Int | kg: Int | parts: Int {
+  light      | "First Light" | -3          | 3          | 60        | 14      | 2
+  ore        | "Ore Pit"     | -1          | 5          | 120       | 50      | 2
+  blinker    | "The Blinker" | -3          | 4          | 60        | 11      | 3
+}
+
+// A plain model of a cave's Undo and Redo, in which a machine is just its ratchet's teeth.
+data Model { teeth: Int, past: List<Int> = [], future: List<Int> = [] }
+
+fn Model.change(edit self, teeth: Int) {
+  if teeth == @teeth { return }
+  self = Model { teeth, past: @past + [@teeth] }
+}
+
+// Presses an arrow key on the ratchet's slider, and gives the teeth that it should then have.
+fn nudge(tab: BrowserTab, cave: Sample, teeth: Int) -> Int {
+  click_peg(tab, cave.column, 0)
+  tab.press_in("Teeth a stroke", if teeth < 8 { "right" } else { "left" })
+  if teeth < 8 { teeth + 1 } else { 7 }
+}
+
+type Step = visit | tune | undo | redo | start_over | tune_elsewhere | tune_and_undo_elsewhere
+
+const steps: List<Step> = Step.all + [:visit, :visit, :tune, :tune, :undo, :undo, :redo]
+
+test "Undo and Redo go through just the changes of the cave on show, whatever two tabs do" {
+  set_time_limit(300s)
+  var rng = random.new(each(0..3))
+  (tab, other) = (open_page(), open_page())
+  var models: List<Model> = Sample.all.map(it => Model { teeth: it.teeth })
+  var shown = Sample.light
+  for _ in 0..45 {
+    (step, cave) = (steps[rng.below(steps.size)], Sample.all[rng.below(Sample.all.size)])
+    if step == :visit { shown = cave }
+    is_elsewhere = step is :tune_elsewhere | :tune_and_undo_elsewhere
+    edit model = models[Int(if is_elsewhere { cave } else { shown })]
+    match step {
+      :visit => tab.click(cave.title)
+      :tune => model.change(nudge(tab, shown, model.teeth))
+      :undo => {
+        tab.press("ctrl+z")
+        if model.past.pop() is some(teeth) { model.future.push(replace(edit model.teeth, teeth)) }
+      }
+      :redo => {
+        tab.press("ctrl+shift+z")
+        if model.future.pop() is some(teeth) { model.past.push(replace(edit model.teeth, teeth)) }
+      }
+      :start_over => {
+        if model.teeth == shown.teeth { tab.click("Start over") } else { start_over(tab) }
+        model.change(shown.teeth)
+      }
+      :tune_elsewhere => {
+        other.click(cave.title)
+        model = Model { teeth: nudge(other, cave, model.teeth) }
+      }
+      :tune_and_undo_elsewhere => {
+        other.click(cave.title)
+        _ = nudge(other, cave, model.teeth)
+        other.click("Undo")
+        model = Model { teeth: model.teeth }
+      }
+    }
+
+    expected = models[Int(shown)]
+    load = shown.kg * expected.teeth + shown.parts
+    expect text_of(tab, ".forces strong") == "Push {shown.push} N, load {load} N."
+    expect tab.is_disabled("Undo") == expected.past.is_empty()
+    expect tab.is_disabled("Redo") == expected.future.is_empty()
+  }
 }
