@@ -12,8 +12,7 @@ It's written in Stet, whose pages are experimental. It has been tried only in Ch
 
 The spec doesn't settle these, so each stays as it's built until you say otherwise.
 
-1. **Should Undo outlast a visit to another cave?** It doesn't, and Start over doesn't ask first. So Start over, followed by a change of cave or a reload, loses a machine for good. Each cave could keep its own Undo, or Start over could ask.
-2. **Should the machine that set a best time be kept?** Only the time is, so further tinkering overwrites a gold machine. It could be saved beside the time, with a button to bring it back.
+1. **Should the machine that set a best time be kept?** Only the time is, so further tinkering overwrites a gold machine. It could be saved beside the time, with a button to bring it back.
 
 ## How to play
 
@@ -27,7 +26,8 @@ A ratchet lifts the bucket by 10 cm a tooth. A shade is a parasol that opens or 
 Some things that you might not expect:
 
 - Any change to the machine ends the week, even one in another tab, and so does taking up Link or a new part. The next run starts from Monday.
-- Undo is cleared by leaving the cave, by a reload, and by a change to that machine in another tab.
+- Each cave keeps its own Undo and Redo until the page is reloaded. A change in another tab clears just that cave's, whether or not it's on show.
+- Start over asks first, unless the machine is already the cave's own. Two machines are the same if they have the same parts and links, in whatever order those were added.
 - Nights pass five times as fast as days, in the picture and in the traces.
 - Pistons, shades, latches and the bucket cast shadows. Rods, ropes, scaffolding and plants don't.
 - Warm air alone may lift the bucket. Wax starts at the air's temperature, so in Warm Grotto soft wax makes one stroke without any sun.

@@ -24,7 +24,7 @@ view Page() {
 
   <main
     class="dark"
-    on.keydown={if @listener.press(event, commands) is some(id) { perform(id, event.repeat) }}
+    on.keydown={if @listener.press(event, commands()) is some(id) { perform(id, event.repeat) }}
   >
     <header>
       <h1>"The Sinkhole Sun Engine"</h1>
@@ -43,6 +43,7 @@ view Page() {
       </aside>
       <Traces/>
     </tabs.Panel>
+    <dialog.ConfirmDialog/>
     <toasts.ToastList/>
     <tooltips.Tooltips/>
   </main>

@@ -2,7 +2,7 @@ import test_tabs { css, wait }
 import ./app
 import ./driver {
   click_peg, clock, drag_peg, height, open_page, peg_on_canvas, place, run_to_end, shows_piston,
-  text_of,
+  start_over, text_of,
 }
 
 with test_tabs
@@ -39,7 +39,7 @@ test "a move can be undone and redone, and so can starting over" {
   tab.click("Undo")
   expect shows_piston(tab, -2, 1) and tab.is_disabled("Undo")
   tab.click("Redo")
-  tab.click("Start over")
+  start_over(tab)
   expect shows_piston(tab, -2, 1)
   tab.click("Undo")
   expect shows_piston(tab, 4, 1)
@@ -98,7 +98,7 @@ test "undoing a change ends the week, and so do redoing it and starting over" {
   for button in ["Undo", "Redo", "Start over"] {
     tab.click("Run the week")
     expect clock(tab).starts_with("Monday")
-    tab.click(button)
+    if button == "Start over" { start_over(tab) } else { tab.click(button) }
     expect clock(tab) == "Building Sun at 10:00"
   }
 }

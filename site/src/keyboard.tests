@@ -78,7 +78,7 @@ fn screen_after(key: Str, repeats: Int, browser: Str) -> Text {
 
 test "holding a key does what one press does, for every key but the arrows, Undo and Redo" {
   set_time_limit(300s)
-  shortcuts = commands.filter(it => it.id is not (:undo | :redo)).map(it => Text(it.keys))
+  shortcuts = commands().filter(it => it.id is not (:undo | :redo)).map(it => Text(it.keys))
   key = each(shortcuts + ["enter", "space"])
   expect screen_after(key, 3, "held") == screen_after(key, 0, "pressed")
 }

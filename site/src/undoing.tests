@@ -43,6 +43,19 @@ test "cancelling Start over leaves the machine, Undo, Redo and the week alone" {
   expect tab.screen() == before and clock(tab).starts_with("Wednesday")
 }
 
+test "Start over asks nothing when the first machine has been put together again" {
+  tab = open_page()
+  click_peg(tab, -2, 1)
+  tab.click("Remove")
+  place(tab, "Piston", -2, 1)
+  tab.click("Start over")
+  tab.click("Cancel")
+  tab.click("Ratchet 1")
+  tab.click("Run the week")
+  tab.click("Start over")
+  expect not tab.is_visible(role(:dialog)) and tab.is_visible("Pause")
+}
+
 // Each of these starts with one group, whose push and load tell both its cave and its teeth.
 table Sample | title: Str    | column: Int | teeth: Int | push: Int | kg: Int | parts: Int {
   light      | "First Light" | -3          | 3          | 60        | 14      | 2

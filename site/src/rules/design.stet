@@ -84,6 +84,11 @@ pub fn Design.are_linked(self, a: PartId, b: PartId) -> Bool {
   link_between(a, b) is some(link) and @links.has(link)
 }
 
+// Whether the two have the same parts and links, whatever order those were added in.
+pub fn Design.is_same_as(self, other: Design) -> Bool {
+  Set.of(@parts) == Set.of(other.parts) and Set.of(@links) == Set.of(other.links)
+}
+
 pub fn Design.place(edit self, device: Device, peg: Peg, kit: Kit) -> PartId {
   claim if fails { identical(self, old self) }
   claim if old @fits(kit) { @fits(kit) }

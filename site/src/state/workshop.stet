@@ -1,22 +1,25 @@
 // The cave that's open, and the machine that's being built in it.
-import extra/undo { History }
+import widgets/dialog
 import widgets/toasts
 import ../rules/caves { CaveId }
 import ../rules/design { Design, Refusal }
 import ../rules/part { Device, Kind, PartId }
 import ../rules/peg { Peg }
 import ../rules/week
+import ./draft { Draft }
 import ./hand
 import ./playback
 import ./progress
 
 pub var cave_id = progress.last_cave()
-pub var design = progress.design_for(progress.last_cave())
-var history = History<Design>.new()
+
+// There's one for each cave, in the caves' order.
+var drafts = CaveId.all.map(id => Draft(progress.design_for(id)))
 
 pub live cave = @cave_id.cave
-pub live can_undo = @history.can_undo()
-pub live can_redo = @history.can_redo()
+pub live design = @drafts[Int(@cave_id)].design
+pub live can_undo = @drafts[Int(@cave_id)].can_undo()
+pub live can_redo = @drafts[Int(@cave_id)].can_redo()
 
 // The machine as it's shown now: cold while it's being built, and otherwise as the week has it.
 pub live frame = match playback.run {
@@ -33,24 +36,27 @@ pub fn open(id: CaveId) {
   if id == @cave_id { return }
   @cave_id = id
   progress.visit(id)
-  load_design()
+  clear_bench()
 }
 
-live saved_design = progress.design_for(@cave_id)
+live saved_designs = CaveId.all.map(id => progress.design_for(id))
 
 task follow_other_tabs {
-  restart on @saved_design
+  restart on @saved_designs
 
-  if @saved_design != @design { load_design() }
+  for i, saved in @saved_designs {
+    if saved == @drafts[i].design { continue }
+    @drafts[i] = Draft(saved)
+    if i == Int(@cave_id) { clear_bench() }
+  }
 }
 
-fn load_design() {
+// Puts away the week and the tools, when another machine takes the place of the one on show.
+fn clear_bench() {
   playback.forget()
   hand.choose(:move)
   hand.select(none)
   hand.point_at(none)
-  @history.clear()
-  @design = progress.design_for(@cave_id)
 }
 
 pub fn run_or_pause() {
@@ -85,17 +91,31 @@ pub fn remove(id: PartId) { change(it => it.remove(id)) }
 
 pub fn toggle_link(a: PartId, b: PartId) { change(it => it.toggle_link(a, b)) }
 
+pub action ask_to_start_over() {
+  skip if running
+
+  if @design.is_same_as(@cave.starting_design()) { return }
+  is_agreed = await dialog.confirm(
+    "Start over?",
+    detail: "Your machine will give way to the one that this cave began with. Undo can bring it back until the page is reloaded.",
+    accept: "Yes, start over",
+    is_destructive: true,
+  )
+
+  if is_agreed { start_over() }
+}
+
 pub fn start_over() {
   starter = @cave.starting_design()
   change(it => it = copy starter)
 }
 
 pub fn undo() {
-  if @history.undo(edit @design) { after_change() }
+  if @drafts[Int(@cave_id)].undo() { after_change() }
 }
 
 pub fn redo() {
-  if @history.redo(edit @design) { after_change() }
+  if @drafts[Int(@cave_id)].redo() { after_change() }
 }
 
 fn change(make_change: fn(edit Design) fails Refusal) {
@@ -106,8 +126,7 @@ fn change(make_change: fn(edit Design) fails Refusal) {
   }
 
   if changed == @design { return }
-  @history.record(@design)
-  @design = changed
+  @drafts[Int(@cave_id)].change(changed)
   after_change()
 }
 

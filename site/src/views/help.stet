@@ -42,7 +42,7 @@ pub view Help() {
       <p>
         "Tab to the cave, and the arrow keys go from peg to peg. Enter places a part, picks one up or puts it down."
       </p>
-      <shortcuts.Sheet commands={commands}/>
+      <shortcuts.Sheet commands={commands()}/>
     </dialog.Dialog>
   }
 }

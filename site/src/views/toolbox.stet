@@ -37,7 +37,7 @@ pub view Toolbox() {
       >
         <Icon name={icons.redo_2}/>
       </button>
-      <button class="ghost small" on.click={workshop.start_over()}>"Start over"</button>
+      <button class="ghost small" on.click={workshop.ask_to_start_over()}>"Start over"</button>
     </header>
     <div class="tools">
       <ToolButton tool={:move} label="Move"><Icon name={icons.hand}/></ToolButton>
