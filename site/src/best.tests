@@ -1,5 +1,7 @@
-import test_tabs { BrowserTab, css }
+import random
+import test_tabs { BrowserTab, css, open_blank_tab }
 import ./app
+import ./rules/calendar { week_minutes }
 import ./driver { click_peg, drag_peg, open_page, place, run_to_end, text_of }
 
 with test_tabs
@@ -50,4 +52,128 @@ test "the machine that set the best time can be brought back after a reload, and
   expect tab.is_visible("Run the week") and teeth_set(tab) == ["5", "5"]
   tab.click("Undo")
   expect teeth_set(tab) == ["4", "4"]
+}
+
+// The gold machine, as it was saved before best machines were. Its time is minute 4610.
+const gold = `{"parts":[`
+  + `{"number":1,"peg":{"column":-2,"tier":1},"device":{"piston":{"wax":"beeswax","bore":"slim"}}},`
+  + `{"number":1,"peg":{"column":-3,"tier":0},"device":{"ratchet":5}},`
+  + `{"number":2,"peg":{"column":-1,"tier":1},"device":{"piston":{"wax":"beeswax","bore":"slim"}}},`
+  + `{"number":2,"peg":{"column":-1,"tier":0},"device":{"ratchet":5}}],"links":[`
+  + `{"piston":{"kind":"piston","number":1},"driven":{"kind":"ratchet","number":1}},`
+  + `{"piston":{"kind":"piston","number":2},"driven":{"kind":"ratchet","number":2}}]}`
+
+const slower = gold.replace(`"ratchet":5`, `"ratchet":4`)
+
+fn entry(field: Str, value: Str) -> Text { "\"{field}\":\{\"first_light\":{value}}" }
+
+fn save_of(fields: [Text]) -> Text { "\{{fields.join(",")}}" }
+
+fn open_save(fields: [Text]) -> BrowserTab {
+  tab = open_blank_tab()
+  tab.store(:local, "sinkhole.progress", save_of(fields))
+  tab.visit("/")
+  tab.set_frame_rate(2)
+  tab
+}
+
+fn selected(tab: BrowserTab) -> Text { text_of(tab, ".inspector h2") }
+
+test "a tie doesn't replace the kept machine, and a better time does" {
+  set_time_limit(120s)
+  tab = open_save([entry("designs", gold)])
+  expect run_time(tab) == "Thursday 10:50"
+  drag_peg(tab, (-1, 0), (2, 0))
+  expect run_time(tab) == "Thursday 10:50"
+  tab.click(bring_back)
+  expect selected(tab) == "Ratchet 2 Shaft, 1 left"
+
+  drag_peg(tab, (-1, 1), (-3, 1))
+  expect run_time(tab) == "Thursday 10:48" and tab.is_disabled(bring_back)
+  tab.click("Undo")
+  tab.click(bring_back)
+  expect selected(tab) == "Piston 2 Floor, 3 left"
+}
+
+test "the button is disabled for the same machine, in whatever order it was linked" {
+  tab = open_save([entry("designs", gold)])
+  run_to_end(tab)
+  click_peg(tab, -2, 1)
+  tab.click("Ratchet 1")
+  expect tab.is_enabled(bring_back)
+  tab.click("Ratchet 1")
+  expect tab.is_disabled(bring_back)
+}
+
+test "an older save's time stays, with no button until a run equals it" {
+  set_time_limit(120s)
+  tab = open_save([entry("designs", gold), entry("best_times", "4610")])
+  expect text_of(tab, ".best") == "Best: Thursday 10:50" and tab.count(css(".medal-gold")) == 1
+  expect not tab.is_visible(bring_back)
+  set_teeth(tab, 4)
+  expect run_time(tab) == "Thursday 12:05" and not tab.is_visible(bring_back)
+  set_teeth(tab, 5)
+  expect run_time(tab) == "Thursday 10:50" and tab.is_disabled(bring_back)
+}
+
+test "a kept machine that can't be read, be built or make its time is as good as none" {
+  set_time_limit(300s)
+  spare = `{"number":1,"peg":{"column":6,"tier":1},"device":"latch"},`
+  kept =
+    each(gold.replace("beeswax", "tallow"), gold.replace(`"parts":[`, `"parts":[` + spare), slower)
+  tab = open_save([
+    entry("designs", gold),
+    entry("best_times", "4610"),
+    entry("best_designs", kept),
+  ])
+  expect text_of(tab, ".best") == "Best: Thursday 10:50" and not tab.is_visible(bring_back)
+  expect run_time(tab) == "Thursday 10:50" and tab.is_disabled(bring_back)
+}
+
+test "a kept machine outlasts damage to the cave's other one" {
+  tab = open_save([entry("designs", "7"), entry("best_times", "4610"), entry("best_designs", gold)])
+  tab.click(bring_back)
+  expect teeth_set(tab) == ["5", "5"]
+}
+
+test "a slower win doesn't replace a best that another tab has set unheard" {
+  tab = open_save([entry("designs", slower)])
+  tab.click("Run the week")
+  theirs = [entry("designs", slower), entry("best_times", "4610"), entry("best_designs", gold)]
+  tab.store(:local, "sinkhole.progress", save_of(theirs), is_heard: false)
+  tab.click("Skip to the end")
+  expect text_of(tab, ".best") == "Best: Thursday 10:50"
+  tab.click(bring_back)
+  expect run_time(tab) == "Thursday 10:50"
+}
+
+fn minute_of(time: Str) -> Int {
+  List.filled_by(week_minutes, it => calendar.describe(it)).find(time) else panic("no such time")
+}
+
+test "whatever two tabs build and run, either brings back the first machine to make the best time" {
+  set_time_limit(300s)
+  var rng = random.new(each(0..2))
+  tabs = [open_save([entry("designs", gold)]), open_page()]
+  var column = -1
+  var best: (Text, Int, Int)? = none
+  for _ in 0..6 {
+    (builder, checker) = (tabs[rng.below(2)], tabs[rng.below(2)])
+    (teeth, moved_to) = (2 + rng.below(4), 1 + rng.below(6))
+    drag_peg(builder, (column, 0), (moved_to, 0))
+    column = moved_to
+    builder.type("Teeth a stroke", "{teeth}")
+    if run_time(builder) is some(time)
+        and (best is not some(kept) or minute_of(time) < minute_of(kept.0)) {
+      best = (time, teeth, column)
+    }
+
+    (best_time, best_teeth, best_column) = best else panic("each of these machines wins")
+    expect checker.is_disabled(bring_back) == ((teeth, column) == (best_teeth, best_column))
+    if checker.is_enabled(bring_back) { checker.click(bring_back) }
+    column = best_column
+    click_peg(checker, column, 0)
+    expect checker.value("Teeth a stroke") == "{best_teeth}"
+    expect run_time(checker) == best_time and text_of(checker, ".best") == "Best: {best_time}"
+  }
 }

@@ -59,7 +59,7 @@ pub fn shows_piston(tab: BrowserTab, column: Int, tier: Int) -> Bool {
 }
 
 pub fn run_to_end(tab: BrowserTab) {
-  tab.click("Run the week")
+  tab.click(css(".transport .primary"))
   tab.click("Skip to the end")
 }
 
