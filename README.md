@@ -8,12 +8,6 @@ It's written in Stet, whose pages are experimental. It has been tried only in Ch
     stet test           # needs Node 22.15 or later, and Chromium
     stet prove
 
-## Questions for the owner
-
-The spec doesn't settle these, so each stays as it's built until you say otherwise.
-
-1. **Should the machine that set a best time be kept?** Only the time is, so further tinkering overwrites a gold machine. It could be saved beside the time, with a button to bring it back.
-
 ## How to play
 
 1. Choose a part in the workshop, and click a peg. Drag a part to move it, or click it to tune it.
@@ -28,6 +22,8 @@ Some things that you might not expect:
 - Any change to the machine ends the week, even one in another tab, and so does taking up Link or a new part. The next run starts from Monday.
 - Each cave keeps its own Undo and Redo until the page is reloaded. A change in another tab clears just that cave's, whether or not it's on show.
 - Start over asks first, unless the machine is already the cave's own. Two machines are the same if they have the same parts and links, in whatever order those were added.
+- The machine that set a best time is kept with it, and only a better time replaces it. **Bring back my best** is an ordinary change, which can be undone. The button is disabled while that machine is in the cave.
+- If a time has no machine that can be read, fits the kit and makes that very time, as in an older save, the time stays. There's then no button until a run equals or beats it.
 - Nights pass five times as fast as days, in the picture and in the traces.
 - Pistons, shades, latches and the bucket cast shadows. Rods, ropes, scaffolding and plants don't.
 - Warm air alone may lift the bucket. Wax starts at the air's temperature, so in Warm Grotto soft wax makes one stroke without any sun.

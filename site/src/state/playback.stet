@@ -69,7 +69,9 @@ fn move_to(target: F64) {
   @furthest = max(@furthest, @beat)
   if @beat < @last_beat { return }
   @phase = :over
-  if @run is some(run) and run.lifts_bucket_out() { progress.keep_time(@run_in, run.last_minute()) }
+  if @run is some(run) and run.lifts_bucket_out() {
+    progress.keep_win(@run_in, run.design, run.last_minute())
+  }
 }
 
 task play {

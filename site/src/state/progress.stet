@@ -1,13 +1,24 @@
-// What the browser remembers: the machine in each cave, and how soon each bucket has come out.
+// What the browser remembers: the machine in each cave, and each cave's best time and machine.
 import json { Json }
 import storage
+import ../rules/best { Best, after_win }
 import ../rules/calendar { Minute }
 import ../rules/caves { CaveId }
 import ../rules/design { Design }
 
-// Both are keyed by the cave's name.
-data Progress { designs: Map<Text, Design> = Map(), best_times: Map<Text, Minute> = Map() }
+// All are keyed by the cave's name. They share a slot, so a time and its machine are saved
+// together.
+data Progress {
+  designs: Map<Text, Design> = Map(),
+  best_times: Map<Text, Minute> = Map(),
+  best_designs: Map<Text, Design> = Map(),
+}
+
 Progress is Json
+
+fn Progress.best_in(self, id: CaveId) -> Best? {
+  Best { time: try @best_times.get(id.name), machine: @best_designs.get(id.name) }
+}
 
 // A machine or a time that can't be read is left out, and doesn't take the rest with it.
 fn read_progress(text: Str) -> Progress? {
@@ -16,6 +27,7 @@ fn read_progress(text: Str) -> Progress? {
   Progress {
     designs: readable_entries<Design>(parsed.at("designs")),
     best_times: readable_entries<Minute>(parsed.at("best_times")),
+    best_designs: readable_entries<Design>(parsed.at("best_designs")),
   }
 }
 
@@ -46,6 +58,12 @@ pub fn keep_design(id: CaveId, built: Design) {
 
 pub fn best_time(id: CaveId) -> Minute? { @saved.value.best_times.get(id.name) }
 
-pub fn keep_time(id: CaveId, out_at: Minute) {
-  @saved.change(it => it.best_times[id.name] = min(out_at, it.best_times.get(id.name) else out_at))
+pub fn best_in(id: CaveId) -> Best? { @saved.value.best_in(id) }
+
+pub fn keep_win(id: CaveId, built: Design, out_at: Minute) {
+  @saved.change(it => {
+    best = after_win(it.best_in(id), built, out_at, id.cave)
+    it.best_times[id.name] = best.time
+    if best.machine is some(machine) { it.best_designs[id.name] = machine }
+  })
 }

@@ -21,6 +21,10 @@ pub live design = @drafts[Int(@cave_id)].design
 pub live can_undo = @drafts[Int(@cave_id)].can_undo()
 pub live can_redo = @drafts[Int(@cave_id)].can_redo()
 
+// Trying the best machine takes a week's run, so it's only done again when `best` changes.
+live best = progress.best_in(@cave_id)
+pub live best_machine: Design? = if @best is some(best) { best.usable_machine(@cave) } else { none }
+
 // The machine as it's shown now: cold while it's being built, and otherwise as the week has it.
 pub live frame = match playback.run {
   some(run) if playback.phase != :building => run.frames[playback.minute]
@@ -108,6 +112,11 @@ pub action ask_to_start_over() {
 pub fn start_over() {
   starter = @cave.starting_design()
   change(it => it = copy starter)
+}
+
+pub fn bring_back_best() {
+  machine = @best_machine else return
+  change(it => it = copy machine)
 }
 
 pub fn undo() {

@@ -3,6 +3,9 @@
 .medal-gold { color: #ffcb45; }
 .medal-silver { color: #c3ccd6; }
 
+header { flex-wrap: wrap; }
+.best-run { display: flex; flex-wrap: wrap; align-items: center; gap: 0.25rem 0.75rem; }
+
 dl { display: flex; justify-content: space-between; gap: 0.5rem; margin: 0; }
 dl > div { display: block; }
 dt { color: var(--muted-foreground); font-size: 0.75rem; }

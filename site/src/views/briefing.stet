@@ -36,9 +36,7 @@ pub view Briefing() {
   <section class="panel briefing">
     <header>
       <h2>{cave.title}</h2>
-      if progress.best_time(workshop.cave_id) is some(best) {
-        <small class="best muted">"Best: {calendar.describe(best)}"</small>
-      }
+      if progress.best_time(workshop.cave_id) is some(best) { <BestRun time={best}/> }
     </header>
     <p>{cave.story}</p>
     <dl>
@@ -51,4 +49,19 @@ pub view Briefing() {
       <summary>"Hint"</summary><p class="muted">{cave.hint}</p>
     </details>
   </section>
+}
+
+view BestRun(time: calendar.Minute) {
+  <div class="best-run">
+    <small class="best muted">"Best: {calendar.describe(time)}"</small>
+    if workshop.best_machine is some(machine) {
+      <button
+        class="small"
+        disabled={machine.is_same_as(workshop.design)}
+        on.click={workshop.bring_back_best()}
+      >
+        "Bring back my best"
+      </button>
+    }
+  </div>
 }

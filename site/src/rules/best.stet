@@ -1,0 +1,47 @@
+// The soonest that a cave's bucket has come out, and the machine that did it.
+import ./calendar { Minute }
+import ./caves { Cave }
+import ./design { Design }
+import ./week { Week }
+
+// An older save has no machine, and one that was edited by hand may have the wrong one.
+pub data Best { time: Minute, machine: Design? }
+
+// Whether the machine can be built in this cave, and has the bucket out in just this minute.
+spec fn makes_time(machine: Design, cave: Cave, time: Minute) -> Bool {
+  machine.fits(cave.kit)
+    and Week(machine, cave.site).frames.find_where(it => it.height_cm >= cave.site.depth_cm) == time
+}
+
+// The kept machine, once a week's run has shown that it makes the time.
+pub fn Best.usable_machine(self, cave: Cave) -> Design? {
+  claim result
+    == if @machine is some(kept) and makes_time(kept, cave, @time) { @machine } else { none }
+
+  machine = try @machine
+  if not machine.fits(cave.kit) { return none }
+  trial = Week(machine, cave.site)
+  if trial.lifts_bucket_out() and trial.last_minute() == @time { machine } else { none }
+}
+
+// The best, after this machine has had the bucket out at this time.
+pub fn after_win(before: Best?, machine: Design, time: Minute, cave: Cave) -> Best {
+  // A time never gets worse, and never goes with another run's machine.
+  claim result.time == min(time, before?.time else time)
+  claim result == before or result == Best { time, machine }
+
+  // Only a better time costs the player a usable machine.
+  claim if before is some(best) and best.time <= time and best.usable_machine(cave) is not none {
+    result == best
+  }
+
+  // A run that equals or beats the best is kept, unless a usable machine has that time already.
+  claim if result.time == time {
+    result == Best { time, machine } or result.usable_machine(cave) is not none
+  }
+
+  won = Best { time, machine }
+  best = before else return won
+  if best == won or best.time < time { return best }
+  if best.time == time and best.usable_machine(cave) is not none { best } else { won }
+}
