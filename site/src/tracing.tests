@@ -105,6 +105,23 @@ test "a rod that never leaves home only stalls, and fires late once it can lift 
   expect text_of(tab, ".meaning b") == "fired late:"
 }
 
+test "the advice for firing late warns that following it may cost the machine its teeth" {
+  set_time_limit(120s)
+  tab = open_page()
+  tab.click("Ore Pit")
+  click_peg(tab, -1, 0)
+  tab.type("Teeth a stroke", "3")
+  click_peg(tab, -2, 1)
+  tab.click("Beeswax")
+  run_to_end(tab)
+  expect height(tab) == "2.1 m of 3.5 m 21 teeth gained"
+  expect text_of(tab, ".meaning").ends_with("both push less, so the ratchet may need fewer teeth.")
+
+  tab.click(each("Slim", "Paraffin"))
+  run_to_end(tab)
+  expect height(tab) == "0.0 m of 3.5 m 0 teeth gained"
+}
+
 test "a rod that gets only part of the way hasn't fired, though it gains teeth" {
   tab = open_page()
   drag_peg(tab, (-2, 1), (-3, 1))
