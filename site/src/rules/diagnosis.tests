@@ -1,7 +1,7 @@
 import ./design { Placement }
 import ./engine { Site }
 import ./part { slim, stout }
-import ./piston { Stroke }
+import ./piston { Bore, Stroke }
 import ./samples { deep_site, run }
 
 // How the first piston does on Tuesday.
@@ -108,4 +108,28 @@ test "a piston never cooled if its rod isn't home by dawn, and its wax is at lea
   expect marks(_ => Reading { stroke: 1, temperature: 40_080 }).has(:never_cooled)
   expect not marks(_ => Reading { stroke: 1, temperature: 40_079 }).has(:never_cooled)
   expect not marks(_ => Reading { stroke: 0, temperature: 40_080 }).has(:never_cooled)
+}
+
+// The pistons that a player might change this one for, on reading this advice.
+fn advised(advice: Str, built: Piston) -> List<Piston> {
+  waxes = Wax.all.filter(wax => {
+    (advice.contains("softer") and wax.molten_at < built.wax.molten_at)
+      or (advice.contains("harder") and wax.molten_at > built.wax.molten_at)
+  })
+
+  bores = Bore.all.filter(bore => {
+    (advice.contains("slimmer") and bore.area < built.bore.area)
+      or (advice.contains("stouter") and bore.area > built.bore.area)
+  })
+
+  waxes.map(wax => Piston { ..built, wax }) + bores.map(bore => Piston { ..built, bore })
+}
+
+test "a mark's advice warns of less push and fewer teeth just when following it can weaken a piston" {
+  trouble = each(Trouble.all)
+  pistons = Wax.all.flat_map(wax => Bore.all.map(bore => Piston { wax, bore }))
+  can_weaken = pistons.any(
+    built => advised(trouble.meaning, built).any(it => it.strength() < built.strength())
+  )
+  expect trouble.meaning.contains("push less, so the ratchet may need fewer teeth") == can_weaken
 }
