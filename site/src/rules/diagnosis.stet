@@ -10,11 +10,11 @@ const late_after_minutes = 120
 const shaded_percent = 30
 
 pub table Trouble | label: Str     | meaning: Str {
-  late            | "fired late"   | "It took over two hours to fire after the beam came. A slimmer bore or a softer wax is quicker."
+  late            | "fired late"   | "It took over two hours to fire after the beam came. A slimmer bore or a softer wax is quicker, but both push less, so the ratchet may need fewer teeth."
   never_cooled    | "never cooled" | "Its wax was still soft at dawn, and its rod still out. A harder wax sets sooner."
   shaded          | "shaded"       | "The machine or its bucket took over 30% of its sunlight."
   stalled         | "stalled"      | "Its wax melted, but it couldn't finish the stroke. Try fewer teeth, or see if a linked piston is cold."
-  too_cool        | "too cool"     | "Its wax never fully melted. It needs more sun, a slimmer bore or a softer wax."
+  too_cool        | "too cool"     | "Its wax never fully melted. It needs more sun, a slimmer bore or a softer wax. The last two both push less, so the ratchet may need fewer teeth."
 }
 
 // Only full strokes are counted, from home to fully out.
