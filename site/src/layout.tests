@@ -1,0 +1,44 @@
+import test_tabs { BoundingBox, BrowserTab, css }
+import ./app
+import ./rules/peg { all_pegs }
+import ./driver { click_peg, height, open_page, run_to_end, text_of }
+
+with test_tabs
+
+// Where a rectangle of the cave is in the window.
+fn in_window(canvas: BoundingBox, x: Int, depth: Int, width: Int, tall: Int) -> BoundingBox {
+  scale = canvas.width / 960.0
+  BoundingBox {
+    x: canvas.x + F64(x + 480) * scale,
+    y: canvas.y + F64(depth + 118) * scale,
+    width: F64(width) * scale,
+    height: F64(tall) * scale,
+  }
+}
+
+// The card has to keep off every peg's cell, and off the bucket's whole path.
+fn expect_card_clear(tab: BrowserTab, width: Int, tall: Int) {
+  (card, canvas) = (tab.bounding_box(css(".verdict")), tab.bounding_box(css("canvas")))
+  expect card.x >= 0.0 and card.x + card.width <= F64(width)
+  expect card.y >= 0.0 and card.y + card.height <= F64(tall)
+  expect not card.overlaps(in_window(canvas, -20, -62, 40, 402))
+  for peg in all_pegs(3) {
+    expect not card.overlaps(in_window(canvas, peg.x() - 31, peg.depth() - 33, 62, 66))
+  }
+}
+
+test "on a phone, the card that ends the week is in view, and leaves the machine in view" {
+  set_time_limit(120s)
+  tab = open_page()
+  tab.resize(390, 800)
+  tab.click("Ore Pit")
+  click_peg(tab, -2, 1)
+  tab.click("Beeswax")
+  click_peg(tab, -1, 0)
+  tab.type("Teeth a stroke", "3")
+  run_to_end(tab)
+  expect height(tab) == "2.1 m of 3.5 m 21 teeth gained"
+  expect tab.count(css(".reports .trouble-late")) == 7
+  expect text_of(tab, ".meaning").contains("push less")
+  expect_card_clear(tab, 390, 800)
+}
