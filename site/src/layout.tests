@@ -1,7 +1,7 @@
-import test_tabs { BoundingBox, BrowserTab, css }
+import test_tabs { BoundingBox, BrowserTab, css, wait }
 import ./app
 import ./rules/peg { all_pegs }
-import ./driver { click_peg, height, open_page, run_to_end, text_of }
+import ./driver { click_peg, height, open_page, place, run_to_end, text_of }
 
 with test_tabs
 
@@ -41,4 +41,36 @@ test "on a phone, the card that ends the week is in view, and leaves the machine
   expect tab.count(css(".reports .trouble-late")) == 7
   expect text_of(tab, ".meaning").contains("push less")
   expect_card_clear(tab, 390, 800)
+}
+
+// These include a phone on its side, and the widths on each side of the change to one column.
+const windows = [
+  (320, 568), (390, 800), (800, 360), (927, 700), (928, 500), (1280, 600), (1920, 1080),
+]
+
+test "in any window, scrolled to either end, the week's card comes into view and hides nothing" {
+  set_time_limit(300s)
+  is_won = each(false, true)
+  tab = open_page()
+  tab.click("The Blinker")
+  if is_won {
+    place(tab, "Latch", -4, 1)
+    tab.click("Piston 1")
+  }
+
+  tab.click("4×")
+  run_to_end(tab)
+  expect tab.has_text(css(".verdict"), "The bucket is out!") == is_won
+  nearly_over = (tab.value("Time").to_int() else panic("no time")) - 60
+  for (width, tall) in windows {
+    tab.resize(width, tall)
+    for distance in [-5000.0, 5000.0] {
+      tab.type("Time", "{nearly_over}")
+      tab.click("Resume")
+      tab.scroll_by(css("canvas"), 0.0, distance)
+      expect tab.count(css(".verdict")) == 0
+      wait(2s)
+      expect_card_clear(tab, width, tall)
+    }
+  }
 }
