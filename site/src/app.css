@@ -16,7 +16,7 @@ h1 { margin: 0 auto 0 0; letter-spacing: 0; color: var(--sun); font-size: 1.35re
 }
 
 .theater { grid-area: theater; }
-aside { grid-area: side; display: grid; gap: 0.75rem; }
+aside { grid-area: side; align-self: stretch; display: flex; flex-direction: column; gap: 0.75rem; }
 .extras { display: flex; }
 
 @media (width < 66rem) {

@@ -15,6 +15,7 @@ import ./views/stage { Stage }
 import ./views/toolbox { Toolbox }
 import ./views/traces { Traces }
 import ./views/transport { Transport }
+import ./views/verdict { Verdict }
 
 // No button, key or task starts over unless the player has agreed to it.
 claim before workshop.start_over() { dialog.confirm returned true }
@@ -37,6 +38,7 @@ view Page() {
         <Transport/>
       </div>
       <aside>
+        <Verdict/>
         <Briefing/>
         <Toolbox/>
         <Inspector/>

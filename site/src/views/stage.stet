@@ -10,7 +10,6 @@ import ../state/gestures
 import ../state/hand
 import ../state/playback
 import ../state/workshop
-import ./verdict { Verdict }
 import ./wording { meters, teeth }
 
 live picture = Scene {
@@ -81,7 +80,6 @@ pub view Stage() {
       on.keydown={gestures.press_key(event)}
     ></canvas>
     <Readouts/>
-    <Verdict/>
     <CursorStatus/>
   </div>
 }

@@ -1,21 +1,14 @@
+[role="status"] { display: contents; }
+
 .verdict {
-  position: absolute;
-  top: 36%;
-  left: 5%;
-  display: grid;
   justify-items: start;
-  gap: 0.5rem;
-  width: min(max(38%, 19rem), 90%);
-  padding: 0.9rem 1.1rem;
-  border: 1px solid #f6c56255;
-  border-radius: 12px;
-  background: #14110fe8;
-  box-shadow: 0 8px 40px #0008;
+  border: 1px solid #f6c56288;
+  scroll-margin-block: 0.5rem;
 }
 
-p { margin: 0; }
-h2 { display: flex; align-items: center; gap: 0.4rem; margin: 0; font: 600 1.4rem var(--font-heading); }
+.verdict h2 { display: flex; align-items: center; gap: 0.4rem; font-size: 1.4rem; }
 
-@container (width < 30rem) {
-  .verdict { top: auto; bottom: 3%; gap: 0.3rem; padding: 0.5rem 0.8rem; }
+/* Beside the picture it comes last, so that no control moves, and keeps itself in the window. */
+@media (width >= 58rem) {
+  .verdict { position: sticky; inset-block: 0.75rem; z-index: 1; order: 1; box-shadow: 0 0 24px #000c; }
 }

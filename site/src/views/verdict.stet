@@ -1,4 +1,4 @@
-// What's said over the cave when a week ends.
+// What's said when a week ends. It's kept outside the picture, so that it can't hide the machine.
 import ../rules/calendar { day_names }
 import ../rules/caves { CaveId }
 import ../rules/engine { tooth_cm }
@@ -10,7 +10,7 @@ import ./wording { meters, teeth }
 pub view Verdict() {
   <div role="status">
     if playback.phase == :over and playback.run is some(run) {
-      <div class="verdict">
+      <div id="verdict" class="panel verdict" on.mount={Window.scroll_into_view("verdict")}>
         if run.lifts_bucket_out() {
           <Success out_at={run.last_minute()}/>
         } else {
