@@ -56,6 +56,42 @@ test "Start over asks nothing when the first machine has been put together again
   expect not tab.is_visible(role(:dialog)) and tab.is_visible("Pause")
 }
 
+const slider = "Teeth a stroke"
+
+// Where the slider's thumb is at this setting.
+fn thumb(tab: BrowserTab, teeth: Int) -> (F64, F64) {
+  track = tab.bounding_box(slider)
+  (8.0 + (track.width - 16.0) * F64(teeth - 1) / 7.0, track.height / 2.0)
+}
+
+// Takes hold of the slider at the first setting, and moves it to each of the others.
+fn slide(tab: BrowserTab, settings: [Int]) {
+  for i, teeth in settings {
+    (x, y) = thumb(tab, teeth)
+    tab.point_at(slider, x, y)
+    if i == 0 { tab.pointer_down() }
+    expect tab.value(slider) == "{teeth}"
+  }
+}
+
+fn drag_slider(tab: BrowserTab, settings: [Int]) {
+  slide(tab, settings)
+  tab.pointer_up()
+}
+
+test "a drag of the teeth slider is one step, or none if it ends where it began" {
+  tab = open_page()
+  tab.click("Ratchet 1")
+  drag_slider(tab, [3, 4, 5, 6, 7, 8])
+  tab.click("Undo")
+  expect tab.value(slider) == "3" and tab.is_disabled("Undo")
+  tab.click("Redo")
+  expect tab.value(slider) == "8"
+  drag_slider(tab, [8, 7, 6, 5, 6, 7, 8])
+  tab.click("Undo")
+  expect tab.value(slider) == "3"
+}
+
 // Each of these starts with one group, whose push and load tell both its cave and its teeth.
 table Sample | title: Str    | column: Int | teeth: Int | push: Int | kg: Int | parts: Int {
   light      | "First Light" | -3          | 3          | 60        | 14      | 2
