@@ -1,7 +1,7 @@
 import random
 import test_tabs { BrowserTab, css, role }
 import ./app
-import ./driver { click_peg, clock, open_page, place, start_over, text_of }
+import ./driver { click_peg, clock, open_page, peg_on_canvas, place, start_over, text_of }
 
 with test_tabs
 
@@ -92,6 +92,58 @@ test "a drag of the teeth slider is one step, or none if it ends where it began"
   expect tab.value(slider) == "3"
 }
 
+test "a drag that ends where it began leaves Redo as it was" {
+  tab = open_page()
+  tab.click("Ratchet 1")
+  drag_slider(tab, [3, 6])
+  tab.click("Undo")
+  drag_slider(tab, [3, 1, 3])
+  expect tab.is_disabled("Undo")
+  tab.click("Redo")
+  expect tab.value(slider) == "6"
+}
+
+type Ending = mouse_up | finger_up | touch_canceled | part_let_go | other_part_chosen
+
+test "however a drag ends, it's one step, and each arrow key after it is another" {
+  set_time_limit(300s)
+  ending = each(Ending.all)
+  tab = open_page()
+  place(tab, "Ratchet", 2, 0)
+  click_peg(tab, -3, 0)
+  if ending is :finger_up | :touch_canceled {
+    (x, y) = thumb(tab, 3)
+    tab.finger_down(slider, x, y)
+    tab.finger_move(slider, thumb(tab, 6).0, y)
+  } else {
+    slide(tab, [3, 4, 5, 6])
+  }
+
+  match ending {
+    :mouse_up => tab.pointer_up()
+    :finger_up => tab.finger_up()
+    :touch_canceled => tab.cancel_touch()
+    :part_let_go | :other_part_chosen => {
+      if ending == :part_let_go {
+        tab.press("escape")
+      } else {
+        (x, y) = peg_on_canvas(tab, 2, 0)
+        tab.finger_down(css("canvas"), x, y)
+        tab.finger_up()
+      }
+
+      tab.pointer_up()
+      click_peg(tab, -3, 0)
+    }
+  }
+
+  for _ in 0..2 { tab.press_in(slider, "right") }
+  for teeth in ["7", "6", "3"] {
+    tab.click("Undo")
+    expect tab.value(slider) == teeth
+  }
+}
+
 // Each of these starts with one group, whose push and load tell both its cave and its teeth.
 table Sample | title: Str    | column: Int | teeth: Int | push: Int | kg: Int | parts: Int {
   light      | "First Light" | -3          | 3          | 60        | 14      | 2
@@ -110,13 +162,21 @@ fn Model.change(edit self, teeth: Int) {
 // Presses an arrow key on the ratchet's slider, and gives the teeth that it should then have.
 fn nudge(tab: BrowserTab, cave: Sample, teeth: Int) -> Int {
   click_peg(tab, cave.column, 0)
-  tab.press_in("Teeth a stroke", if teeth < 8 { "right" } else { "left" })
+  tab.press_in(slider, if teeth < 8 { "right" } else { "left" })
   if teeth < 8 { teeth + 1 } else { 7 }
 }
 
-type Step = visit | tune | undo | redo | start_over | tune_elsewhere | tune_and_undo_elsewhere
+type Step =
+  | visit
+  | tune
+  | drag
+  | undo
+  | redo
+  | start_over
+  | tune_elsewhere
+  | tune_and_undo_elsewhere
 
-const steps: List<Step> = Step.all + [:visit, :visit, :tune, :tune, :undo, :undo, :redo]
+const steps: List<Step> = Step.all + [:visit, :visit, :tune, :drag, :undo, :undo, :redo]
 
 test "Undo and Redo go through just the changes of the cave on show, whatever two tabs do" {
   set_time_limit(300s)
@@ -132,6 +192,16 @@ test "Undo and Redo go through just the changes of the cave on show, whatever tw
     match step {
       :visit => tab.click(cave.title)
       :tune => model.change(nudge(tab, shown, model.teeth))
+      :drag => {
+        path = [
+          model.teeth,
+          1 + rng.below(8),
+          if rng.chance(0.3) { model.teeth } else { 1 + rng.below(8) },
+        ]
+        click_peg(tab, shown.column, 0)
+        drag_slider(tab, path)
+        model.change(path[2])
+      }
       :undo => {
         tab.press("ctrl+z")
         if model.past.pop() is some(teeth) { model.future.push(replace(edit model.teeth, teeth)) }
