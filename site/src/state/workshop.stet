@@ -91,6 +91,14 @@ pub fn adjust(number: Int, device: Device) {
   change(it => it.adjust(number, device, kit))
 }
 
+// A slider goes through many settings, which are all one step until `end_step`.
+pub fn slide(number: Int, device: Device) {
+  kit = @cave.kit
+  extend_step(it => it.adjust(number, device, kit))
+}
+
+pub fn end_step() { @drafts[Int(@cave_id)].end_step() }
+
 pub fn remove(id: PartId) { change(it => it.remove(id)) }
 
 pub fn toggle_link(a: PartId, b: PartId) { change(it => it.toggle_link(a, b)) }
@@ -128,6 +136,12 @@ pub fn redo() {
 }
 
 fn change(make_change: fn(edit Design) fails Refusal) {
+  end_step()
+  extend_step(make_change)
+  end_step()
+}
+
+fn extend_step(make_change: fn(edit Design) fails Refusal) {
   var changed = @design
   make_change(edit changed) catch refusal {
     toasts.show(refusal.message, kind: :warning)
@@ -135,7 +149,7 @@ fn change(make_change: fn(edit Design) fails Refusal) {
   }
 
   if changed == @design { return }
-  @drafts[Int(@cave_id)].change(changed)
+  @drafts[Int(@cave_id)].extend_step(changed)
   after_change()
 }
 

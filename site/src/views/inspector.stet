@@ -47,7 +47,7 @@ view Selected(part: Part) {
     </header>
     match part.device {
       :piston(piston) => <PistonSettings number={part.number} piston={piston}/>
-      :ratchet(gearing) => <RatchetSettings number={part.number} gearing={gearing}/>
+      :ratchet(gearing) => <RatchetSettings key={part.number} number={part.number} gearing={gearing}/>
       :shade(fold) => <ShadeSettings number={part.number} fold={fold}/>
       :latch => <p class="muted">
         "It holds its piston's shades still, and snaps them over at each end of the stroke."
@@ -115,6 +115,9 @@ view PistonSettings(number: Int, piston: Piston) {
 }
 
 view RatchetSettings(number: Int, gearing: Gearing) {
+  // A drag that lost its slider never heard that it was over, so the next slider ends its step.
+  task end_lost_drag { workshop.end_step() }
+
   <label>
     "{teeth(gearing)} a stroke, at {workshop.cave.site.bucket_kg} N a tooth"
     <input
@@ -123,7 +126,9 @@ view RatchetSettings(number: Int, gearing: Gearing) {
       min="1"
       max={highest_gearing}
       value={gearing}
-      on.input={workshop.adjust(number, :ratchet(value))}
+      on.input={workshop.slide(number, :ratchet(value))}
+      on.change={workshop.end_step()}
+      on.pointercancel={workshop.end_step()}
     />
   </label>
 }
