@@ -1,7 +1,7 @@
 import test_tabs { BoundingBox, BrowserTab, css, wait }
 import ./app
 import ./rules/peg { all_pegs }
-import ./driver { click_peg, height, open_page, place, run_to_end, text_of }
+import ./driver { click_peg, height, open_page, peg_on_canvas, place, run_to_end, text_of }
 
 with test_tabs
 
@@ -73,4 +73,45 @@ test "in any window, scrolled to either end, the week's card comes into view and
       expect_card_clear(tab, width, tall)
     }
   }
+}
+
+fn picture(tab: BrowserTab) -> BoundingBox {
+  wait(1s)
+  tab.bounding_box(css("canvas"))
+}
+
+fn scroll(tab: BrowserTab, key: Str) -> BoundingBox {
+  tab.press(key)
+  picture(tab)
+}
+
+// Clicks a peg with the page scrolled to its end, and gives where the picture was just before. The
+// pointer gets there first, since pointing at the canvas would scroll it into view.
+fn click_when_scrolled(tab: BrowserTab, column: Int, tier: Int) -> BoundingBox {
+  scrolled = scroll(tab, "end").y - scroll(tab, "home").y
+  (x, y) = peg_on_canvas(tab, column, tier)
+  tab.point_at(css("canvas"), x, y + scrolled)
+  before = scroll(tab, "end")
+  tab.pointer_down()
+  tab.pointer_up()
+  before
+}
+
+fn open_four_pistons(width: Int, tall: Int) -> BrowserTab {
+  tab = open_page()
+  tab.click("Great Deep")
+  for column in 1..=4 { place(tab, "Piston", column, 1) }
+  tab.press("escape")
+  tab.resize(width, tall)
+  tab
+}
+
+test "on a scrolled page, the picture stays put as a part is selected and let go" {
+  set_time_limit(120s)
+  tab = open_four_pistons(1280, 600)
+  before = click_when_scrolled(tab, 3, 1)
+  expect before.y < 0.0 and text_of(tab, ".inspector h2") == "Piston 3 Floor, 3 right"
+  expect picture(tab) == before
+  tab.press("escape")
+  expect text_of(tab, ".inspector") == "" and picture(tab) == before
 }
