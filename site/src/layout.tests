@@ -88,10 +88,12 @@ fn scroll(tab: BrowserTab, key: Str) -> BoundingBox {
 // Clicks a peg with the page scrolled to its end, and gives where the picture was just before. The
 // pointer gets there first, since pointing at the canvas would scroll it into view.
 fn click_when_scrolled(tab: BrowserTab, column: Int, tier: Int) -> BoundingBox {
-  scrolled = scroll(tab, "end").y - scroll(tab, "home").y
-  (x, y) = peg_on_canvas(tab, column, tier)
-  tab.point_at(css("canvas"), x, y + scrolled)
+  _ = scroll(tab, "home")
   before = scroll(tab, "end")
+  _ = scroll(tab, "home")
+  (x, y) = peg_on_canvas(tab, column, tier)
+  tab.point_at(css("html"), before.x + x, before.y + y)
+  expect scroll(tab, "end") == before
   tab.pointer_down()
   tab.pointer_up()
   before
@@ -114,4 +116,38 @@ test "on a scrolled page, the picture stays put as a part is selected and let go
   expect picture(tab) == before
   tab.press("escape")
   expect text_of(tab, ".inspector") == "" and picture(tab) == before
+}
+
+test "in one column or two, the picture stays put whichever panel gives way to whichever" {
+  set_time_limit(300s)
+  (width, tall) = each((1280, 480), (700, 1000), (390, 1000))
+
+  // The summary is shorter than a piston's panel in the first cave, and longer in the second.
+  tab = open_four_pistons(width, tall)
+  for (cave, piston, ratchet) in [("First Light", -2, -3), ("Great Deep", 3, 1)] {
+    tab.click(cave)
+    tab.focus(css("canvas"))
+    if cave == "Great Deep" {
+      place(tab, "Ratchet", ratchet, 0)
+      tab.press("escape")
+    }
+
+    for (column, tier) in [(piston, 1), (ratchet, 0), (piston, 1)] {
+      before = click_when_scrolled(tab, column, tier)
+      expect tab.count(css(".inspector")) == 1 and picture(tab) == before
+    }
+
+    before = scroll(tab, "end")
+    tab.press("escape")
+    expect tab.count(css(".inspector")) == 0 and picture(tab) == before
+  }
+}
+
+test "the room that keeps the picture still is given back, and never adds up" {
+  set_time_limit(120s)
+  tab = open_four_pistons(1280, 600)
+  before = click_when_scrolled(tab, 3, 1)
+  for _ in 0..3 { expect scroll(tab, "end") == before }
+  _ = scroll(tab, "home")
+  expect scroll(tab, "end").y == before.y + 28.0
 }
