@@ -9,6 +9,9 @@
   --sun: #f6c562;
 }
 
+/* A scrollbar that came and went with the page's length would move the picture. */
+html { scrollbar-gutter: stable; }
+
 .panel { display: grid; gap: 0.5rem; padding: 0.7rem 0.9rem; border-radius: 12px; background: var(--card); }
 .panel > header { display: flex; align-items: center; gap: 0.25rem; }
 .panel :is(p, ul) { margin: 0; }

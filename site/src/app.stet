@@ -9,6 +9,7 @@ import ./state/commands { commands, perform }
 import ./state/sound
 import ./state/workshop
 import ./views/briefing { Briefing, CaveTabs }
+import ./views/footing { Footing }
 import ./views/help { Help }
 import ./views/inspector { Inspector }
 import ./views/stage { Stage }
@@ -45,6 +46,7 @@ view Page() {
       </aside>
       <Traces/>
     </tabs.Panel>
+    <Footing/>
     <dialog.ConfirmDialog/>
     <toasts.ToastList/>
     <tooltips.Tooltips/>

@@ -18,7 +18,7 @@ test "a click on a piston only selects it, when the page is scrolled down to the
   for column in 1..=4 { place(tab, "Piston", column, 1) }
   tab.press("escape")
 
-  // One part's panel is shorter than the summary, so selecting it shortens the page.
+  // One part's panel is shorter than the summary, so selecting it leaves less to scroll to.
   scrolled = scroll_with(tab, "end") - scroll_with(tab, "home")
   (x, y) = peg_on_canvas(tab, 3, 1)
   tab.point_at(css("canvas"), x, y + scrolled)

@@ -5,7 +5,7 @@ import ./hand
 import ./workshop
 
 // A press is a click until the pointer has gone this many pixels from where it came down. That's
-// measured in the window, since selecting a part can shorten the page and so move the canvas.
+// measured in the window, since a scroll or a resize can move the canvas under the pointer.
 const drag_distance = 6.0
 
 data Press { id: Int, start: Point, is_drag: Bool = false }
