@@ -233,3 +233,18 @@ test "Undo and Redo go through just the changes of the cave on show, whatever tw
     expect tab.is_disabled("Redo") == expected.future.is_empty()
   }
 }
+
+fn chosen_tool(tab: BrowserTab) -> Text? {
+  tab.attribute(css(".tool[aria-pressed=true]"), "aria-label")
+}
+
+test "the tool becomes Move when Undo takes its last spare" {
+  tab = open_page()
+  tab.click("Ore Pit")
+  click_peg(tab, -1, 0)
+  tab.click("Remove")
+  tab.click("Ratchet")
+  expect chosen_tool(tab) == "Ratchet"
+  tab.click("Undo")
+  expect tab.is_visible("Ratchet 1") and chosen_tool(tab) == "Move"
+}
