@@ -1,7 +1,9 @@
 import random
 import test_tabs { BrowserTab, css, role }
 import ./app
-import ./driver { click_peg, clock, open_page, peg_on_canvas, place, start_over, text_of }
+import ./driver {
+  click_peg, clock, open_page, peg_on_canvas, place, run_to_end, start_over, text_of,
+}
 
 with test_tabs
 
@@ -247,4 +249,33 @@ test "the tool becomes Move when Undo takes its last spare" {
   expect chosen_tool(tab) == "Ratchet"
   tab.click("Undo")
   expect tab.is_visible("Ratchet 1") and chosen_tool(tab) == "Move"
+}
+
+test "whatever brings a part back, its tool becomes Move, and a tool that has spares stays" {
+  set_time_limit(300s)
+  (button, tool) =
+    (each("Undo", "Redo", "Start over", "Bring back my best"), each("Ratchet", "Piston"))
+  tab = open_page()
+  tab.click("Ore Pit")
+  for column in [-3, -1] {
+    place(tab, "Piston", column, 1)
+    tab.click("Stout")
+    tab.click("Ratchet 1")
+  }
+
+  if button == "Bring back my best" { run_to_end(tab) }
+  for (column, tier) in [(-3, 1), (-1, 0)] {
+    click_peg(tab, column, tier)
+    tab.click("Remove")
+  }
+
+  if button == "Redo" {
+    place(tab, "Ratchet", 2, 0)
+    tab.click("Undo")
+  }
+
+  tab.click(tool)
+  if button == "Start over" { start_over(tab) } else { tab.click(button) }
+  has_spares = tool == "Piston" and button != "Bring back my best"
+  expect chosen_tool(tab) == if has_spares { tool } else { "Move" }
 }

@@ -18,6 +18,9 @@ var is_holding = false
 pub live selected: Part? = if @selected_id is some(id) { workshop.design.part(id) } else { none }
 pub live held: Part? = if @is_holding { @selected } else { none }
 
+// A tool is never in the hand without a part to place, whatever has changed the machine.
+tested claim @tool is not :place(kind) or workshop.spares(kind) > 0
+
 // The pegs on which the hand could now put down a part, or fasten a cable.
 pub live targets = all_pegs(workshop.cave.kit.top_tier).filter(peg => is_target(peg))
 
