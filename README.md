@@ -22,6 +22,7 @@ Some things that you might not expect:
 - Any change to the machine ends the week, even one in another tab, and so does taking up Link or a new part. The next run starts from Monday.
 - Each cave keeps its own Undo and Redo until the page is reloaded. A change in another tab clears just that cave's, whether or not it's on show.
 - A drag of the teeth slider is one step of Undo, or none if it ends where it began. Each press of an arrow key is a step.
+- A tool becomes Move when any change leaves it no spares.
 - Start over asks first, unless the machine is already the cave's own. Two machines are the same if they have the same parts and links, in whatever order those were added.
 - The machine that set a best time is kept with it, and only a better time replaces it. **Bring back my best** is an ordinary change, which can be undone. The button is disabled while that machine is in the cave.
 - If a time has no machine that can be read, fits the kit and makes that very time, as in an older save, the time stays. There's then no button until a run equals or beats it.

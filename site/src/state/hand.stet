@@ -59,6 +59,10 @@ pub fn remove_selected() {
 
 pub fn let_go() { @is_holding = false }
 
+pub fn drop_spent_tool() {
+  if @tool is :place(kind) and workshop.spares(kind) == 0 { @tool = :move }
+}
+
 pub fn point_at(peg: Peg?) { @cursor = peg }
 
 // Moves the cursor by a peg. If there's no cursor yet, it appears at the selected part.
@@ -79,7 +83,6 @@ pub fn press() {
   } else if @tool is :place(kind) {
     workshop.place(kind, peg)
     select(workshop.design.part_at(peg)?.id())
-    if workshop.spares(kind) == 0 { @tool = :move }
   } else {
     select(none)
   }

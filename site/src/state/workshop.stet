@@ -157,5 +157,6 @@ fn extend_step(make_change: fn(edit Design) fails Refusal) {
 fn after_change() {
   playback.stop()
   hand.let_go()
+  hand.drop_spent_tool()
   progress.keep_design(@cave_id, @design)
 }
