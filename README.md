@@ -54,7 +54,7 @@ A **stroke** is counted each time the rod goes from home to all the way out with
 
 ## The rules, and what's proved
 
-The rules are in site/src/rules/, and use whole numbers only. A run is worked out as a record of every minute, and the page shows that record. rules/laws.stet states the spec's four rules of it, and they're proved for every machine, cave and minute. The proofs are about calls that return, and don't rule out a panic. They stop at the record and the days' reports: nothing on the screen is proved.
+The rules are in site/src/rules/, and use whole numbers only. A run is worked out as a record of every minute, and the page shows that record. rules/laws.stet states the spec's four rules of it, and they're proved for every machine, cave and minute. The proofs are about calls that return, and don't rule out a panic. Nothing that's drawn on the screen is proved.
 
 **A piston warms according to the light that actually reaches it.**
 - Proved: its recorded light is what gets past the bucket and the machine's parts, as they stood a minute before. It gets an eighth of the sun's light for each eighth of it whose middle can see the sun.
@@ -89,17 +89,26 @@ The rules are in site/src/rules/, and use whole numbers only. A run is worked ou
 - Checked at run time: a saved machine that can't be read, or doesn't fit its kit, gives way to the cave's own. The other machines and the best times are kept, unless the saved text isn't JSON at all.
 - Only tested: what counts as fitting the kit, that a fair change is accepted, and which change a click or a drag asks for.
 
+**A cave's kept machine, brought back and run, lifts the bucket out at exactly that cave's best time, even with two tabs open.**
+- Checked at run time: a kept machine is given a week's run before it's offered. That check is proved to pass just the machines that fit the kit and first have the bucket out in that very minute. So retuning a number keeps the old times, but takes the button from those that their machines no longer make.
+- Proved: a win leaves the sooner of the two times, and never pairs a time with another run's machine. Only a better time replaces a usable machine, and an equal one replaces an unusable one.
+- Only tested: that the page saves and brings back that machine, with one tab or two, and when the button shows or is disabled.
+
+**Undo and Redo only ever bring back a machine of the cave on show.**
+- Only tested, against a plain model, while two tabs visit caves, tune, drag, undo, redo and start over at random.
+- Proved, by Stet's experimental model of a page: `start_over` is only ever called after a question has been answered with yes.
+
 What the proofs leave open about a week is tested against a plain model, rules/model.tests, which has its own copy of every number. It's compared with the record at every minute, for each cave's first and gold machines, and for random ones with teams, scaffolds and latches. So to retune a number, change it there too.
 
-The screen is tested by page tests that read back figures, traces and the canvas's pixels. After each of their events, a `tested claim` checks that the week on show is that of the machine and the cave on show. Saving and medals are only tested too, and so is that each cave can be won for gold, and won by following its hint (site/src/rules/caves.tests has spoilers). Nothing checks how the sound sounds, or how the wheels, latches and cables are drawn.
+The screen is tested by page tests that read back figures, traces and the canvas's pixels. After each of their events, a `tested claim` checks that the week on show is that of the machine and the cave on show, and another that the tool in the hand has spares. Saving and medals are only tested too, and so is that each cave can be won for gold, and won by following its hint (site/src/rules/caves.tests has spoilers). So are where the week's card goes, that the picture stays put, and how far each ratchet's wheel is turned. Nothing checks how the sound sounds, or how the winch, the ratchets' levers, the latches and the cables are drawn.
 
 ## The code
 
 | In site/src/ | |
 |-|-|
-| rules/ | Light, wax, linkages, the week's record and the caves, with no vars or views |
+| rules/ | Light, wax, linkages, the week's record, the caves and best times, with no vars or views |
 | rules/proofs/ | The lemmas behind the longer proofs |
-| state/ | The design, the hand that edits it, playback and saving |
+| state/ | Each cave's design and its Undo, the hand that edits it, playback and saving |
 | drawing/ | The canvas's picture, and the traces' lines |
 | views/ | The markup and its styles |
 
