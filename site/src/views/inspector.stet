@@ -47,7 +47,11 @@ view Selected(part: Part) {
     </header>
     match part.device {
       :piston(piston) => <PistonSettings number={part.number} piston={piston}/>
-      :ratchet(gearing) => <RatchetSettings key={part.number} number={part.number} gearing={gearing}/>
+      :ratchet(gearing) => <RatchetSettings
+        key={part.number}
+        number={part.number}
+        gearing={gearing}
+      />
       :shade(fold) => <ShadeSettings number={part.number} fold={fold}/>
       :latch => <p class="muted">
         "It holds its piston's shades still, and snaps them over at each end of the stroke."
