@@ -14,6 +14,7 @@ It's written in Stet, whose pages are experimental. It has been tried only in Ch
 2. With **Link**, drag from a piston to a ratchet, a shade or a latch. Linked parts move as one, so their pushes add up, and so do their loads.
 3. **Run the week.** It takes a minute, and you can slow it, hurry it or scrub through it.
 4. Read the traces. They show each piston's temperature and light, and mark the days when it fired late, never cooled, was shaded, stalled or stayed too cool.
+5. Click a day's name to see that day close up, with its teeth and what took the light.
 
 A ratchet lifts the bucket by 10 cm a tooth. A shade is a parasol that opens or folds with the rod. A latch holds the shades until each end of the stroke, so a piston can shade itself, cool and fire several times a day. The book button lists the keys. Machines and best times are kept in the browser.
 
@@ -26,7 +27,7 @@ Some things that you might not expect:
 - Start over asks first, unless the machine is already the cave's own. Two machines are the same if they have the same parts and links, in whatever order those were added.
 - The machine that set a best time is kept with it, and only a better time replaces it. **Bring back my best** is an ordinary change, which can be undone. The button is disabled while that machine is in the cave.
 - If a time has no machine that can be read, fits the kit and makes that very time, as in an older save, the time stays. There's then no button until a run equals or beats it.
-- The card that ends the week is beside the picture, or under it in a narrow window, where the page scrolls to it if it has to.
+- The card that ends the week is beside the picture, or under it in a narrow window, where the page scrolls to it if it has to. Clicking a part in the picture, or pressing Enter on one, puts the card away and leaves the week on show. It's back when the clock next comes to the week's end.
 - Selecting a part, or letting go of it, leaves the picture where it is. On a scrolled page that can leave a gap at the foot, until you scroll back.
 - Nights pass five times as fast as days, in the picture and in the traces.
 - Pistons, shades, latches and the bucket cast shadows. Rods, ropes, scaffolding and plants don't.
@@ -35,7 +36,9 @@ Some things that you might not expect:
 
 ## Reading the traces
 
-A day runs from one dawn (06:00) to the next, and includes both. Its strokes and marks appear once it has been watched. A mark's advice appears under the traces only when some day on show has that mark.
+A day runs from one dawn (06:00) to the next, and includes both. Its strokes, marks and teeth appear once it has been watched. A mark's advice appears under the traces only when some day on show has that mark.
+
+The **Teeth** row has every tooth that the day gained, even one from no counted stroke. A tooth gained at exactly 06:00 belongs to the day that's ending.
 
 A **stroke** is counted each time the rod goes from home to all the way out within one day. It has to come right home before it can make another. A rod that gets only part of the way makes no stroke and hasn't fired, even if it gains teeth.
 
@@ -51,6 +54,20 @@ A **stroke** is counted each time the rod goes from home to all the way out with
 - In a team, a piston whose own wax melted in time isn't blamed for a slow partner.
 - A day has at most one of "fired late", "stalled" and "too cool". The other two marks can go with any of them.
 - A day that's cut short by the bucket coming out has its strokes counted, and gets no marks.
+
+## One day close up
+
+Once a day has been watched, its name opens a close-up in place of the week, and **Whole week** goes back. Neither touches the machine, the clock, the playing or the picture's place. A day that never began can't be opened, and if the bucket comes out at exactly 06:00, the next day never began. While you tinker, the close-up stays as "Last run", and describes the machine that ran. A new run closes it, as does whatever clears the traces.
+
+It gives each ratchet's teeth, and the bucket's height at the day's start and end. Each piston has a chart, its marks, when the beam came, when each counted stroke got fully out, its hottest temperature and where its light went. A day that's cut short runs until the bucket came out, and the rest of its chart is blank. The playhead shows only while the clock is in that day.
+
+The shares are of the light that the piston would have had that day with no part or bucket in the way, so cloud doesn't count. If the beam never came, there are none.
+
+- A minute's lost light is split equally among the piston's shaded eighths. Each eighth's loss goes to the highest thing in its way, and among things equally high, to the one whose middle is furthest left.
+- Shares are rounded down to whole percents. The leftover points go, one each, to the shadows with the largest fractions, and never to Received. A shadow with 0% is left out.
+- Received comes first, and then the shadows, largest percent first.
+- **Ties,** for a leftover point or for a place in the list, go in this order: the bucket, the pistons, the shades and then the latches, each kind by its number.
+- A shade is "its own" if any chain of links joins it to the piston, with or without a latch.
 
 ## The rules, and what's proved
 
