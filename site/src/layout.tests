@@ -1,7 +1,9 @@
 import test_tabs { BoundingBox, BrowserTab, css, wait }
 import ./app
 import ./rules/peg { all_pegs }
-import ./driver { click_peg, height, open_page, peg_on_canvas, place, run_to_end, text_of }
+import ./driver {
+  click_peg, clock, height, open_page, peg_on_canvas, place, point_at_peg, run_to_end, text_of,
+}
 
 with test_tabs
 
@@ -150,4 +152,39 @@ test "the room that keeps the picture still is given back, and never adds up" {
   for _ in 0..3 { expect scroll(tab, "end") == before }
   _ = scroll(tab, "home")
   expect scroll(tab, "end").y == before.y + 28.0
+}
+
+test "a click on a part puts the week's card away, and leaves the week and the picture" {
+  set_time_limit(120s)
+  (width, tall) = each((1280, 600), (390, 1000))
+  tab = open_page()
+  tab.resize(width, tall)
+  run_to_end(tab)
+  click_peg(tab, 3, 1)
+  expect tab.count(css(".verdict")) == 1
+
+  before = click_when_scrolled(tab, -2, 1)
+  expect tab.count(css(".verdict")) == 0 and picture(tab) == before
+  expect text_of(tab, ".inspector h2") == "Piston 1 Floor, 2 left"
+  expect clock(tab) == "Sunday night Day 7 of 7" and tab.is_visible("Run it again")
+  expect height(tab) == "2.1 m of 3.6 m 21 teeth gained"
+}
+
+test "the card that was put away is back when the clock next comes to the end" {
+  set_time_limit(120s)
+  tab = open_page()
+  run_to_end(tab)
+  click_peg(tab, -2, 1)
+  tab.type("Time", "9000")
+
+  // A click on a part before the end doesn't keep the card from coming.
+  click_peg(tab, -3, 0)
+  tab.click("Skip to the end")
+  expect tab.count(css(".verdict")) == 1
+
+  point_at_peg(tab, -2, 1)
+  tab.press_in(css("canvas"), "enter")
+  expect tab.count(css(".verdict")) == 0
+  run_to_end(tab)
+  expect tab.count(css(".verdict")) == 1
 }

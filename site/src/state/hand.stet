@@ -75,6 +75,8 @@ pub fn step(right: Int, up: Int) {
 
 // Puts down whatever is held, or else picks up or places a part.
 pub fn press() {
+  // The week's card may lie over the part's panel.
+  if @cursor is some(peg) and workshop.design.part_at(peg) is not none { playback.put_card_away() }
   if @held is some(part) { return put_down(part) }
   peg = @cursor else return select(none)
   if workshop.design.part_at(peg) is some(part) {

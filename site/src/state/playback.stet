@@ -23,6 +23,10 @@ var run_in = CaveId.first_light
 var position = 0.0
 pub var furthest: Beat = 0
 
+// The card that ends the week comes up each time that the clock gets to the end.
+var is_card_away = false
+pub live shows_card = @phase == :over and not @is_card_away
+
 // While building, the sun can be moved to see where its beam will fall.
 pub var preview_minute: Minute = 240
 
@@ -54,6 +58,8 @@ pub fn forget() {
   @run = none
 }
 
+pub fn put_card_away() { @is_card_away = true }
+
 pub fn set_speed(chosen: Speed) { @speed = chosen }
 
 pub fn preview(chosen: Minute) { @preview_minute = chosen }
@@ -65,6 +71,7 @@ pub fn seek(target: Int) {
 }
 
 fn move_to(target: F64) {
+  if @beat < @last_beat { @is_card_away = false }
   @position = min(target, F64(@last_beat))
   @furthest = max(@furthest, @beat)
   if @beat < @last_beat { return }

@@ -9,7 +9,7 @@ import ./wording { meters, teeth }
 
 pub view Verdict() {
   <div role="status">
-    if playback.phase == :over and playback.run is some(run) {
+    if playback.shows_card and playback.run is some(run) {
       <div id="verdict" class="panel verdict" on.mount={Window.scroll_into_view("verdict")}>
         if run.lifts_bucket_out() {
           <Success out_at={run.last_minute()}/>
