@@ -14,6 +14,8 @@ pub fn clock(tab: BrowserTab) -> Text { text_of(tab, ".clock") }
 
 pub fn height(tab: BrowserTab) -> Text { text_of(tab, ".height") }
 
+pub fn teeth_row(tab: BrowserTab) -> Text { tab.texts(css(".teeth b")).join(", ") }
+
 // Where a place in the cave is on the canvas, in the screen's pixels.
 fn on_canvas(tab: BrowserTab, x: Int, depth: Int) -> (F64, F64) {
   scale = tab.bounding_box(css("canvas")).width / 960.0

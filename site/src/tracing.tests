@@ -1,6 +1,8 @@
 import test_tabs { BrowserTab, css }
 import ./app
-import ./driver { click_peg, clock, drag_peg, height, open_page, place, run_to_end, text_of }
+import ./driver {
+  click_peg, clock, drag_peg, height, open_page, place, run_to_end, teeth_row, text_of,
+}
 
 with test_tabs
 
@@ -160,4 +162,21 @@ test "nobody is late in a team that stalls, and only the slow one is in a team t
 
   // Sunday was cut short, so it has its stroke but no mark.
   expect reports_of(tab, 2).get(6) == "1 stroke"
+}
+
+test "a day's teeth appear with its marks, at the dawn that ends it" {
+  tab = open_page()
+  expect tab.count(css(".teeth")) == 0
+  tab.click("Run the week")
+  tab.type("Time", "4290")
+  expect clock(tab) == "Monday night Day 1 of 7" and text_of(tab, ".teeth") == "Teeth"
+  tab.type("Time", "4320")
+  expect clock(tab) == "Tuesday 06:00 Day 2 of 7"
+  expect teeth_row(tab) == "3" and text_of(tab, ".reports p") == "1 stroke"
+  tab.click("Skip to the end")
+  expect teeth_row(tab) == "3, 3, 3, 3, 3, 3, 3"
+  tab.click("Great Deep")
+  expect tab.count(css(".teeth")) == 0
+  run_to_end(tab)
+  expect teeth_row(tab) == "0, 0, 0, 0, 0, 0, 0"
 }

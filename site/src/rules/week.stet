@@ -1,5 +1,5 @@
 // The record of a week's run. It's worked out at once, so that it can be watched from any moment.
-import ./calendar { Minute, week_minutes }
+import ./calendar { Minute, day_minutes, week_minutes }
 import ./design { Design, is_partition }
 import ./engine { Engine, Site, tooth_cm }
 import ./laws { thrust_of }
@@ -136,6 +136,11 @@ pub fn Week.new(design: Design, site: Site) -> Week {
 }
 
 pub fn Week.last_minute(self) -> Minute { @frames.size - 1 }
+
+pub fn Week.days_begun(self) -> Int { @last_minute().ceil_div(day_minutes) }
+
+// A day ends at the next dawn, unless the bucket comes out first.
+pub fn Week.end_of(self, day: Int) -> Minute { min((day + 1) * day_minutes, @last_minute()) }
 
 pub fn Week.final_height_cm(self) -> Int { @frames[@last_minute()].height_cm }
 

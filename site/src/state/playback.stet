@@ -1,5 +1,5 @@
 // The week that's being watched, and how far it has got.
-import ../rules/calendar { Minute, days_a_week }
+import ../rules/calendar { Minute }
 import ../rules/caves { CaveId }
 import ../rules/design { Design }
 import ../rules/tempo { Beat, beats_a_second, day_beats, week_beats }
@@ -32,7 +32,11 @@ pub var preview_minute: Minute = 240
 
 pub live beat: Beat = @position.to_int_clamped(0, week_beats)
 pub live last_beat = tempo.beat_at(@run?.last_minute() else 0)
-pub live days_watched = if @furthest == @last_beat { days_a_week } else { @furthest / day_beats }
+pub live days_watched = match @run {
+  none => 0
+  some(week) => if @furthest == @last_beat { week.days_begun() } else { @furthest / day_beats }
+}
+
 pub live minute: Minute = if @phase == :building { @preview_minute } else { tempo.minute_at(@beat) }
 
 pub fn start(design: Design, id: CaveId) {

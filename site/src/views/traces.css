@@ -7,6 +7,9 @@
 .forecast span { display: flex; align-items: center; justify-content: center; gap: 0.35rem; color: var(--sun); }
 .forecast .cloudy { color: #a4b2c6; }
 
+.teeth > span { padding-inline: 0.4rem; font-weight: 500; }
+.teeth b { text-align: center; }
+
 .name { flex-direction: column; align-items: start; gap: 0; height: 3.5rem; padding: 0 0.4rem; }
 .name small { font-weight: 400; }
 

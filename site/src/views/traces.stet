@@ -3,16 +3,16 @@ import icons { Icon }
 import ../drawing/trace { Trace, baseline, chart_height, chart_width, traces_of }
 import ../rules/calendar { day_names }
 import ../rules/diagnosis { DayReport, Trouble }
+import ../rules/lift { Lift, daily_lifts }
 import ../rules/tempo { Beat, week_beats }
 import ../state/hand
 import ../state/playback
 import ../state/workshop
 
 live traces: List<Trace> = if playback.run is some(run) { traces_of(run) } else { [] }
+live lifts: List<Lift> = if playback.run is some(run) { daily_lifts(run) } else { [] }
 
-fn days_seen(charted: Trace) -> [DayReport] {
-  charted.days[..min(playback.days_watched, charted.days.size)]
-}
+fn days_seen(charted: Trace) -> [DayReport] { charted.days[..playback.days_watched] }
 
 live troubles_seen = Trouble.all.filter(trouble => {
   @traces.any(it => days_seen(it).any(day => day.troubles.has(trouble)))
@@ -33,6 +33,7 @@ pub view Traces() {
         </h2>
         <Forecast/>
       </div>
+      if playback.run is not none { <TeethRow/> }
       for charted in @traces key charted.id.number { <TraceRow charted={charted}/> }
     </div>
     if @traces.is_empty() {
@@ -55,6 +56,15 @@ view Forecast() {
         {name.first_bytes(3)}
       </span>
     }
+  </div>
+}
+
+view TeethRow() {
+  <div class="line teeth">
+    <span>"Teeth"</span>
+    <div class="days">
+      for day, lift in @lifts[..playback.days_watched] key day { <b>"{lift.teeth}"</b> }
+    </div>
   </div>
 }
 
