@@ -2,7 +2,7 @@
 import ./calendar { Minute, day_minutes }
 import ./light { light_on }
 import ./part { Part }
-import ./piston { Piston, Wax, degree, full_stroke }
+import ./piston { Piston, Temperature, Wax, degree, full_stroke }
 import ./sky { Light }
 import ./week { Reading, Week }
 
@@ -43,26 +43,42 @@ spec fn ends_stroke(readings: [Reading], minute: Int) -> Bool {
   readings.get(minute)?.stroke == full_stroke and has_come_home(readings, minute)
 }
 
-fn count_strokes(readings: [Reading]) -> Int {
-  claim result == strokes_in(readings)
+// The minutes in which a counted stroke got fully out.
+fn stroke_ends(readings: [Reading]) -> List<Int> {
+  claim result == range_list(0, readings.size).filter(minute => ends_stroke(readings, minute))
+  claim result.size == strokes_in(readings)
 
-  var strokes = 0, has_been_home = false
+  var ends = List<Int>(), has_been_home = false
   for at, reading in readings {
     invariant has_been_home == has_come_home(readings, at)
 
     if reading.stroke == 0 { has_been_home = true }
     if reading.stroke == full_stroke and has_been_home {
-      strokes += 1
+      ends.push(at)
       has_been_home = false
     }
   }
 
-  strokes
+  ends
 }
 
 // One piston's day, minute by minute. `offered` is the light that it would have had without
 // shadows.
 type Day { piston: Piston, readings: List<Reading>, offered: List<Light> }
+
+fn Day.new(week: Week, index: Size, piston: Piston, day: Int) -> Day {
+  require 0 <= day * day_minutes < week.frames.size
+  claim result.piston == piston and result.readings == readings_on(week, index, day)
+  claim result.offered == offered_on(week, week.design.parts[index], day)
+
+  dawn = day * day_minutes
+  size = week.end_of(day) - dawn + 1
+  Day {
+    piston,
+    readings: List.filled_by(size, i => week.frames[dawn + i].readings[index]),
+    offered: List.filled_by(size, i => open_light(week, index, dawn + i, week.site.cloudy_days)),
+  }
+}
 
 fn Day.is_molten(self, reading: Reading) -> Bool {
   @piston.percent_molten(reading.temperature) == 100
@@ -182,25 +198,34 @@ pub fn daily_reports(week: Week, index: Size) -> List<DayReport> {
 
   :piston(piston) = week.design.parts[index].device else return []
   var reports = List<DayReport>()
-  for dawn in 0..week.last_minute() by day_minutes {
-    invariant dawn == reports.size * day_minutes
+  for number in 0..week.days_begun() {
+    invariant number == reports.size
     invariant every at, report in reports { is_report_on(report, week, index, at) }
 
-    length = min(day_minutes, week.last_minute() - dawn)
-    day = Day {
-      piston,
-      readings: List.filled_by(length + 1, i => week.frames[dawn + i].readings[index]),
-      offered: List.filled_by(
-        length + 1,
-        i => open_light(week, index, dawn + i, week.site.cloudy_days),
-      ),
-    }
-
-    prove day.readings == readings_on(week, index, reports.size)
-    prove day.offered == offered_on(week, week.design.parts[index], reports.size)
-    troubles = Trouble.all.filter(trouble => length == day_minutes and day.had(trouble))
-    reports.push(DayReport { strokes: count_strokes(day.readings), troubles })
+    day = Day(week, index, piston, number)
+    troubles = Trouble.all.filter(trouble => day.readings.size > day_minutes and day.had(trouble))
+    reports.push(DayReport { strokes: stroke_ends(day.readings).size, troubles })
   }
 
   reports
+}
+
+// What a day's close-up adds to its report. The times are in minutes from that day's dawn.
+pub data DayDetail { beam_at: Int?, strokes_at: List<Int>, hottest: Temperature }
+
+pub fn day_detail(week: Week, index: Size, number: Int) -> DayDetail {
+  spec readings = readings_on(week, index, number)
+  claim result.beam_at
+    == offered_on(week, week.design.parts[index], number).find_where(it => it > 0)
+  claim result.strokes_at == range_list(0, readings.size).filter(at => ends_stroke(readings, at))
+  claim any reading in readings { reading.temperature == result.hottest }
+  claim every reading in readings { reading.temperature <= result.hottest }
+
+  :piston(piston) = week.design.parts[index].device else panic("only a piston has a report")
+  day = Day(week, index, piston, number)
+  DayDetail {
+    beam_at: day.offered.find_where(it => it > 0),
+    strokes_at: stroke_ends(day.readings),
+    hottest: day.readings.map(it => it.temperature).max() else panic("a day has its dawn"),
+  }
 }

@@ -56,7 +56,17 @@ test "a piston has a report for each day that was begun, and other parts have no
 
 test "a stroke counts each time the rod goes all the way out from home" {
   stops = [24, 0, 12, 24, 12, 24, 0, 23, 0, 24]
-  expect count_strokes(stops.map(stroke => Reading { stroke })) == 2
+  expect stroke_ends(stops.map(stroke => Reading { stroke })) == [3, 9]
+}
+
+test "a day's detail has when the beam came, even behind a shade, and its strokes and its heat" {
+  first_light = Site { ..deep_site, bucket_kg: 14 }
+  lit = day_detail(run([[(slim(:paraffin), -2, 1), (:ratchet(3), -2, 0)]], site: first_light), 0, 1)
+  expect (lit.beam_at, lit.strokes_at, lit.hottest / 1000) == (93, [172], 92)
+
+  shades: List<Placement> = [(:shade(:folds), -2, 2), (:shade(:folds), -1, 2)]
+  shaded = day_detail(run([[(slim(:paraffin), -2, 1)], shades]), 0, 1)
+  expect shaded == DayDetail { beam_at: 93, strokes_at: [], hottest: 14_000 }
 }
 
 // The marks of a made-up day for paraffin, which melts from 40 to 48 °C. The beam is on its peg
