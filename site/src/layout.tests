@@ -188,3 +188,20 @@ test "the card that was put away is back when the clock next comes to the end" {
   run_to_end(tab)
   expect tab.count(css(".verdict")) == 1
 }
+
+test "the picture stays put as a day is opened and closed, however far the page is scrolled" {
+  set_time_limit(300s)
+  (width, tall) = each((1280, 600), (390, 800))
+  tab = open_four_pistons(width, tall)
+  run_to_end(tab)
+  for name in ["Tuesday", "Friday", "Whole week"] {
+    for key in ["home", "end"] {
+      if name == "Whole week" { tab.click("Monday") }
+      tab.focus(name)
+      before = scroll(tab, key)
+      tab.press("enter")
+      expect tab.count(css(".close-up")) == (if name == "Whole week" { 0 } else { 1 })
+      expect picture(tab) == before
+    }
+  }
+}

@@ -18,6 +18,7 @@ pub const chart_height = 130
 // shows of the first is the light lost to cloud, and of the second, the light lost to shadows.
 pub data Trace {
   id: PartId,
+  index: Size,
   piston: Piston,
   cloudless_light: Text,
   unshaded_light: Text,
@@ -33,6 +34,7 @@ pub fn traces_of(week: Week) -> List<Trace> {
     :piston(piston) = part.device else continue
     traces.push(Trace {
       id: part.id(),
+      index: i,
       piston,
       cloudless_light: area(week, at => percent(open_light(week, i, at, []))),
       unshaded_light: area(week, at => percent(open_light(week, i, at, week.site.cloudy_days))),

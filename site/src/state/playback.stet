@@ -23,6 +23,10 @@ var run_in = CaveId.first_light
 var position = 0.0
 pub var furthest: Beat = 0
 
+// The day that's shown close up, in place of the week's traces.
+pub var open_day: Int? = none
+tested claim @open_day is not some(day) or 0 <= day < @days_watched
+
 // The card that ends the week comes up each time that the clock gets to the end.
 var is_card_away = false
 pub live shows_card = @phase == :over and not @is_card_away
@@ -44,6 +48,7 @@ pub fn start(design: Design, id: CaveId) {
   @run_in = id
   @position = 0.0
   @furthest = 0
+  close_day()
   @phase = :playing
 }
 
@@ -60,7 +65,12 @@ pub fn stop() { @phase = :building }
 pub fn forget() {
   stop()
   @run = none
+  close_day()
 }
+
+pub fn open(day: Int) { @open_day = day }
+
+pub fn close_day() { @open_day = none }
 
 pub fn put_card_away() { @is_card_away = true }
 

@@ -4,8 +4,30 @@
 .days { display: grid; grid-template-columns: repeat(7, minmax(0, 1fr)); }
 .waiting { padding: 1.2rem; text-align: center; }
 
-.forecast span { display: flex; align-items: center; justify-content: center; gap: 0.35rem; color: var(--sun); }
+.forecast > * {
+  display: flex;
+  align-items: center;
+  justify-content: center;
+  gap: 0.35rem;
+  height: 1.5rem;
+  min-height: 0;
+  margin-inline: 1px;
+  padding: 0;
+  color: var(--sun);
+  font: inherit;
+}
+
 .forecast .cloudy { color: #a4b2c6; }
+.forecast button:focus-visible { outline-offset: -2px; }
+.forecast [aria-pressed="true"] { background: var(--sun); color: #1c1710; font-weight: 600; }
+
+/* With one day open, nothing has to line up with the names, so they fit any window. */
+.one-day .line { min-width: 0; }
+
+@media (width < 36rem) {
+  .one-day .line { grid-template-columns: minmax(0, 1fr); }
+  .one-day .forecast > * { flex-direction: column; gap: 0; height: 2.75rem; }
+}
 
 .teeth > span { padding-inline: 0.4rem; font-weight: 500; }
 .teeth b { text-align: center; }

@@ -1,4 +1,5 @@
-// The forecast, and under it each piston's trace, which is uncovered as the week goes by.
+// The forecast, and under it each piston's trace, which is uncovered as the week goes by. A day's
+// name opens its close-up in their place.
 import icons { Icon }
 import ../drawing/trace { Trace, baseline, chart_height, chart_width, traces_of }
 import ../rules/calendar { day_names }
@@ -8,11 +9,15 @@ import ../rules/tempo { Beat, week_beats }
 import ../state/hand
 import ../state/playback
 import ../state/workshop
+import ./close_up { CloseUp }
 
 live traces: List<Trace> = if playback.run is some(run) { traces_of(run) } else { [] }
 live lifts: List<Lift> = if playback.run is some(run) { daily_lifts(run) } else { [] }
 
-fn days_seen(charted: Trace) -> [DayReport] { charted.days[..playback.days_watched] }
+fn days_seen(charted: Trace) -> [DayReport] {
+  if playback.open_day is some(day) { return charted.days[day..day + 1] }
+  charted.days[..playback.days_watched]
+}
 
 live troubles_seen = Trouble.all.filter(trouble => {
   @traces.any(it => days_seen(it).any(day => day.troubles.has(trouble)))
@@ -21,7 +26,7 @@ live troubles_seen = Trouble.all.filter(trouble => {
 fn percent_along(beat: Beat) -> F64 { 100.0 * F64(beat) / F64(week_beats) }
 
 pub view Traces() {
-  <section class="panel traces" aria-label="Temperature traces">
+  <section class="panel traces" class.one-day={playback.open_day is not none} aria-label="Temperature traces">
     <div class="scroller">
       <div class="line">
         <h2>
@@ -33,9 +38,14 @@ pub view Traces() {
         </h2>
         <Forecast/>
       </div>
-      if playback.run is not none { <TeethRow/> }
-      for charted in @traces key charted.id.number { <TraceRow charted={charted}/> }
+      if playback.run is not none and playback.open_day is none {
+        <TeethRow/>
+        for charted in @traces key charted.id.number { <TraceRow charted={charted}/> }
+      }
     </div>
+    if playback.run is some(run) and playback.open_day is some(day) {
+      <CloseUp week={run} day={day} lift={@lifts[day]} traces={@traces}/>
+    }
     if @traces.is_empty() {
       <p class="waiting muted">
         "Once a piston has run, its temperature and the light that reached it are traced here."
@@ -51,10 +61,23 @@ view Forecast() {
     for day, name in day_names key day {
       is_cloudy = workshop.cave.site.cloudy_days.has(day)
       outlook = if is_cloudy { "{name}: a cloudy afternoon" } else { "{name}: clear" }
-      <span class.cloudy={is_cloudy} role="img" aria-label={outlook} data-tip={outlook}>
-        <Icon name={if is_cloudy { icons.cloudy } else { icons.sun }}/>
-        {name.first_bytes(3)}
-      </span>
+      icon = if is_cloudy { icons.cloudy } else { icons.sun }
+      if day < playback.days_watched {
+        <button
+          id="day-{day}"
+          class.cloudy={is_cloudy}
+          aria-label={name}
+          aria-pressed={playback.open_day == day}
+          data-tip={outlook}
+          on.click={playback.open(day)}
+        >
+          <Icon name={icon}/>{name.first_bytes(3)}
+        </button>
+      } else {
+        <span class.cloudy={is_cloudy} role="img" aria-label={outlook} data-tip={outlook}>
+          <Icon name={icon}/>{name.first_bytes(3)}
+        </span>
+      }
     }
   </div>
 }
@@ -129,8 +152,12 @@ view Report(report: DayReport) {
     if report.strokes > 0 {
       <span class="muted">{report.strokes.with_noun("stroke", "strokes")}</span>
     }
-    for trouble in report.troubles { <b class="trouble-{trouble.name}">{trouble.label}</b> }
+    <Marks troubles={report.troubles}/>
   </p>
+}
+
+pub view Marks(troubles: [Trouble]) {
+  for trouble in troubles { <b class="trouble-{trouble.name}">{trouble.label}</b> }
 }
 
 view Legend() {

@@ -1,0 +1,169 @@
+import test_tabs { BrowserTab, css, wait }
+import ./app
+import ./driver { click_peg, clock, open_page, place, run_to_end, teeth_row, text_of }
+
+with test_tabs
+
+fn can_open(tab: BrowserTab) -> Text { tab.texts(css(".forecast button")).join(" ") }
+
+fn marked_open(tab: BrowserTab) -> Text { text_of(tab, ".forecast [aria-pressed='true']") }
+
+fn lift(tab: BrowserTab) -> Text { text_of(tab, ".lift li") }
+
+fn section_of(piston: Int) -> Text { ".piston-day[aria-label^='Piston {piston} on']" }
+
+fn facts(tab: BrowserTab, piston: Int) -> Text { text_of(tab, "{section_of(piston)} .facts li") }
+
+fn marks(tab: BrowserTab, piston: Int) -> Text { text_of(tab, "{section_of(piston)} .marks b") }
+
+// Places a ratchet, and links it to a piston.
+fn add_ratchet(tab: BrowserTab, column: Int, teeth: Int, piston: Int) {
+  place(tab, "Ratchet", column, 0)
+  tab.type("Teeth a stroke", "{teeth}")
+  tab.click(css(".inspector label", text: "Piston {piston}"))
+}
+
+test "a day opens once it has been watched, and stays open as the week plays on" {
+  set_time_limit(120s)
+  tab = open_page()
+  expect can_open(tab) == ""
+  tab.click("Run the week")
+  wait(8s)
+  expect clock(tab) == "Monday night Day 1 of 7" and can_open(tab) == "" and teeth_row(tab) == ""
+  wait(1500ms)
+  expect can_open(tab) == "Mon" and teeth_row(tab) == "3" and marked_open(tab) == ""
+
+  before = clock(tab)
+  tab.click("Monday")
+  expect clock(tab) == before and marked_open(tab) == "Mon" and tab.count(css(".reports")) == 0
+  expect lift(tab) == "Ratchet 1 3 teeth | Bucket 0.0 m to 0.3 m"
+  expect facts(tab, 1) == "Beam at 07:33 | Stroke at 08:52 | Hottest 93 °C"
+  wait(7s)
+  expect clock(tab) == "Tuesday night Day 2 of 7" and tab.is_visible("Pause")
+
+  tab.click("Skip to the end")
+  expect marked_open(tab) == "Mon" and text_of(tab, ".close-up h3") == "Monday"
+  tab.click("Sunday")
+  expect lift(tab) == "Ratchet 1 3 teeth | Bucket 1.8 m to 2.1 m"
+  expect facts(tab, 1) == "Beam at 07:33 | Stroke at 09:45 | Hottest 92 °C"
+
+  tab.click("Whole week")
+  expect tab.count(css(".close-up")) == 0 and marked_open(tab) == ""
+  expect teeth_row(tab) == "3, 3, 3, 3, 3, 3, 3" and clock(tab) == "Sunday night Day 7 of 7"
+}
+
+test "the close-up describes the machine that ran, until there's a new run" {
+  set_time_limit(120s)
+  tab = open_page()
+  click_peg(tab, -3, 0)
+  tab.type("Teeth a stroke", "5")
+  run_to_end(tab)
+  expect tab.texts(css(".reports p")) == List.filled(7, "stalled")
+  expect teeth_row(tab) == "2, 2, 2, 2, 2, 2, 2"
+  tab.click("Sunday")
+  expect lift(tab) == "Ratchet 1 2 teeth | Bucket 1.2 m to 1.4 m"
+  expect facts(tab, 1).contains("| No stroke |") and marks(tab, 1) == "stalled"
+
+  before = text_of(tab, ".close-up")
+  click_peg(tab, -2, 1)
+  tab.click("Remove")
+  expect text_of(tab, ".close-up") == before and text_of(tab, ".traces h2") == "Last run"
+  tab.click("Undo")
+  run_to_end(tab)
+  expect tab.count(css(".close-up")) == 0 and teeth_row(tab) == "2, 2, 2, 2, 2, 2, 2"
+}
+
+test "the close-up goes when another cave or another tab clears the traces" {
+  set_time_limit(120s)
+  tab = open_page()
+  run_to_end(tab)
+  tab.click("Friday")
+  expect tab.count(css(".close-up")) == 1
+  if each(true, false) { tab.click("Ore Pit") } else { place(open_page(), "Piston", 3, 1) }
+  wait(1s)
+  expect tab.count(css(".close-up")) == 0 and can_open(tab) == ""
+}
+
+test "a day that's cut short runs until the bucket came out, and the next can't be opened" {
+  set_time_limit(120s)
+  tab = open_page()
+  click_peg(tab, -3, 0)
+  tab.type("Teeth a stroke", "5")
+  click_peg(tab, -2, 1)
+  tab.click("Beeswax")
+  place(tab, "Piston", -1, 1)
+  tab.click("Beeswax")
+  add_ratchet(tab, -1, 5, 2)
+  run_to_end(tab)
+  expect clock(tab) == "Thursday 10:50 Day 4 of 7" and teeth_row(tab) == "10, 10, 10, 6"
+  expect can_open(tab) == "Mon Tue Wed Thu"
+
+  tab.click("Tuesday")
+  expect marks(tab, 2) == "fired late" and text_of(tab, ".meaning b") == "fired late:"
+
+  // The advice is only for the day on show.
+  tab.click("Thursday")
+  expect lift(tab) == "Ratchet 1 1 tooth | Ratchet 2 5 teeth | Bucket 3.0 m to 3.6 m"
+  expect facts(tab, 1).contains("| No stroke |") and marks(tab, 1) == ""
+  expect text_of(tab, ".meaning b") == ""
+}
+
+test "warm air makes a stroke before the beam comes, and a ratchet that gains nothing is listed" {
+  tab = open_page()
+  tab.click("Warm Grotto")
+  run_to_end(tab)
+  expect teeth_row(tab) == "5, 3, 3, 3, 3, 3, 3"
+  tab.click("Monday")
+  expect facts(tab, 1) == "Beam at 06:50 | Stroke at 06:24 | Hottest 102 °C"
+  tab.click("Tuesday")
+  expect lift(tab) == "Ratchet 1 0 teeth | Ratchet 2 3 teeth | Bucket 0.5 m to 0.8 m"
+  tab.click(css(".lift button", text: "Ratchet 2"))
+  expect text_of(tab, ".inspector h2") == "Ratchet 2 Shaft, 1 left"
+}
+
+test "teeth from no counted stroke are listed, and so is a piston that the beam never reached" {
+  set_time_limit(120s)
+  tab = open_page()
+  tab.resize(1280, 600)
+  place(tab, "Piston", 4, 1)
+  add_ratchet(tab, 4, 3, 2)
+  run_to_end(tab)
+  expect clock(tab) == "Sunday 08:44 Day 7 of 7" and teeth_row(tab) == "6, 6, 6, 3, 6, 7, 2"
+  tab.click("Saturday")
+  expect lift(tab).starts_with("Ratchet 1 4 teeth |") and facts(tab, 1).contains("| Stroke at ")
+  tab.click("Sunday")
+  expect facts(tab, 2) == "No beam | No stroke | Hottest 14 °C"
+
+  expect tab.count(css(".verdict")) == 1
+  click_peg(tab, -2, 1)
+  expect tab.count(css(".verdict")) == 0 and text_of(tab, ".inspector h2").starts_with("Piston 1")
+  expect clock(tab) == "Sunday 08:44 Day 7 of 7" and marked_open(tab) == "Sun"
+}
+
+test "on a phone, the close-up works by the keyboard, and nothing scrolls sideways" {
+  set_time_limit(120s)
+  width = each(390, 320)
+  tab = open_page()
+  tab.resize(width, 800)
+  tab.click("Cloudy Hollow")
+  run_to_end(tab)
+  expect teeth_row(tab) == "2, 2, 5, 2, 2, 5, 2"
+  tab.press_in("Monday", "enter")
+  expect marks(tab, 1) == "too cool"
+  expect facts(tab, 1) == "Beam at 12:34 | No stroke | Hottest 37 °C"
+  for selector in ["html", ".traces", ".scroller", ".close-up"] {
+    expect not tab.overflows_horizontally(css(selector))
+  }
+
+  for name in ["Monday", "Tuesday", "Wednesday", "Thursday", "Friday", "Saturday", "Sunday"] {
+    box = tab.bounding_box(name)
+    expect tab.is_focused(name) and box.x >= 0.0 and box.x + box.width <= F64(width)
+    tab.press("space")
+    expect text_of(tab, ".close-up h3") == name
+    tab.press("tab")
+  }
+
+  expect tab.is_focused("Whole week")
+  tab.press("enter")
+  expect tab.count(css(".close-up")) == 0 and tab.is_focused("Sunday")
+}

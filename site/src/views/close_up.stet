@@ -1,0 +1,68 @@
+// One day of the last run. It reads only that week's record, since the machine may have changed.
+import browser
+import ../drawing/trace { Trace }
+import ../rules/calendar { day_names, time_of_day }
+import ../rules/diagnosis { day_detail }
+import ../rules/lift { Lift }
+import ../rules/part { PartId }
+import ../rules/week { Week }
+import ../state/hand
+import ../state/playback
+import ./traces { Marks }
+import ./wording { celsius, meters, teeth }
+
+pub view CloseUp(week: Frozen<Week>, day: Int, lift: Lift, traces: [Trace]) {
+  <div class="close-up">
+    <header>
+      <h3>{day_names[day]}</h3>
+      <button class="small" on.click={go_back(day)}>"Whole week"</button>
+    </header>
+    <ul class="lift">
+      for gain in lift.gains key gain.ratchet.number {
+        <li><PartName id={gain.ratchet}/>" " <b>{teeth(gain.teeth)}</b></li>
+      }
+      <li>"Bucket " <b>"{meters(lift.from_cm)} to {meters(lift.to_cm)}"</b></li>
+    </ul>
+    for charted in traces key charted.id.number {
+      <PistonDay week={week} day={day} charted={charted}/>
+    }
+  </div>
+}
+
+// The button goes with the close-up, so it hands the focus back to the day's name.
+fn go_back(day: Int) {
+  document.element("#day-{day}").focus(prevent_scroll: true)
+  playback.close_day()
+}
+
+view PartName(id: PartId) {
+  <button class="link" aria-pressed={hand.selected?.id() == id} on.click={hand.select(id)}>
+    {id.name()}
+  </button>
+}
+
+view PistonDay(week: Frozen<Week>, day: Int, charted: Trace) {
+  live detail = day_detail(week, charted.index, day)
+
+  <section class="piston-day" aria-label="{charted.id.name()} on {day_names[day]}">
+    <header>
+      <PartName id={charted.id}/>
+      <small class="muted">"{charted.piston.bore.name} {charted.piston.wax.name}"</small>
+      <span class="marks"><Marks troubles={charted.days[day].troubles}/></span>
+    </header>
+    <ul class="facts">
+      <li>
+        if @detail.beam_at is some(at) { "Beam at " <b>{time_of_day(at)}</b> } else { "No beam" }
+      </li>
+      <li>
+        if @detail.strokes_at.is_empty() {
+          "No stroke"
+        } else {
+          if @detail.strokes_at.size == 1 { "Stroke at " } else { "Strokes at " }
+          <b>{@detail.strokes_at.map(at => time_of_day(at)).join(", ")}</b>
+        }
+      </li>
+      <li>"Hottest " <b>{celsius(@detail.hottest)}</b></li>
+    </ul>
+  </section>
+}
