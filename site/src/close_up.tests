@@ -1,4 +1,4 @@
-import test_tabs { BrowserTab, css, wait }
+import test_tabs { BoundingBox, BrowserTab, css, wait }
 import ./app
 import ./driver { click_peg, clock, open_page, place, run_to_end, teeth_row, text_of }
 
@@ -36,7 +36,7 @@ test "a day opens once it has been watched, and stays open as the week plays on"
   before = clock(tab)
   tab.click("Monday")
   expect clock(tab) == before and marked_open(tab) == "Mon" and tab.count(css(".reports")) == 0
-  expect lift(tab) == "Ratchet 1 3 teeth | Bucket 0.0 m to 0.3 m"
+  expect lift(tab) == "Ratchet 1: 3 teeth | Bucket: 0.0 m to 0.3 m"
   expect facts(tab, 1) == "Beam at 07:33 | Stroke at 08:52 | Hottest 93 °C"
   wait(7s)
   expect clock(tab) == "Tuesday night Day 2 of 7" and tab.is_visible("Pause")
@@ -44,7 +44,7 @@ test "a day opens once it has been watched, and stays open as the week plays on"
   tab.click("Skip to the end")
   expect marked_open(tab) == "Mon" and text_of(tab, ".close-up h3") == "Monday"
   tab.click("Sunday")
-  expect lift(tab) == "Ratchet 1 3 teeth | Bucket 1.8 m to 2.1 m"
+  expect lift(tab) == "Ratchet 1: 3 teeth | Bucket: 1.8 m to 2.1 m"
   expect facts(tab, 1) == "Beam at 07:33 | Stroke at 09:45 | Hottest 92 °C"
 
   tab.click("Whole week")
@@ -61,7 +61,7 @@ test "the close-up describes the machine that ran, until there's a new run" {
   expect tab.texts(css(".reports p")) == List.filled(7, "stalled")
   expect teeth_row(tab) == "2, 2, 2, 2, 2, 2, 2"
   tab.click("Sunday")
-  expect lift(tab) == "Ratchet 1 2 teeth | Bucket 1.2 m to 1.4 m"
+  expect lift(tab) == "Ratchet 1: 2 teeth | Bucket: 1.2 m to 1.4 m"
   expect facts(tab, 1).contains("| No stroke |") and marks(tab, 1) == "stalled"
 
   before = text_of(tab, ".close-up")
@@ -103,7 +103,7 @@ test "a day that's cut short runs until the bucket came out, and the next can't 
 
   // The advice is only for the day on show.
   tab.click("Thursday")
-  expect lift(tab) == "Ratchet 1 1 tooth | Ratchet 2 5 teeth | Bucket 3.0 m to 3.6 m"
+  expect lift(tab) == "Ratchet 1: 1 tooth | Ratchet 2: 5 teeth | Bucket: 3.0 m to 3.6 m"
   expect facts(tab, 1).contains("| No stroke |") and marks(tab, 1) == ""
   expect text_of(tab, ".meaning b") == ""
 }
@@ -116,7 +116,7 @@ test "warm air makes a stroke before the beam comes, and a ratchet that gains no
   tab.click("Monday")
   expect facts(tab, 1) == "Beam at 06:50 | Stroke at 06:24 | Hottest 102 °C"
   tab.click("Tuesday")
-  expect lift(tab) == "Ratchet 1 0 teeth | Ratchet 2 3 teeth | Bucket 0.5 m to 0.8 m"
+  expect lift(tab) == "Ratchet 1: 0 teeth | Ratchet 2: 3 teeth | Bucket: 0.5 m to 0.8 m"
   tab.click(css(".lift button", text: "Ratchet 2"))
   expect text_of(tab, ".inspector h2") == "Ratchet 2 Shaft, 1 left"
 }
@@ -130,7 +130,7 @@ test "teeth from no counted stroke are listed, and so is a piston that the beam 
   run_to_end(tab)
   expect clock(tab) == "Sunday 08:44 Day 7 of 7" and teeth_row(tab) == "6, 6, 6, 3, 6, 7, 2"
   tab.click("Saturday")
-  expect lift(tab).starts_with("Ratchet 1 4 teeth |") and facts(tab, 1).contains("| Stroke at ")
+  expect lift(tab).starts_with("Ratchet 1: 4 teeth |") and facts(tab, 1).contains("| Stroke at ")
   tab.click("Sunday")
   expect facts(tab, 2) == "No beam | No stroke | Hottest 14 °C"
 
@@ -166,4 +166,61 @@ test "on a phone, the close-up works by the keyboard, and nothing scrolls sidewa
   expect tab.is_focused("Whole week")
   tab.press("enter")
   expect tab.count(css(".close-up")) == 0 and tab.is_focused("Sunday")
+}
+
+fn open_blinker() -> BrowserTab {
+  tab = open_page()
+  tab.click("The Blinker")
+  place(tab, "Latch", -4, 1)
+  tab.click("Piston 1")
+  run_to_end(tab)
+  tab
+}
+
+fn middle(box: BoundingBox) -> (F64, F64) { (box.x + box.width / 2.0, box.y + box.height / 2.0) }
+
+test "a click under an hour's label takes the clock there, and the playhead stays within its day" {
+  set_time_limit(120s)
+  tab = open_blinker()
+  tab.click("Thursday")
+  expect tab.count(css(".playhead")) == 0
+  expect tab.texts(css(".hour")).join(" ") == "06:00 08:00 10:00 12:00 14:00 16:00 18:00 06:00"
+
+  // Daylight has five sixths of the chart, so 10:00 is five eighteenths of the way along.
+  (plot, label) = (tab.bounding_box(css(".plot")), css(".hour span", text: "10:00"))
+  across = middle(tab.bounding_box(label)).0 - plot.x
+  expect (across - plot.width * 5.0 / 18.0).abs() < 1.5
+  tab.point_at(css(".plot"), across, 100.0)
+  tab.pointer_down()
+  tab.pointer_up()
+  expect ["09:59", "10:00", "10:01"].any(time => clock(tab) == "Thursday {time} Day 4 of 7")
+  expect (middle(tab.bounding_box(css(".playhead"))).0 - plot.x - across).abs() < 1.5
+  expect tab.is_visible("Resume") and marked_open(tab) == "Thu"
+
+  // While building there's no playhead, and a click does nothing, as in the week's traces.
+  tab.click("Stop")
+  tab.click(css(".plot"))
+  expect tab.count(css(".playhead")) == 0 and clock(tab) == "Building Sun at 10:00"
+}
+
+test "a chart is tall, holds the hottest wax, and has its labels at their own temperatures" {
+  set_time_limit(120s)
+  tab = open_page()
+  tab.resize(each(1280, 390), 800)
+  tab.click("Warm Grotto")
+  run_to_end(tab)
+  tab.click("Monday")
+  first = section_of(1)
+  expect text_of(tab, "{first} .degrees") == "0 °C | 20 °C | 40 °C | 60 °C | 80 °C | 100 °C"
+  expect text_of(tab, ".melts") == "Melts 20–28 °C | Melts 40–48 °C"
+
+  (plot, heat) = (tab.bounding_box(css("{first} .plot")), tab.bounding_box(css("{first} .heat")))
+  zero = middle(tab.bounding_box(css("{first} .degrees span", text: "0 °C"))).1
+  hundred = middle(tab.bounding_box(css("{first} .degrees span", text: "100 °C"))).1
+  expect plot.height >= 160.0 and plot.y < heat.y
+  expect (100.0 * (zero - heat.y) / (zero - hundred) - 102.0).abs() < 1.5
+
+  band = middle(tab.bounding_box(css("{first} .melting"))).1
+  expect (100.0 * (zero - band) / (zero - hundred) - 24.0).abs() < 1.0
+  expect (middle(tab.bounding_box(css("{first} .melts"))).1 - band).abs() < 1.0
 }

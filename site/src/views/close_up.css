@@ -9,3 +9,12 @@ b { font-variant-numeric: tabular-nums; }
 .lift, .facts { display: flex; flex-wrap: wrap; gap: 0.1rem 1.25rem; }
 .piston-day { display: grid; grid-template-columns: minmax(0, 1fr); gap: 0.35rem; padding-top: 0.5rem; border-top: 1px solid #ffffff26; }
 .marks { display: flex; gap: 0.6rem; }
+
+/* The scales lie over the plot, with their labels in its margins, and let every click through. */
+.chart { position: relative; margin: 0 1.1rem 1.1rem 2.4rem; color: var(--muted-foreground); font-size: min(0.7rem, 2.8vw); }
+.degrees, .hour, .melts, .chart span { position: absolute; white-space: nowrap; pointer-events: none; }
+.degrees { inset-inline: 0; border-top: 1px solid #ffffff14; }
+.degrees span { right: 100%; padding-right: 0.25rem; translate: 0 -50%; }
+.hour { inset-block: 0; border-left: 1px solid #ffffff14; }
+.hour span { top: 100%; translate: -50% 0; }
+.melts { right: 0.3rem; color: #ffd9d4; text-shadow: 0 0 3px #000; translate: 0 -50%; }

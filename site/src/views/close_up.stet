@@ -1,14 +1,15 @@
 // One day of the last run. It reads only that week's record, since the machine may have changed.
 import browser
-import ../drawing/trace { Trace }
+import ../drawing/trace { Trace, baseline, chart_height, lines_of, one_day }
 import ../rules/calendar { day_names, time_of_day }
 import ../rules/diagnosis { day_detail }
 import ../rules/lift { Lift }
 import ../rules/part { PartId }
+import ../rules/tempo { beat_at }
 import ../rules/week { Week }
 import ../state/hand
 import ../state/playback
-import ./traces { Marks }
+import ./plot { Marks, Plot }
 import ./wording { celsius, meters, teeth }
 
 pub view CloseUp(week: Frozen<Week>, day: Int, lift: Lift, traces: [Trace]) {
@@ -19,9 +20,9 @@ pub view CloseUp(week: Frozen<Week>, day: Int, lift: Lift, traces: [Trace]) {
     </header>
     <ul class="lift">
       for gain in lift.gains key gain.ratchet.number {
-        <li><PartName id={gain.ratchet}/>" " <b>{teeth(gain.teeth)}</b></li>
+        <li><PartName id={gain.ratchet}/>": " <b>{teeth(gain.teeth)}</b></li>
       }
-      <li>"Bucket " <b>"{meters(lift.from_cm)} to {meters(lift.to_cm)}"</b></li>
+      <li>"Bucket: " <b>"{meters(lift.from_cm)} to {meters(lift.to_cm)}"</b></li>
     </ul>
     for charted in traces key charted.id.number {
       <PistonDay week={week} day={day} charted={charted}/>
@@ -50,6 +51,7 @@ view PistonDay(week: Frozen<Week>, day: Int, charted: Trace) {
       <small class="muted">"{charted.piston.bore.name} {charted.piston.wax.name}"</small>
       <span class="marks"><Marks troubles={charted.days[day].troubles}/></span>
     </header>
+    <DayChart week={week} day={day} charted={charted}/>
     <ul class="facts">
       <li>
         if @detail.beam_at is some(at) { "Beam at " <b>{time_of_day(at)}</b> } else { "No beam" }
@@ -65,4 +67,29 @@ view PistonDay(week: Frozen<Week>, day: Int, charted: Trace) {
       <li>"Hottest " <b>{celsius(@detail.hottest)}</b></li>
     </ul>
   </section>
+}
+
+// These are in hours from dawn. The night is too narrow for any of its own.
+const labelled_hours = [0, 2, 4, 6, 8, 10, 12, 24]
+
+fn percent_down(degrees: Int) -> F64 { 100.0 * F64(baseline - degrees) / F64(chart_height) }
+
+view DayChart(week: Frozen<Week>, day: Int, charted: Trace) {
+  live lines = lines_of(week, charted.index, one_day(day))
+  wax = charted.piston.wax
+
+  <div class="chart">
+    <Plot charted={charted} lines={@lines} span={one_day(day)}/>
+    for degrees in 0..=100 by 20 {
+      <div class="degrees" style.top="{percent_down(degrees)}%"><span>"{degrees} °C"</span></div>
+    }
+    for hour in labelled_hours {
+      <div class="hour" style.left="{one_day(0).percent_along(beat_at(60 * hour))}%">
+        <span>{time_of_day(60 * hour)}</span>
+      </div>
+    }
+    <div class="melts" style.top="{percent_down((wax.softens_at + wax.molten_at) / 2)}%">
+      "Melts {wax.softens_at}–{wax.molten_at} °C"
+    </div>
+  </div>
 }

@@ -1,15 +1,15 @@
 // The forecast, and under it each piston's trace, which is uncovered as the week goes by. A day's
 // name opens its close-up in their place.
 import icons { Icon }
-import ../drawing/trace { Trace, baseline, chart_height, chart_width, traces_of }
+import ../drawing/trace { Trace, traces_of, whole_week }
 import ../rules/calendar { day_names }
 import ../rules/diagnosis { DayReport, Trouble }
 import ../rules/lift { Lift, daily_lifts }
-import ../rules/tempo { Beat, week_beats }
 import ../state/hand
 import ../state/playback
 import ../state/workshop
 import ./close_up { CloseUp }
+import ./plot { Legend, Marks, Plot }
 
 live traces: List<Trace> = if playback.run is some(run) { traces_of(run) } else { [] }
 live lifts: List<Lift> = if playback.run is some(run) { daily_lifts(run) } else { [] }
@@ -22,8 +22,6 @@ fn days_seen(charted: Trace) -> [DayReport] {
 live troubles_seen = Trouble.all.filter(trouble => {
   @traces.any(it => days_seen(it).any(day => day.troubles.has(trouble)))
 })
-
-fn percent_along(beat: Beat) -> F64 { 100.0 * F64(beat) / F64(week_beats) }
 
 pub view Traces() {
   <section class="panel traces" class.one-day={playback.open_day is not none} aria-label="Temperature traces">
@@ -51,7 +49,7 @@ pub view Traces() {
         "Once a piston has run, its temperature and the light that reached it are traced here."
       </p>
     } else {
-      <Legend/>
+      <Legend troubles={@troubles_seen}/>
     }
   </section>
 }
@@ -102,49 +100,12 @@ view TraceRow(charted: Trace) {
       <small class="muted">"{charted.piston.bore.name} {charted.piston.wax.name}"</small>
     </button>
     <div>
-      // The Time slider does the same from the keyboard.
-      <div
-        class="plot"
-        role="presentation"
-        on.click={playback.seek(
-          (F64(week_beats) * event.x / event.width).to_int_clamped(0, week_beats)
-        )}
-      >
-        <Chart charted={charted}/>
-        <div class="curtain" style.left="{percent_along(playback.furthest)}%"></div>
-        if playback.phase != :building {
-          <div class="playhead" style.left="{percent_along(playback.beat)}%"></div>
-        }
-      </div>
+      <Plot charted={charted} lines={charted.lines} span={whole_week}/>
       <div class="days reports">
         for day, report in days_seen(charted) key day { <Report report={report}/> }
       </div>
     </div>
   </div>
-}
-
-view Chart(charted: Trace) {
-  wax = charted.piston.wax
-
-  <svg
-    viewBox="0 0 {chart_width} {chart_height}"
-    preserveAspectRatio="none"
-    role="img"
-    aria-label="The trace of {charted.id.name()}"
-  >
-    <polygon class="cloud" points={charted.cloudless_light}/>
-    <polygon class="shadow" points={charted.unshaded_light}/>
-    <polygon class="sun" points={charted.light}/>
-    <rect
-      class="melting"
-      x="0"
-      y={baseline - wax.molten_at}
-      width={chart_width}
-      height={wax.molten_at - wax.softens_at}
-    />
-    <polygon class="rod" points={charted.rod}/>
-    <polyline class="heat" points={charted.temperature}/>
-  </svg>
 }
 
 view Report(report: DayReport) {
@@ -154,24 +115,4 @@ view Report(report: DayReport) {
     }
     <Marks troubles={report.troubles}/>
   </p>
-}
-
-pub view Marks(troubles: [Trouble]) {
-  for trouble in troubles { <b class="trouble-{trouble.name}">{trouble.label}</b> }
-}
-
-view Legend() {
-  <ul class="legend muted">
-    <li class="heat">"Wax temperature"</li>
-    <li class="melting">"Melting range"</li>
-    <li class="sun">"Sun received"</li>
-    <li class="shadow">"Lost to the machine"</li>
-    <li class="cloud">"Lost to cloud"</li>
-    <li class="rod">"Rod out"</li>
-  </ul>
-  for trouble in @troubles_seen {
-    <p class="meaning muted">
-      <b class="trouble-{trouble.name}">"{trouble.label}: "</b>{trouble.meaning}
-    </p>
-  }
 }

@@ -1,0 +1,66 @@
+// What the week's traces and a day's close-up share: a piston's chart, its marks and their legend.
+import ../drawing/trace { Lines, Span, Trace, baseline, chart_height }
+import ../rules/diagnosis { Trouble }
+import ../state/playback
+
+pub view Plot(charted: Trace, lines: Lines, span: Span) {
+  beats = span.to - span.from
+
+  // The Time slider does the same from the keyboard.
+  <div
+    class="plot"
+    class.one-day={span != trace.whole_week}
+    role="presentation"
+    on.click={playback.seek(span.from + (F64(beats) * event.x / event.width).to_int_clamped(0, beats))}
+  >
+    <Chart charted={charted} lines={lines} span={span}/>
+    <div class="curtain" style.left="{span.percent_along(min(playback.furthest, span.to))}%"></div>
+    if playback.phase != :building and span.from <= playback.beat <= span.to {
+      <div class="playhead" style.left="{span.percent_along(playback.beat)}%"></div>
+    }
+  </div>
+}
+
+view Chart(charted: Trace, lines: Lines, span: Span) {
+  (wax, width) = (charted.piston.wax, span.sample_at(span.to))
+
+  <svg
+    viewBox="0 0 {width} {span.zoom * chart_height}"
+    preserveAspectRatio="none"
+    role="img"
+    aria-label="The trace of {charted.id.name()}"
+  >
+    <polygon class="cloud" points={lines.cloudless_light}/>
+    <polygon class="shadow" points={lines.unshaded_light}/>
+    <polygon class="sun" points={lines.light}/>
+    <rect
+      class="melting"
+      x="0"
+      y={span.zoom * (baseline - wax.molten_at)}
+      width={width}
+      height={span.zoom * (wax.molten_at - wax.softens_at)}
+    />
+    <polygon class="rod" points={lines.rod}/>
+    <polyline class="heat" points={lines.temperature}/>
+  </svg>
+}
+
+pub view Marks(troubles: [Trouble]) {
+  for trouble in troubles { <b class="trouble-{trouble.name}">{trouble.label}</b> }
+}
+
+pub view Legend(troubles: [Trouble]) {
+  <ul class="legend muted">
+    <li class="heat">"Wax temperature"</li>
+    <li class="melting">"Melting range"</li>
+    <li class="sun">"Sun received"</li>
+    <li class="shadow">"Lost to the machine"</li>
+    <li class="cloud">"Lost to cloud"</li>
+    <li class="rod">"Rod out"</li>
+  </ul>
+  for trouble in troubles {
+    <p class="meaning muted">
+      <b class="trouble-{trouble.name}">"{trouble.label}: "</b>{trouble.meaning}
+    </p>
+  }
+}
