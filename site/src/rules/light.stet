@@ -82,6 +82,72 @@ pub fn reaching(target: Surface, sun: Sun, obstacles: [Surface]) -> Light {
   sun.light * lit / ray_count
 }
 
+// Whether `other` stands between the middle of one eighth of a surface and the sun.
+pub spec fn is_in_way(other: Surface, target: Surface, eighth: Int, sun: Sun) -> Bool {
+  x = 1000 * target.x + (250 * eighth - 875) * target.radius
+  sees_sun(target, eighth, sun, [])
+    and other.depth < target.depth
+    and looks_through(x, target.depth, sun, other)
+}
+
+// Whether this is the highest obstacle in an eighth's way, and the furthest left of any as high.
+pub spec fn takes_light(
+  at: Int,
+  target: Surface,
+  eighth: Int,
+  sun: Sun,
+  obstacles: [Surface],
+) -> Bool {
+  taker = obstacles.get(at) else return false
+  is_in_way(taker, target, eighth, sun) and every other in obstacles {
+    if is_in_way(other, target, eighth, sun) {
+      taker.depth < other.depth or (taker.depth == other.depth and taker.x <= other.x)
+    }
+  }
+}
+
+// The position of the obstacle that takes this eighth's light, if it's in the beam and shaded.
+pub fn taker(target: Surface, eighth: Int, sun: Sun, obstacles: [Surface]) -> Size? {
+  require 0 <= eighth < ray_count
+  claim (result is none)
+    == (sees_sun(target, eighth, sun, obstacles) == sees_sun(target, eighth, sun, []))
+  claim if result is some(at) { takes_light(at, target, eighth, sun, obstacles) }
+
+  ray = target.sample_ray(sun, eighth)
+  if not gets_down_to(target.depth, sun, ray, []) { return none }
+  var found: Size? = none
+  for at, other in obstacles {
+    if other.depth >= target.depth or not other.catches(sun, ray) { continue }
+    if found is some(best)
+        and (obstacles[best].depth, obstacles[best].x) <= (other.depth, other.x) {
+      continue
+    }
+
+    found = at
+  }
+
+  found
+}
+
+// There's one for each shaded eighth.
+pub fn takers(target: Surface, sun: Sun, obstacles: [Surface]) -> List<Size> {
+  claim result.size <= 8
+  claim if result.is_empty() {
+    light_on(target, sun, obstacles) == light_on(target, sun, [])
+  }
+
+  claim every at in result {
+    any eighth in 0..8 { takes_light(at, target, eighth, sun, obstacles) }
+  }
+
+  var found = List<Size>()
+  for eighth in 0..ray_count {
+    if taker(target, eighth, sun, obstacles) is some(at) { found.push(at) }
+  }
+
+  found
+}
+
 // Another obstacle never adds light, and nor does a wider one. Their order doesn't matter, and nor
 // does anything that's level with the target or below it.
 pub proof fn shadows_never_add_light(target: Surface, sun: Sun, fewer: [Surface], more: [Surface]) {

@@ -39,3 +39,17 @@ test "a shadow's edge takes an eighth of the light as it reaches the middle of e
 
   expect lights == [800, 700, 700, 600, 100, 0]
 }
+
+test "an eighth's light is taken by the highest thing in its way, and then by the furthest left" {
+  (left, right) =
+    (Surface { x: 30, depth: 200, radius: 30 }, Surface { x: 80, depth: 200, radius: 30 })
+  expect takers(bulb, overhead, [left, right]) == [0, 0, 0, 0, 1, 1, 1, 1]
+  expect takers(bulb, overhead, [right, left]) == [1, 1, 1, 1, 0, 0, 0, 0]
+  expect takers(bulb, overhead, [left, Surface { ..right, depth: 199 }]) == [0, 0, 1, 1, 1, 1, 1, 1]
+}
+
+test "nothing takes the light of an eighth that's outside the beam, or from beside or below it" {
+  edge = Surface { ..bulb, x: 140 }
+  expect takers(edge, overhead, [Surface { ..edge, depth: 200 }]) == [0, 0, 0, 0]
+  expect takers(bulb, overhead, [bulb, Surface { ..bulb, depth: 340 }]) == []
+}
