@@ -155,11 +155,11 @@ spec fn minutes_of(week: Week, day: Int) -> [Int] {
   range_list(day * day_minutes, min((day + 1) * day_minutes + 1, week.frames.size))
 }
 
-spec fn readings_on(week: Week, index: Size, day: Int) -> [Reading] {
+pub spec fn readings_on(week: Week, index: Size, day: Int) -> [Reading] {
   minutes_of(week, day).map(minute => week.frames.get(minute)?.readings.get(index) else Reading {})
 }
 
-spec fn offered_on(week: Week, part: Part, day: Int) -> [Light] {
+pub spec fn offered_on(week: Week, part: Part, day: Int) -> [Light] {
   minutes_of(week, day).map(minute => {
     light_on(part.surface(0), sky.sun_at(Minute.of(minute) else 0, week.site.cloudy_days), [])
   })

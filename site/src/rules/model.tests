@@ -152,3 +152,67 @@ pub fn expect_plain_week(design: Design, site: Site) {
     expect (minute, real.get(minute)) == (minute, plain.get(minute))
   }
 }
+
+// A thing that casts a shadow. `order` is its place in the README's order for ties.
+data Thing { name: Text, order: Int, strip: Strip }
+
+fn things_in(frame: Frame, design: Design, site: Site) -> List<Thing> {
+  bucket = Strip { left: -20, right: 20, depth: 300 - 344 * frame.height_cm / site.depth_cm }
+  var things: List<Thing> = [Thing { name: "Bucket", order: 0, strip: bucket }]
+  for i, part in design.parts {
+    (kind, hundreds) = match part.device {
+      :piston(_) => ("Piston", 100)
+      :shade(_) => ("Shade", 200)
+      :latch => ("Latch", 300)
+      :ratchet(_) => continue
+    }
+
+    strip = strip_of(part, frame.readings[i].stroke)
+    things.push(Thing { name: "{kind} {part.number}", order: hundreds + part.number, strip })
+  }
+
+  things
+}
+
+// What takes the light of each eighth that's in the beam, but shaded.
+fn shading(target: Strip, slant: Int, things: [Thing]) -> List<Thing> {
+  from_the_top = things.sorted_by(it => (it.strip.depth, it.strip.left + it.strip.right))
+  [1, 3, 5, 7, 9, 11, 13, 15].filter_map(sixteenths => {
+    x = 1000 * target.left + 1000 * (target.right - target.left) * sixteenths / 16
+    if (x - slant * target.depth).abs() > 140_000 { return none }
+    from_the_top.first_where(it => {
+      drop = target.depth - it.strip.depth
+      drop > 0 and 1000 * it.strip.left <= x - slant * drop <= 1000 * it.strip.right
+    })
+  })
+}
+
+// Where a piston's light went on one day, as names and percents. It's empty if the beam never came.
+pub fn plain_shares(week: Week, index: Int, day: Int) -> List<(Text, Int)> {
+  target = strip_of(week.design.parts[index], 0)
+
+  // Any count of eighths divides 40,320, which is 8 factorial.
+  var offered = 0, received = 0, taken = Map<(Int, Text), Int>()
+  for minute in 1440 * day + 1..min(1440 * day + 1441, week.frames.size) {
+    (slant, light) = sun(minute, week.site.cloudy_days)
+    in_beam = lit_eighths(target, slant, [])
+    if light == 0 or in_beam == 0 { continue }
+    shaded = shading(target, slant, things_in(week.frames[minute - 1], week.design, week.site))
+    (open, got) = (40_320 * (light * in_beam / 8), 40_320 * (light * (in_beam - shaded.size) / 8))
+    offered += open
+    received += got
+    for it in shaded { taken.get_or_insert((it.order, it.name), 0) += (open - got) / shaded.size }
+  }
+
+  if offered == 0 { return [] }
+  leftover = 100 - 100 * received / offered - taken.values().sum(it => 100 * it / offered)
+  var shadows = List<(Int, Int, Text)>()
+  for place, key in taken.keys().sorted_by(it => (-(100 * taken[it] % offered), it.0)) {
+    percent = 100 * taken[key] / offered + (if place < leftover { 1 } else { 0 })
+    if percent > 0 { shadows.push((-percent, key.0, key.1)) }
+  }
+
+  var shares: List<(Text, Int)> = [("Received", 100 * received / offered)]
+  shares.extend(shadows.sorted().map(it => (it.2, -it.0)))
+  shares
+}
