@@ -16,6 +16,8 @@ fn facts(tab: BrowserTab, piston: Int) -> Text { text_of(tab, "{section_of(pisto
 
 fn marks(tab: BrowserTab, piston: Int) -> Text { text_of(tab, "{section_of(piston)} .marks b") }
 
+fn shares(tab: BrowserTab, piston: Int) -> Text { text_of(tab, "{section_of(piston)} .shares li") }
+
 // Places a ratchet, and links it to a piston.
 fn add_ratchet(tab: BrowserTab, column: Int, teeth: Int, piston: Int) {
   place(tab, "Ratchet", column, 0)
@@ -38,6 +40,7 @@ test "a day opens once it has been watched, and stays open as the week plays on"
   expect clock(tab) == before and marked_open(tab) == "Mon" and tab.count(css(".reports")) == 0
   expect lift(tab) == "Ratchet 1: 3 teeth | Bucket: 0.0 m to 0.3 m"
   expect facts(tab, 1) == "Beam at 07:33 | Stroke at 08:52 | Hottest 93 °C"
+  expect shares(tab, 1) == "Received 100%"
   wait(7s)
   expect clock(tab) == "Tuesday night Day 2 of 7" and tab.is_visible("Pause")
 
@@ -46,6 +49,7 @@ test "a day opens once it has been watched, and stays open as the week plays on"
   tab.click("Sunday")
   expect lift(tab) == "Ratchet 1: 3 teeth | Bucket: 1.8 m to 2.1 m"
   expect facts(tab, 1) == "Beam at 07:33 | Stroke at 09:45 | Hottest 92 °C"
+  expect shares(tab, 1) == "Received 85% | Bucket 15%"
 
   tab.click("Whole week")
   expect tab.count(css(".close-up")) == 0 and marked_open(tab) == ""
@@ -63,6 +67,7 @@ test "the close-up describes the machine that ran, until there's a new run" {
   tab.click("Sunday")
   expect lift(tab) == "Ratchet 1: 2 teeth | Bucket: 1.2 m to 1.4 m"
   expect facts(tab, 1).contains("| No stroke |") and marks(tab, 1) == "stalled"
+  expect shares(tab, 1) == "Received 97% | Bucket 3%"
 
   before = text_of(tab, ".close-up")
   click_peg(tab, -2, 1)
@@ -100,11 +105,14 @@ test "a day that's cut short runs until the bucket came out, and the next can't 
 
   tab.click("Tuesday")
   expect marks(tab, 2) == "fired late" and text_of(tab, ".meaning b") == "fired late:"
+  expect shares(tab, 1) == "Received 99% | Bucket 1%"
+  expect shares(tab, 2) == "Received 70% | Bucket 30%"
 
   // The advice is only for the day on show.
   tab.click("Thursday")
   expect lift(tab) == "Ratchet 1: 1 tooth | Ratchet 2: 5 teeth | Bucket: 3.0 m to 3.6 m"
   expect facts(tab, 1).contains("| No stroke |") and marks(tab, 1) == ""
+  expect shares(tab, 1) == "Received 69% | Bucket 31%"
   expect text_of(tab, ".meaning b") == ""
 }
 
@@ -115,6 +123,7 @@ test "warm air makes a stroke before the beam comes, and a ratchet that gains no
   expect teeth_row(tab) == "5, 3, 3, 3, 3, 3, 3"
   tab.click("Monday")
   expect facts(tab, 1) == "Beam at 06:50 | Stroke at 06:24 | Hottest 102 °C"
+  expect shares(tab, 2) == "Received 43% | Piston 1 57%"
   tab.click("Tuesday")
   expect lift(tab) == "Ratchet 1: 0 teeth | Ratchet 2: 3 teeth | Bucket: 0.5 m to 0.8 m"
   tab.click(css(".lift button", text: "Ratchet 2"))
@@ -132,7 +141,7 @@ test "teeth from no counted stroke are listed, and so is a piston that the beam 
   tab.click("Saturday")
   expect lift(tab).starts_with("Ratchet 1: 4 teeth |") and facts(tab, 1).contains("| Stroke at ")
   tab.click("Sunday")
-  expect facts(tab, 2) == "No beam | No stroke | Hottest 14 °C"
+  expect facts(tab, 2) == "No beam | No stroke | Hottest 14 °C" and shares(tab, 2) == ""
 
   expect tab.count(css(".verdict")) == 1
   click_peg(tab, -2, 1)
@@ -151,6 +160,7 @@ test "on a phone, the close-up works by the keyboard, and nothing scrolls sidewa
   tab.press_in("Monday", "enter")
   expect marks(tab, 1) == "too cool"
   expect facts(tab, 1) == "Beam at 12:34 | No stroke | Hottest 37 °C"
+  expect shares(tab, 1) == "Received 100%"
   for selector in ["html", ".traces", ".scroller", ".close-up"] {
     expect not tab.overflows_horizontally(css(selector))
   }
@@ -175,6 +185,46 @@ fn open_blinker() -> BrowserTab {
   tab.click("Piston 1")
   run_to_end(tab)
   tab
+}
+
+test "a blinker's own shade takes its light, and the bucket's shadow costs it a stroke" {
+  set_time_limit(120s)
+  tab = open_blinker()
+  expect teeth_row(tab) == "12, 12, 8, 8, 12, 4"
+  tab.click("Tuesday")
+  expect facts(tab, 1).contains("| Strokes at 08:56, 10:26, 11:58 |")
+  expect shares(tab, 1) == "Received 51% | Shade 1 (its own) 49%"
+  tab.click("Thursday")
+  expect facts(tab, 1).ends_with("| Strokes at 10:01, 11:33 | Hottest 61 °C")
+  thursday = "Received 44% | Shade 1 (its own) 41% | Bucket 15%"
+  expect shares(tab, 1) == thursday
+  tab.click(css(".shares button", text: "Shade 1"))
+  expect text_of(tab, ".inspector h2") == "Shade 1 Lower scaffold, 2 left"
+
+  // It was its own in the machine that ran.
+  tab.click(css(".inspector label", text: "Piston 1"))
+  expect text_of(tab, ".traces h2") == "Last run" and shares(tab, 1) == thursday
+}
+
+test "the highest thing takes the light, and then the one that's furthest left" {
+  set_time_limit(120s)
+  tab = open_page()
+  tab.click("Great Deep")
+  place(tab, "Piston", -2, 1)
+  place(tab, "Piston", -1, 3)
+  for column in [-1, -2] {
+    place(tab, "Shade", column, 2)
+    tab.click("Folds")
+  }
+
+  run_to_end(tab)
+  tab.click("Monday")
+  expect shares(tab, 1) == "Received 0% | Shade 2 66% | Piston 2 33% | Shade 1 1%"
+  tab.click(css(".shares button", text: "Piston 2"))
+  tab.click("Remove")
+  run_to_end(tab)
+  tab.click("Monday")
+  expect shares(tab, 1) == "Received 0% | Shade 2 99% | Shade 1 1%"
 }
 
 fn middle(box: BoundingBox) -> (F64, F64) { (box.x + box.width / 2.0, box.y + box.height / 2.0) }

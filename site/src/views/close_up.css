@@ -18,3 +18,9 @@ b { font-variant-numeric: tabular-nums; }
 .hour { inset-block: 0; border-left: 1px solid #ffffff14; }
 .hour span { top: 100%; translate: -50% 0; }
 .melts { right: 0.3rem; color: #ffd9d4; text-shadow: 0 0 3px #000; translate: 0 -50%; }
+
+/* The bars have the chart's colors for sun that was received, and lost to the machine. */
+.shares li { display: grid; grid-template-columns: 7.5rem 2.5rem minmax(0, 20rem); align-items: center; gap: 0.5rem; }
+.shares b { text-align: right; }
+.bar { height: 0.6rem; border-radius: 2px; background: #9272e0; }
+.shares li:first-child .bar { background: #9a7428; }

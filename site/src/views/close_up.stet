@@ -5,6 +5,7 @@ import ../rules/calendar { day_names, time_of_day }
 import ../rules/diagnosis { day_detail }
 import ../rules/lift { Lift }
 import ../rules/part { PartId }
+import ../rules/sunlight { is_own_shade, sunlight_on }
 import ../rules/tempo { beat_at }
 import ../rules/week { Week }
 import ../state/hand
@@ -66,7 +67,34 @@ view PistonDay(week: Frozen<Week>, day: Int, charted: Trace) {
       </li>
       <li>"Hottest " <b>{celsius(@detail.hottest)}</b></li>
     </ul>
+    <Sunlight week={week} day={day} charted={charted}/>
   </section>
+}
+
+view Sunlight(week: Frozen<Week>, day: Int, charted: Trace) {
+  live found = sunlight_on(week, charted.index, day)
+  shares = @found else return
+
+  <ul class="shares" aria-label="Where its light went">
+    <ShareRow percent={shares.received}>"Received"</ShareRow>
+    for share in shares.shadows key share.caster.name() {
+      <ShareRow percent={share.percent}>
+        if share.caster is :part(id) {
+          <PartName id={id}/>
+          if is_own_shade(week.design, charted.id, id) { " (its own)" }
+        } else {
+          {share.caster.name()}
+        }
+      </ShareRow>
+    }
+  </ul>
+}
+
+view ShareRow(percent: Int, children: view()) {
+  <li>
+    <span>children()</span>" " <b>"{percent}%"</b>
+    <div class="bar" style.width="{percent}%"></div>
+  </li>
 }
 
 // These are in hours from dawn. The night is too narrow for any of its own.
