@@ -1,5 +1,6 @@
 // How far the bucket was lifted on each day of a week, and by which ratchets.
 import ./calendar { day_minutes }
+import ./laws
 import ./part { PartId }
 import ./week { Week }
 
@@ -8,9 +9,20 @@ pub data Gain { ratchet: PartId, teeth: Int }
 pub data Lift { teeth: Int, gains: List<Gain>, from_cm: Int, to_cm: Int }
 
 fn lift_on(week: Week, day: Int) -> Lift {
+  require 0 <= day * day_minutes < week.frames.size
+  claim result.from_cm == week.frames[day * day_minutes].height_cm
+  claim result.to_cm == week.frames[min((day + 1) * day_minutes, week.frames.size - 1)].height_cm
+  claim result.to_cm - result.from_cm == 10 * result.teeth
+  claim result.teeth == result.gains.sum(gain => gain.teeth)
+
   (dawn, end) = (week.frames[day * day_minutes], week.frames[week.end_of(day)])
+  prove laws.height_matches_teeth(dawn, week.design.parts)
+  prove laws.height_matches_teeth(end, week.design.parts)
   var gains = List<Gain>()
   for i, part in week.design.parts {
+    invariant gains.sum(gain => gain.teeth)
+      == end.readings[..i].sum(it => it.teeth) - dawn.readings[..i].sum(it => it.teeth)
+
     if part.device is not :ratchet(_) { continue }
     gains.push(Gain { ratchet: part.id(), teeth: end.readings[i].teeth - dawn.readings[i].teeth })
   }
@@ -37,6 +49,13 @@ pub fn daily_lifts(week: Week) -> List<Lift> {
   }
 
   var lifts = List<Lift>()
-  for day in 0..week.days_begun() { lifts.push(lift_on(week, day)) }
+  for day in 0..week.days_begun() {
+    invariant lifts.size == day
+    invariant 10 * lifts.sum(lift => lift.teeth)
+      == week.frames[min(day * day_minutes, week.frames.size - 1)].height_cm
+
+    lifts.push(lift_on(week, day))
+  }
+
   lifts
 }

@@ -201,7 +201,9 @@ pub fn plain_shares(week: Week, index: Int, day: Int) -> List<(Text, Int)> {
     (open, got) = (40_320 * (light * in_beam / 8), 40_320 * (light * (in_beam - shaded.size) / 8))
     offered += open
     received += got
-    for it in shaded { taken.get_or_insert((it.order, it.name), 0) += (open - got) / shaded.size }
+    for it in shaded {
+      taken.get_or_insert((it.order, it.name), 0) += (open - got) / shaded.size
+    }
   }
 
   if offered == 0 { return [] }

@@ -1,8 +1,9 @@
 // Reads a week's record, and says where one piston's light went on one day.
 import ./calendar { Minute, day_minutes }
 import ./design { Design }
-import ./diagnosis { offered_on, open_light, readings_on }
-import ./light { is_in_way }
+import ./diagnosis { daily_reports, offered_on, open_light, readings_on }
+import ./laws
+import ./light { is_in_way, light_on }
 import ./part { PartId }
 import ./shares { Caster, Loss, Shares }
 import ./week { Week }
@@ -19,7 +20,7 @@ spec fn cast_shadow_at(caster: Caster, week: Week, index: Size, minute: Minute) 
   before = week.frames.get(minute - 1) else return false
   now = week.frames.get(minute)?.readings.get(index) else return false
   sun = sky.sun_at(minute, site.cloudy_days)
-  now.light < light.light_on(piston.surface(0), sun, []) and any eighth in 0..8 {
+  now.light < light_on(piston.surface(0), sun, []) and any eighth in 0..8 {
     match caster {
       :bucket => is_in_way(site.exact_bucket_at(before.height_cm), piston.surface(0), eighth, sun)
       :part(id) => any part in parts {
@@ -43,6 +44,75 @@ spec fn cast_shadow_on(caster: Caster, week: Week, index: Size, day: Int) -> Boo
   }
 }
 
+// These are in the same order as a frame's obstacles.
+fn casters(design: Design) -> List<Caster> {
+  [Caster.bucket] + design.parts.map(part => Caster.part(part.id()))
+}
+
+// Splits a minute's lost light equally among the piston's shaded eighths.
+fn add_losses(edit losses: [Loss], week: Week, index: Size, minute: Minute) {
+  proved require index < week.design.parts.size, week.design.parts[index].device is :piston(_)
+  proved require minute < week.frames.size, losses.size == week.design.parts.size + 1
+  spec open =
+    light_on(week.design.parts[index].surface(0), sky.sun_at(minute, week.site.cloudy_days), [])
+  claim losses.sum(it => it.amount) - (old losses).sum(it => it.amount)
+    == fineness * (open - week.frames[minute].readings[index].light)
+  claim every at, loss in losses {
+    loss.caster == (old losses)[at].caster
+      and (loss.amount == (old losses)[at].amount
+        or (loss.amount > (old losses)[at].amount
+          and cast_shadow_at(casters(week.design)[at], week, index, minute)))
+  }
+
+  (parts, site) = (week.design.parts, week.site)
+  proof light_is_recorded(week, index, minute)
+  lost =
+    open_light(week, index, minute, site.cloudy_days) - week.frames[minute].readings[index].light
+  if lost == 0 { return }
+
+  // A minute's light is what got past the machine as it stood a minute before.
+  obstacles = week.frames[minute - 1].obstacles(parts, site)
+  takers = light.takers(parts[index].surface(0), sky.sun_at(minute, site.cloudy_days), obstacles)
+  prove every at in takers {
+    at < losses.size and cast_shadow_at(casters(week.design)[at], week, index, minute)
+  }
+
+  each_loss = fineness / takers.size * lost
+  prove each_loss > 0 and each_loss * takers.size == fineness * lost
+  for done, at in takers {
+    invariant losses.sum(it => it.amount) == (old losses).sum(it => it.amount) + done * each_loss
+
+    losses[at].amount += each_loss
+  }
+}
+
+proof fn light_is_recorded(week: Week, index: Size, minute: Minute) {
+  spec (parts, site) = (week.design.parts, week.site)
+
+  require index < parts.size, parts[index].device is :piston(_), minute < week.frames.size
+
+  spec (target, sun) = (parts[index].surface(0), sky.sun_at(minute, site.cloudy_days))
+  claim week.frames[minute].readings.size == parts.size
+  spec reached = week.frames[minute].readings[index].light
+  claim reached <= light_on(target, sun, [])
+  claim if minute == 0 {
+    reached == light_on(target, sun, [])
+  } else {
+    reached == light_on(target, sun, laws.shadows(week.frames[minute - 1], parts, site))
+  }
+
+  now = week.frames[minute]
+  prove laws.height_matches_teeth(now, parts)
+  prove now.reading_of(parts[index], parts) == now.readings[index]
+  if minute == 0 {
+    prove laws.is_at_rest(now, parts, site)
+    return
+  }
+
+  prove laws.light_warms_pistons(week.frames[minute - 1], now, minute, parts, site)
+  light.shadows_never_add_light(target, sun, [], laws.shadows(week.frames[minute - 1], parts, site))
+}
+
 // The shares of the light that the piston at `index` would have had with nothing in its way. There
 // are none if the beam never came.
 pub fn sunlight_on(week: Week, index: Size, day: Int) -> Shares? {
@@ -59,23 +129,33 @@ pub fn sunlight_on(week: Week, index: Size, day: Int) -> Shares? {
     every share in shares.shadows { cast_shadow_on(share.caster, week, index, day) }
   }
 
-  // These are in the same order as a frame's obstacles.
-  (parts, site) = (week.design.parts, week.site)
-  var losses: List<Loss> = [Loss { caster: :bucket, amount: 0 }], received = 0
-  losses.extend(parts.map(part => Loss { caster: :part(part.id()), amount: 0 }))
-  for minute in day * day_minutes..=week.end_of(day) {
-    reached = week.frames[minute].readings[index].light
-    lost = open_light(week, index, minute, site.cloudy_days) - reached
-    received += fineness * reached
-    if lost == 0 { continue }
+  spec (readings, offers) =
+    (readings_on(week, index, day), offered_on(week, week.design.parts[index], day))
+  dawn = day * day_minutes
+  var losses = casters(week.design).map(caster => Loss { caster, amount: 0 }), received = 0
+  for minute in dawn..week.end_of(day) + 1 {
+    invariant received == fineness * readings[..minute - dawn].sum(it => it.light)
+    invariant received + losses.sum(it => it.amount) == fineness * offers[..minute - dawn].sum()
+    invariant losses.size == casters(week.design).size and every at, loss in losses {
+      loss.caster == casters(week.design)[at]
+        and (loss.amount == 0
+          or (loss.amount > 0 and cast_shadow_on(loss.caster, week, index, day)))
+    }
 
-    // A minute's light is what got past the machine as it stood a minute before.
-    obstacles = week.frames[minute - 1].obstacles(parts, site)
-    takers = light.takers(parts[index].surface(0), sky.sun_at(minute, site.cloudy_days), obstacles)
-    for at in takers { losses[at].amount += fineness / takers.size * lost }
+    received += fineness * week.frames[minute].readings[index].light
+    add_losses(edit losses, week, index, minute)
   }
 
   if received + losses.sum(it => it.amount) == 0 { none } else { Shares(received, losses) }
+}
+
+// A whole day is marked "shaded" exactly when its Received is under 70%.
+pub proof fn shaded_is_under_70(week: Week, index: Size, day: Size) {
+  require index < week.design.parts.size, week.design.parts[index].device is :piston(_)
+  require (day + 1) * day_minutes < week.frames.size
+  require daily_reports(week, index) returns _, sunlight_on(week, index, day) returns _
+  claim daily_reports(week, index)[day].troubles.has(:shaded)
+    == (sunlight_on(week, index, day) is some(shares) and shares.received < 70)
 }
 
 // Whether this is a shade that moves with the piston.

@@ -1,6 +1,5 @@
 import ./caves { CaveId }
 import ./design { Placement }
-import ./diagnosis { daily_reports }
 import ./engine { Site }
 import ./model { plain_shares }
 import ./part { slim }

@@ -36,6 +36,7 @@ pub var preview_minute: Minute = 240
 
 pub live beat: Beat = @position.to_int_clamped(0, week_beats)
 pub live last_beat = tempo.beat_at(@run?.last_minute() else 0)
+
 pub live days_watched = match @run {
   none => 0
   some(week) => if @furthest == @last_beat { week.days_begun() } else { @furthest / day_beats }

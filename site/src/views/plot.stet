@@ -11,7 +11,9 @@ pub view Plot(charted: Trace, lines: Lines, span: Span) {
     class="plot"
     class.one-day={span != trace.whole_week}
     role="presentation"
-    on.click={playback.seek(span.from + (F64(beats) * event.x / event.width).to_int_clamped(0, beats))}
+    on.click={playback.seek(
+      span.from + (F64(beats) * event.x / event.width).to_int_clamped(0, beats)
+    )}
   >
     <Chart charted={charted} lines={lines} span={span}/>
     <div class="curtain" style.left="{span.percent_along(min(playback.furthest, span.to))}%"></div>

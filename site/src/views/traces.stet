@@ -24,7 +24,11 @@ live troubles_seen = Trouble.all.filter(trouble => {
 })
 
 pub view Traces() {
-  <section class="panel traces" class.one-day={playback.open_day is not none} aria-label="Temperature traces">
+  <section
+    class="panel traces"
+    class.one-day={playback.open_day is not none}
+    aria-label="Temperature traces"
+  >
     <div class="scroller">
       <div class="line">
         <h2>
