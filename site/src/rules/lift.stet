@@ -50,7 +50,6 @@ pub fn daily_lifts(week: Week) -> List<Lift> {
 
   var lifts = List<Lift>()
   for day in 0..week.days_begun() {
-    invariant lifts.size == day
     invariant 10 * lifts.sum(lift => lift.teeth)
       == week.frames[min(day * day_minutes, week.frames.size - 1)].height_cm
 

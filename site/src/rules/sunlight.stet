@@ -2,12 +2,13 @@
 import ./calendar { Minute, day_minutes }
 import ./design { Design }
 import ./diagnosis { daily_reports, offered_on, open_light, readings_on }
-import ./laws
 import ./light { is_in_way, light_on }
 import ./part { PartId }
 import ./shares { Caster, Loss, Shares }
-import ./week { Week }
 import ./sky
+import ./week { Week }
+
+part proofs/sunlight
 
 // Light is counted in parts this small, so that any number of shaded eighths can split it exactly.
 const fineness = 840
@@ -84,33 +85,6 @@ fn add_losses(edit losses: [Loss], week: Week, index: Size, minute: Minute) {
 
     losses[at].amount += each_loss
   }
-}
-
-proof fn light_is_recorded(week: Week, index: Size, minute: Minute) {
-  spec (parts, site) = (week.design.parts, week.site)
-
-  require index < parts.size, parts[index].device is :piston(_), minute < week.frames.size
-
-  spec (target, sun) = (parts[index].surface(0), sky.sun_at(minute, site.cloudy_days))
-  claim week.frames[minute].readings.size == parts.size
-  spec reached = week.frames[minute].readings[index].light
-  claim reached <= light_on(target, sun, [])
-  claim if minute == 0 {
-    reached == light_on(target, sun, [])
-  } else {
-    reached == light_on(target, sun, laws.shadows(week.frames[minute - 1], parts, site))
-  }
-
-  now = week.frames[minute]
-  prove laws.height_matches_teeth(now, parts)
-  prove now.reading_of(parts[index], parts) == now.readings[index]
-  if minute == 0 {
-    prove laws.is_at_rest(now, parts, site)
-    return
-  }
-
-  prove laws.light_warms_pistons(week.frames[minute - 1], now, minute, parts, site)
-  light.shadows_never_add_light(target, sun, [], laws.shadows(week.frames[minute - 1], parts, site))
 }
 
 // The shares of the light that the piston at `index` would have had with nothing in its way. There
