@@ -46,6 +46,7 @@ test "a day opens once it has been watched, and stays open as the week plays on"
 
   tab.click("Skip to the end")
   expect marked_open(tab) == "Mon" and text_of(tab, ".close-up h3") == "Monday"
+  expect tab.attribute("Thursday", "aria-description") == "Thursday: a cloudy afternoon"
   tab.click("Sunday")
   expect lift(tab) == "Ratchet 1: 3 teeth | Bucket: 1.8 m to 2.1 m"
   expect facts(tab, 1) == "Beam at 07:33 | Stroke at 09:45 | Hottest 92 °C"

@@ -69,6 +69,7 @@ view Forecast() {
           id="day-{day}"
           class.cloudy={is_cloudy}
           aria-label={name}
+          aria-description={outlook}
           aria-pressed={playback.open_day == day}
           data-tip={outlook}
           on.click={playback.open(day)}
