@@ -68,6 +68,7 @@ The shares are of the light that the piston would have had that day with no part
 - Received comes first, and then the shadows, largest percent first.
 - **Ties,** for a leftover point or for a place in the list, go in this order: the bucket, the pistons, the shades and then the latches, each kind by its number.
 - A shade is "its own" if any chain of links joins it to the piston, with or without a latch.
+- A part's name selects whatever part has that name now, or nothing if it has been removed.
 
 ## The rules, and what's proved
 
@@ -100,6 +101,23 @@ The rules are in site/src/rules/, and use whole numbers only. A run is worked ou
 - Proved: no day's report has "fired late" unless the week's record has that piston's rod all the way out that day, and none has "stalled" or "too cool" if it does. No report has "fired late" together with either of those.
 - Only tested: the order of a day's marks, when its report and advice appear, and the traces' lines.
 
+**A piston's shares add up to exactly 100%, and name only things that really stood between it and the sun that day.**
+- Proved: a day has shares exactly when the beam came. They add up to 100, no shadow has 0%, and the shadows are largest first.
+- Proved: in some minute of that day the piston lost light, while the thing that's named, as it stood a minute before, was between the sun and an eighth of it that was in the beam.
+- Proved of the steps on their own: a shaded eighth's light goes to the highest thing in its way, and then the furthest left. Rounding leaves each listed shadow less than a point from its exact share.
+- Only tested, against the plain model: each shadow's percent, and so the equal split, who gets a leftover point, and ties. Which shade is "its own" is tested by examples.
+
+**A whole day is marked "shaded" exactly when its Received is under 70%.**
+- Proved, for every piston and whole day. Received is proved to be the day's recorded light, as a share of what it would have had with nothing in the way, rounded down.
+
+**The days' teeth add up to the teeth that lifted the bucket, at 10 cm each.**
+- Proved: each day that was begun has its teeth, and at 10 cm each they add up to the bucket's last height. A day's heights are the record's at its two dawns, or at the week's end. Its teeth make just that difference, and are the sum of its ratchets'.
+- Only tested: that each ratchet is given its own teeth, and that none is left out.
+
+**A close-up's times and temperature are the record's.**
+- Proved: the minute that the beam came, the minutes in which the counted strokes got fully out, and the hottest temperature.
+- Only tested: how they're written and rounded, the chart and its labels, and when a day can be opened or is closed.
+
 **A machine stays within its cave's kit.**
 - Proved: no two parts share a peg. Placing, moving, tuning, linking or removing a part keeps a machine within its kit, and changes nothing if it's refused. A part that's removed takes its links with it.
 - Proved: moving or tuning a part changes just its peg or its settings, and removing one leaves every other part, provided that no two have one name.
@@ -117,13 +135,13 @@ The rules are in site/src/rules/, and use whole numbers only. A run is worked ou
 
 What the proofs leave open about a week is tested against a plain model, rules/model.tests, which has its own copy of every number. It's compared with the record at every minute, for each cave's first and gold machines, and for random ones with teams, scaffolds and latches. So to retune a number, change it there too.
 
-The screen is tested by page tests that read back figures, traces and the canvas's pixels. After each of their events, a `tested claim` checks that the week on show is that of the machine and the cave on show, and another that the tool in the hand has spares. Saving and medals are only tested too, and so is that each cave can be won for gold, and won by following its hint (site/src/rules/caves.tests has spoilers). So are where the week's card goes, that the picture stays put, and how far each ratchet's wheel is turned. Nothing checks how the sound sounds, or how the winch, the ratchets' levers, the latches and the cables are drawn.
+The screen is tested by page tests that read back figures, traces and the canvas's pixels. After each of their events, a `tested claim` checks that the week on show is that of the machine and the cave on show, another that the tool in the hand has spares, and a third that the open day has been watched. Saving and medals are only tested too, and so is that each cave can be won for gold, and won by following its hint (site/src/rules/caves.tests has spoilers). So are where the week's card goes and when it's put away, that the picture stays put, and how far each ratchet's wheel is turned. Nothing checks how the sound sounds, or how the winch, the ratchets' levers, the latches and the cables are drawn.
 
 ## The code
 
 | In site/src/ | |
 |-|-|
-| rules/ | Light, wax, linkages, the week's record, the caves and best times, with no vars or views |
+| rules/ | Light, wax, linkages, the week's record, each day's marks, teeth and shares, the caves and best times, with no vars or views |
 | rules/proofs/ | The lemmas behind the longer proofs |
 | state/ | Each cave's design and its Undo, the hand that edits it, playback and saving |
 | drawing/ | The canvas's picture, and the traces' lines |
@@ -131,7 +149,8 @@ The screen is tested by page tests that read back figures, traces and the canvas
 
 It uses Stet's look, icons, tabs, dialog, toasts, tooltips, shortcuts and extra/undo. It leaves these:
 
-- extra/data_table, since the traces are charts on one time axis, and have no cells to sort or filter.
+- extra/data_table, since the traces are charts on one time axis, and have no cells to sort or filter. A close-up's shares are a few bars in a fixed order.
+- tabs for the days' names, since they head the traces' columns, and the whole week has no column to be its tab.
 - extra/zoomable, since its dragging and arrow keys would compete with moving parts.
 - extra/sortable, since parts go on pegs, and aren't put in order.
 - extra/panes, since the picture has a fixed shape, and the page scrolls as a whole.
