@@ -4,16 +4,20 @@
 .days { display: grid; grid-template-columns: repeat(7, minmax(0, 1fr)); }
 .waiting { padding: 1.2rem; text-align: center; }
 
+/* The browser would scroll to keep these still as a day opens or closes, and so move the picture. */
+.traces > :global(*) { overflow-anchor: none; }
+
 .forecast > * {
   display: flex;
   align-items: center;
   justify-content: center;
   gap: 0.35rem;
-  height: 1.5rem;
+  height: auto;
   min-height: 0;
   margin-inline: 1px;
   padding: 0;
   color: var(--sun);
+  border: 0;
   font: inherit;
 }
 
