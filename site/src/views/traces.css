@@ -24,6 +24,7 @@
 .forecast .cloudy { color: #a4b2c6; }
 .forecast button:focus-visible { outline-offset: -2px; }
 .forecast [aria-pressed="true"] { background: var(--sun); color: #1c1710; font-weight: 600; }
+.forecast [aria-pressed="true"]:focus-visible { outline: 2px solid #1c1710; outline-offset: -4px; }
 
 /* With one day open, nothing has to line up with the names, so they fit any window. */
 .one-day .line { min-width: 0; }
