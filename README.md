@@ -15,6 +15,7 @@ It's written in Stet, whose pages are experimental. It has been tried only in Ch
 3. **Run the week.** It takes a minute, and you can slow it, hurry it or scrub through it.
 4. Read the traces. They show each piston's temperature and light, and mark the days when it fired late, never cooled, was shaded, stalled or stayed too cool.
 5. Click a day's name to see that day close up, with its teeth and what took the light.
+6. Tick **Clear skies** and run it again, to see what the cloud cost.
 
 A ratchet lifts the bucket by 10 cm a tooth. A shade is a parasol that opens or folds with the rod. A latch holds the shades until each end of the stroke, so a piston can shade itself, cool and fire several times a day. The book button lists the keys. Machines and best times are kept in the browser.
 
@@ -27,7 +28,7 @@ Some things that you might not expect:
 - Start over asks first, unless the machine is already the cave's own. Two machines are the same if they have the same parts and links, in whatever order those were added.
 - The machine that set a best time is kept with it, and only a better time replaces it. **Bring back my best** is an ordinary change, which can be undone. The button is disabled while that machine is in the cave.
 - If a time has no machine that can be read, fits the kit and makes that very time, as in an older save, the time stays. There's then no button until a run equals or beats it.
-- The card that ends the week is beside the picture, or under it in a narrow window, where the page scrolls to it if it has to. Clicking a part in the picture, or pressing Enter on one, puts the card away and leaves the week on show. It's back when the clock next comes to the week's end.
+- The card that ends the week is beside the picture, or under it in a narrow window, where the page scrolls to it if it has to. Clicking a part in the picture, pressing Enter on one, or selecting one by its name anywhere on the page puts the card away and leaves the week on show. It's back when the clock next comes to the week's end.
 - Selecting a part, or letting go of it, leaves the picture where it is. On a scrolled page that can leave a gap at the foot, until you scroll back.
 - Nights pass five times as fast as days, in the picture and in the traces.
 - Pistons, shades, latches and the bucket cast shadows. Rods, ropes, scaffolding and plants don't.
@@ -69,6 +70,15 @@ The shares are of the light that the piston would have had that day with no part
 - **Ties,** for a leftover point or for a place in the list, go in this order: the bucket, the pistons, the shades and then the latches, each kind by its number.
 - A shade is "its own" if any chain of links joins it to the piston, with or without a latch.
 - A part's name selects whatever part has that name now, or nothing if it has been removed.
+
+## Clear skies
+
+While **Clear skies** is ticked, the cave on show has no cloud on any day, in a run, in the picture or in the sun's preview. Its air, bucket, goal and kit stay as they are.
+
+- Ticking or unticking it ends the week. It leaves the machine, the tool and the selected part alone, and isn't a step of Undo.
+- The traces, the days' names and an open close-up keep the weather that their run had. With no run, the names follow the box. After a run with no cloud, the traces and the week's card say "Under clear skies".
+- **A week under clear skies sets no best time, wins no medal and keeps no machine,** even if the bucket is out before any cloud was due. Its card gives the time, and says that it doesn't count. Best times belong to the cave's own weather.
+- The box isn't saved, and belongs to one tab. Going to another cave or reloading unticks it, and nothing else does: not Undo, Start over or a change in another tab. Nor does **Bring back my best**, so untick it to see that machine make its time.
 
 ## The rules, and what's proved
 
