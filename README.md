@@ -29,7 +29,7 @@ Some things that you might not expect:
 - The machine that set a best time is kept with it, and only a better time replaces it. **Bring back my best** is an ordinary change, which can be undone. The button is disabled while that machine is in the cave.
 - If a time has no machine that can be read, fits the kit and makes that very time, as in an older save, the time stays. There's then no button until a run equals or beats it.
 - The card that ends the week is beside the picture, or under it in a narrow window, where the page scrolls to it if it has to. Clicking a part in the picture, pressing Enter on one, or selecting one by its name anywhere on the page puts the card away and leaves the week on show. It's back when the clock next comes to the week's end.
-- Selecting a part, or letting go of it, leaves the picture where it is. On a scrolled page that can leave a gap at the foot, until you scroll back.
+- Selecting a part, or letting go of it, leaves the picture where it is. On a scrolled page that can leave a gap at the foot, until you scroll back. In a narrow window that's scrolled right past the picture, what's in view stays put instead.
 - Nights pass five times as fast as days, in the picture and in the traces.
 - Pistons, shades, latches and the bucket cast shadows. Rods, ropes, scaffolding and plants don't.
 - Warm air alone may lift the bucket. Wax starts at the air's temperature, so in Warm Grotto soft wax makes one stroke without any sun.

@@ -170,6 +170,69 @@ test "a click on a part puts the week's card away, and leaves the week and the p
   expect height(tab) == "2.1 m of 3.6 m 21 teeth gained"
 }
 
+test "a click on a name in the close-up puts the card away, and leaves the week and the picture" {
+  set_time_limit(120s)
+  tab = open_page()
+  tab.resize(1280, 600)
+  run_to_end(tab)
+  tab.click("Monday")
+  name = css(".piston-day button", text: "Piston 1")
+  tab.hover(name)
+  before = picture(tab)
+  expect tab.count(css(".verdict")) == 1
+
+  tab.click(name)
+  expect tab.count(css(".verdict")) == 0 and picture(tab) == before
+  expect text_of(tab, ".inspector h2") == "Piston 1 Floor, 2 left"
+  expect clock(tab) == "Sunday night Day 7 of 7" and tab.is_visible("Run it again")
+}
+
+test "each place that names a part puts the card away, and leaves the picture" {
+  set_time_limit(300s)
+  (width, tall, key) = each((1280, 600, "home"), (1280, 600, "end"), (390, 800, "home"))
+  tab = open_page()
+  tab.click("Warm Grotto")
+  tab.resize(width, tall)
+  for (name, is_close_up, selected) in [
+    (css(".overview button", text: "Piston 2"), false, "Piston 2"),
+    (css(".line:has([aria-label='The trace of Piston 1']) .name"), false, "Piston 1"),
+    (css(".lift button", text: "Ratchet 2"), true, "Ratchet 2"),
+    (css(".shares button", text: "Piston 1"), true, "Piston 1"),
+  ] {
+    run_to_end(tab)
+    if is_close_up { tab.click("Monday") }
+
+    // Letting go of a part leaves the card.
+    tab.press("escape")
+    tab.focus(name)
+    before = scroll(tab, key)
+    expect tab.count(css(".verdict")) == 1
+    tab.press("enter")
+    expect tab.count(css(".verdict")) == 0 and picture(tab) == before
+    expect text_of(tab, ".inspector h2").starts_with(selected)
+    expect clock(tab) == "Sunday night Day 7 of 7"
+  }
+}
+
+test "on a phone that's scrolled past the picture, the name stays put as the card goes" {
+  set_time_limit(120s)
+  tab = open_page()
+  tab.click("Warm Grotto")
+  tab.resize(390, 800)
+  run_to_end(tab)
+  tab.click("Monday")
+  name = css(".shares button", text: "Piston 1")
+  tab.focus(name)
+  canvas = scroll(tab, "end")
+  before = tab.bounding_box(name)
+  expect canvas.y + canvas.height < 0.0 and tab.count(css(".verdict")) == 1
+  tab.press("enter")
+  wait(1s)
+
+  // The page scrolls by whole pixels.
+  expect tab.count(css(".verdict")) == 0 and (tab.bounding_box(name).y - before.y).abs() < 1.0
+}
+
 test "the card that was put away is back when the clock next comes to the end" {
   set_time_limit(120s)
   tab = open_page()

@@ -49,6 +49,7 @@ pub fn choose(chosen: Tool) {
 pub fn select(id: PartId?) {
   @selected_id = id
   let_go()
+  if id is not none { playback.put_card_away() }
 }
 
 pub fn remove_selected() {
