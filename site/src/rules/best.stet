@@ -24,6 +24,11 @@ pub fn Best.usable_machine(self, cave: Cave) -> Design? {
   if trial.lifts_bucket_out() and trial.last_minute() == @time { machine } else { none }
 }
 
+// The time that a week sets in this cave. Only a week in the cave's own weather sets one.
+pub fn winning_time(week: Week, cave: Cave) -> Minute? {
+  if week.site == cave.site and week.lifts_bucket_out() { week.last_minute() } else { none }
+}
+
 // The best, after this machine has had the bucket out at this time.
 pub fn after_win(before: Best?, machine: Design, time: Minute, cave: Cave) -> Best {
   // A time never gets worse, and never goes with another run's machine.

@@ -20,6 +20,11 @@ pub fn Cave.starting_design(self) -> Design {
   design.assemble(@starter, @kit) catch _ { panic("a cave's first machine doesn't fit its kit") }
 }
 
+// What a machine is up against here, with the cloud taken away or not.
+pub fn Cave.site_with(self, has_clear_skies: Bool) -> Site {
+  if has_clear_skies { Site { ..@site, cloudy_days: [] } } else { @site }
+}
+
 pub table Medal | label: Str {
   silver        | "Silver"
   gold          | "Gold"

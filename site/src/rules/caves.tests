@@ -1,3 +1,4 @@
+import ./best { winning_time }
 import ./model { expect_plain_week }
 import ./piston { Piston }
 import ./week { Week }
@@ -55,6 +56,26 @@ test "each cave's first machine, and its gold one, run as the plain model says" 
   for groups in [id.cave.starter, gold_machine(id)] {
     expect_plain_week(design.assemble(groups, id.cave.kit), id.cave.site)
   }
+}
+
+test "under clear skies, each cave loses just its cloud, and runs as the plain model says" {
+  set_time_limit(120s)
+  id = each(CaveId.all)
+  (own, clear) = (id.cave.site, id.cave.site_with(true))
+  expect id.cave.site_with(false) == own and not own.has_clear_skies()
+  expect clear.cloudy_days == [] and clear.has_clear_skies()
+  expect (clear.depth_cm, clear.bucket_kg, clear.air) == (own.depth_cm, own.bucket_kg, own.air)
+  expect_plain_week(design.assemble(gold_machine(id), id.cave.kit), clear)
+}
+
+test "a week sets a time only if the bucket comes out in the cave's own weather" {
+  set_time_limit(120s)
+  id = each(CaveId.all)
+  gold = design.assemble(gold_machine(id), id.cave.kit)
+  (own, clear) = (Week(gold, id.cave.site), Week(gold, id.cave.site_with(true)))
+  expect winning_time(own, id.cave) == own.last_minute()
+  expect clear.lifts_bucket_out() and winning_time(clear, id.cave) is none
+  expect winning_time(Week(id.cave.starting_design(), id.cave.site), id.cave) is none
 }
 
 test "following a hint in the plainest way is enough for silver" {

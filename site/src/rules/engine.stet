@@ -19,6 +19,8 @@ pub type Depth = Int where it > 0
 // What a machine is up against. The bucket is out once it has risen by `depth_cm`.
 pub data Site { depth_cm: Depth, bucket_kg: Size, air: Air, cloudy_days: List<Int> }
 
+pub fn Site.has_clear_skies(self) -> Bool { @cloudy_days.is_empty() }
+
 // The bucket's rim. It starts with its base on the floor, and ends with that just above the mouth.
 pub fn Site.bucket_at(self, height_cm: Int) -> Surface {
   claim result == @exact_bucket_at(height_cm)

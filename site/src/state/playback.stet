@@ -1,4 +1,5 @@
 // The week that's being watched, and how far it has got.
+import ../rules/best { winning_time }
 import ../rules/calendar { Minute }
 import ../rules/caves { CaveId }
 import ../rules/design { Design }
@@ -91,8 +92,8 @@ fn move_to(target: F64) {
   @furthest = max(@furthest, @beat)
   if @beat < @last_beat { return }
   @phase = :over
-  if @run is some(run) and run.lifts_bucket_out() {
-    progress.keep_win(@run_in, run.design, run.last_minute())
+  if @run is some(run) and winning_time(run, @run_in.cave) is some(time) {
+    progress.keep_win(@run_in, run.design, time)
   }
 }
 
