@@ -147,6 +147,39 @@ test "a slower win doesn't replace a best that another tab has set unheard" {
   expect run_time(tab) == "Thursday 10:50"
 }
 
+test "a win under clear skies sets no time and wins no medal, though no cloud was due by then" {
+  set_time_limit(120s)
+  tab = open_save([entry("designs", gold)])
+  tab.click("Clear skies")
+  expect run_time(tab) == "Thursday 10:50"
+  expect text_of(tab, ".verdict p").ends_with("own weather counts for a best time or a medal.")
+  expect text_of(tab, ".best") == "" and tab.count(css(".medal")) == 0
+  expect tab.stored(:local, "sinkhole.progress") == save_of([entry("designs", gold)])
+
+  tab.click("Clear skies")
+  expect run_time(tab) == "Thursday 10:50" and text_of(tab, ".verdict p").ends_with("wins gold.")
+  expect text_of(tab, ".best") == "Best: Thursday 10:50" and tab.count(css(".medal-gold")) == 2
+}
+
+test "a sooner time under clear skies leaves the best time, and the machine that makes it" {
+  set_time_limit(120s)
+  tab = open_page()
+  place(tab, "Piston", 4, 1)
+  place(tab, "Ratchet", 4, 0)
+  tab.click("Piston 2")
+  expect run_time(tab) == "Sunday 08:44"
+  tab.click("Clear skies")
+  expect tab.is_disabled(bring_back)
+  drag_peg(tab, (4, 0), (2, 0))
+  expect run_time(tab) is some(time) and time.starts_with("Saturday")
+  expect text_of(tab, ".best") == "Best: Sunday 08:44"
+
+  tab.click(bring_back)
+  expect selected(tab) == "Ratchet 2 Shaft, 4 right" and tab.is_checked("Clear skies")
+  tab.click("Clear skies")
+  expect run_time(tab) == "Sunday 08:44"
+}
+
 fn minute_of(time: Str) -> Int {
   List.filled_by(week_minutes, it => calendar.describe(it)).find(time) else panic("no such time")
 }

@@ -1,6 +1,6 @@
 import test_tabs { BoundingBox, BrowserTab, css, wait }
 import ./app
-import ./driver { click_peg, clock, open_page, place, run_to_end, teeth_row, text_of }
+import ./driver { click_peg, clock, facts, open_page, place, run_to_end, section_of, teeth_row, text_of }
 
 with test_tabs
 
@@ -9,10 +9,6 @@ fn can_open(tab: BrowserTab) -> Text { tab.texts(css(".forecast button")).join("
 fn marked_open(tab: BrowserTab) -> Text { text_of(tab, ".forecast [aria-pressed='true']") }
 
 fn lift(tab: BrowserTab) -> Text { text_of(tab, ".lift li") }
-
-fn section_of(piston: Int) -> Text { ".piston-day[aria-label^='Piston {piston} on']" }
-
-fn facts(tab: BrowserTab, piston: Int) -> Text { text_of(tab, "{section_of(piston)} .facts li") }
 
 fn marks(tab: BrowserTab, piston: Int) -> Text { text_of(tab, "{section_of(piston)} .marks b") }
 

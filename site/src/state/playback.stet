@@ -3,6 +3,7 @@ import ../rules/best { winning_time }
 import ../rules/calendar { Minute }
 import ../rules/caves { CaveId }
 import ../rules/design { Design }
+import ../rules/engine { Site }
 import ../rules/tempo { Beat, beats_a_second, day_beats, week_beats }
 import ../rules/week { Week }
 import ./progress
@@ -45,8 +46,8 @@ pub live days_watched = match @run {
 
 pub live minute: Minute = if @phase == :building { @preview_minute } else { tempo.minute_at(@beat) }
 
-pub fn start(design: Design, id: CaveId) {
-  @run = Frozen.of(Week(design, id.cave.site))
+pub fn start(design: Design, id: CaveId, site: Site) {
+  @run = Frozen.of(Week(design, site))
   @run_in = id
   @position = 0.0
   @furthest = 0

@@ -16,7 +16,11 @@ pub var cave_id = progress.last_cave()
 // There's one for each cave, in the caves' order.
 var drafts = CaveId.all.map(id => Draft(progress.design_for(id)))
 
+// This isn't saved, so it's this tab's alone.
+pub var has_clear_skies = false
+
 pub live cave = @cave_id.cave
+pub live site = @cave.site_with(@has_clear_skies)
 pub live design = @drafts[Int(@cave_id)].design
 pub live can_undo = @drafts[Int(@cave_id)].can_undo()
 pub live can_redo = @drafts[Int(@cave_id)].can_redo()
@@ -28,19 +32,26 @@ pub live best_machine: Design? = if @best is some(best) { best.usable_machine(@c
 // The machine as it's shown now: cold while it's being built, and otherwise as the week has it.
 pub live frame = match playback.run {
   some(run) if playback.phase != :building => run.frames[playback.minute]
-  else => week.at_rest(@design, @cave.site)
+  else => week.at_rest(@design, @site)
 }
 
 // The frame's readings are drawn on this design's parts, so it has to be from a week of this
-// design.
+// design, in the weather that's drawn.
 tested claim playback.phase == :building
-  or (playback.run is some(run) and run.design == @design and run.site == @cave.site)
+  or (playback.run is some(run) and run.design == @design and run.site == @site)
 
 pub fn open(id: CaveId) {
   if id == @cave_id { return }
   @cave_id = id
+  @has_clear_skies = false
   progress.visit(id)
   clear_bench()
+}
+
+// A week has the same weather throughout, so a change ends it.
+pub fn set_clear_skies(is_on: Bool) {
+  @has_clear_skies = is_on
+  playback.stop()
 }
 
 live saved_designs = CaveId.all.map(id => progress.design_for(id))
@@ -67,7 +78,7 @@ pub fn run_or_pause() {
   match playback.phase {
     :building | :over => {
       hand.choose(:move)
-      playback.start(@design, @cave_id)
+      playback.start(@design, @cave_id, @site)
     }
     :playing => playback.pause()
     :paused => playback.resume()

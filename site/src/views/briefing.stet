@@ -45,6 +45,16 @@ pub view Briefing() {
       <div><dt>"Air"</dt><dd>{celsius(cave.site.air)}</dd></div>
       <div><dt>"Gold by"</dt><dd>{day_names[cave.gold_day]}</dd></div>
     </dl>
+    <label>
+      // Some browsers would otherwise tick it again after a reload.
+      <input
+        type="checkbox"
+        autocomplete="off"
+        checked={workshop.has_clear_skies}
+        on.change={workshop.set_clear_skies(checked)}
+      />
+      "Clear skies"
+    </label>
     <details key={workshop.cave_id}>
       <summary>"Hint"</summary><p class="muted">{cave.hint}</p>
     </details>

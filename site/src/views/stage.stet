@@ -13,7 +13,7 @@ import ../state/workshop
 import ./wording { meters, teeth }
 
 live picture = Scene {
-  site: workshop.cave.site,
+  site: workshop.site,
   top_tier: workshop.cave.kit.top_tier,
   design: workshop.design,
   frame: workshop.frame,

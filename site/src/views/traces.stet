@@ -14,6 +14,9 @@ import ./plot { Legend, Marks, Plot }
 live traces: List<Trace> = if playback.run is some(run) { traces_of(run) } else { [] }
 live lifts: List<Lift> = if playback.run is some(run) { daily_lifts(run) } else { [] }
 
+// A run keeps the weather that it had, whatever the next one will have.
+live cloudy_days = (playback.run?.site else workshop.site).cloudy_days
+
 fn days_seen(charted: Trace) -> [DayReport] {
   if playback.open_day is some(day) { return charted.days[day..day + 1] }
   charted.days[..playback.days_watched]
@@ -61,7 +64,7 @@ pub view Traces() {
 view Forecast() {
   <div class="days forecast">
     for day, name in day_names key day {
-      is_cloudy = workshop.cave.site.cloudy_days.has(day)
+      is_cloudy = @cloudy_days.has(day)
       outlook = if is_cloudy { "{name}: a cloudy afternoon" } else { "{name}: clear" }
       icon = if is_cloudy { icons.cloudy } else { icons.sun }
       if day < playback.days_watched {

@@ -1,4 +1,5 @@
 // What's said when a week ends. It's kept outside the picture, so that it can't hide the machine.
+import ../rules/best { winning_time }
 import ../rules/calendar { day_names }
 import ../rules/caves { CaveId }
 import ../rules/engine { tooth_cm }
@@ -11,8 +12,10 @@ pub view Verdict() {
   <div role="status">
     if playback.shows_card and playback.run is some(run) {
       <div id="verdict" class="panel verdict" on.mount={Window.scroll_into_view("verdict")}>
-        if run.lifts_bucket_out() {
-          <Success out_at={run.last_minute()}/>
+        if winning_time(run, workshop.cave) is some(time) {
+          <Success out_at={time}/>
+        } else if run.lifts_bucket_out() {
+          <Uncounted out_at={run.last_minute()}/>
         } else {
           <Shortfall short_cm={run.site.depth_cm - run.final_height_cm()}/>
         }
@@ -38,6 +41,15 @@ view Success(out_at: calendar.Minute) {
       <button class="primary" on.click={workshop.open(next)}>"Next cave"</button>
     }
   </div>
+}
+
+view Uncounted(out_at: calendar.Minute) {
+  <h2>"The bucket is out!"</h2>
+  <p>
+    "Your time is {calendar.describe(out_at)}. "
+    "Only a week in the cave's own weather counts for a best time or a medal."
+  </p>
+  <button on.click={playback.stop()}>"Keep tinkering"</button>
 }
 
 view Shortfall(short_cm: Int) {
