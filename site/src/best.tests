@@ -153,6 +153,7 @@ test "a win under clear skies sets no time and wins no medal, though no cloud wa
   tab.click("Clear skies")
   expect run_time(tab) == "Thursday 10:50"
   expect text_of(tab, ".verdict p").ends_with("own weather counts for a best time or a medal.")
+  expect tab.has_text(css(".verdict"), "Under clear skies")
   expect text_of(tab, ".best") == "" and tab.count(css(".medal")) == 0
   expect tab.stored(:local, "sinkhole.progress") == save_of([entry("designs", gold)])
 

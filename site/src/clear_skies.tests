@@ -1,3 +1,4 @@
+import random
 import test_tabs { BrowserTab, css, wait }
 import ./app
 import ./driver {
@@ -10,6 +11,14 @@ with test_tabs
 const box = "Clear skies"
 
 fn cloudy_names(tab: BrowserTab) -> Text { tab.texts(css(".forecast .cloudy")).join(" ") }
+
+// Where the page says "Under clear skies".
+fn said_in(tab: BrowserTab) -> List<Text> {
+  places: List<Text> = [".verdict", ".traces"]
+  found = places.filter(it => text_of(tab, it).contains("Under clear skies"))
+  expect tab.screen().split_text("Under clear skies").list().size == found.size + 1
+  found
+}
 
 fn marks(tab: BrowserTab) -> List<Text> { tab.texts(css(".reports b")) }
 
@@ -38,12 +47,13 @@ test "Cloudy Hollow's machine gains 35 teeth under clear skies, and 20 once the 
 
   (briefing, kit) = (text_of(tab, ".briefing"), text_of(tab, ".tools"))
   tab.click(box)
-  expect cloudy_names(tab) == "" and afternoon(tab) == clear
+  expect cloudy_names(tab) == "" and afternoon(tab) == clear and said_in(tab) == []
   expect text_of(tab, ".briefing") == briefing and text_of(tab, ".tools") == kit
   run_to_end(tab)
   expect teeth_row(tab) == "5, 5, 5, 5, 5, 5, 5" and marks(tab) == []
   expect not loses_to_cloud(tab, 1) and not loses_to_cloud(tab, 2)
   expect text_of(tab, ".verdict p") == "The bucket is 5.5 m short, which is 55 teeth."
+  expect said_in(tab) == [".verdict", ".traces"]
   tab.click("Monday")
   expect facts(tab, 1) == "Beam at 12:34 | Stroke at 13:43 | Hottest 79 °C"
   expect facts(tab, 2) == "Beam at 13:47 | Stroke at 14:37 | Hottest 68 °C"
@@ -52,10 +62,10 @@ test "Cloudy Hollow's machine gains 35 teeth under clear skies, and 20 once the 
   tab.click(box)
   expect clock(tab).starts_with("Building") and text_of(tab, ".traces h2") == "Last run"
   expect text_of(tab, ".close-up") == close_up and not loses_to_cloud(tab, 1)
-  expect cloudy_names(tab) == "" and afternoon(tab) == overcast
+  expect cloudy_names(tab) == "" and afternoon(tab) == overcast and said_in(tab) == [".traces"]
   run_to_end(tab)
   expect teeth_row(tab) == "2, 2, 5, 2, 2, 5, 2" and cloudy_names(tab) == "Mon Tue Thu Fri Sun"
-  expect loses_to_cloud(tab, 1) and loses_to_cloud(tab, 2)
+  expect loses_to_cloud(tab, 1) and loses_to_cloud(tab, 2) and said_in(tab) == []
 }
 
 test "the last run keeps its cloud once the box is ticked, and Undo passes the box by" {
@@ -68,7 +78,7 @@ test "the last run keeps its cloud once the box is ticked, and Undo passes the b
   expect facts(tab, 1).ends_with("| No stroke | Hottest 33 °C")
 
   tab.click(box)
-  expect cloudy_names(tab) == "Thu" and loses_to_cloud(tab, 1)
+  expect cloudy_names(tab) == "Thu" and loses_to_cloud(tab, 1) and said_in(tab) == []
   run_to_end(tab)
   expect teeth_row(tab) == "3, 3, 3, 3, 3, 3, 3" and cloudy_names(tab) == ""
   tab.click("Thursday")
@@ -154,7 +164,50 @@ test "on a phone, Warm Grotto's air is still warm under clear skies" {
   expect tab.texts(css(".line:has([aria-label='The trace of Piston 1']) .reports b"))
     == List.filled(7, "never cooled")
   tab.click("Monday")
+  label = tab.bounding_box(css(".traces span", text: "Under clear skies"))
+  expect label.x >= 0.0 and label.x + label.width <= 390.0
   for selector in ["html", ".traces", ".scroller", ".close-up"] {
     expect not tab.overflows_horizontally(css(selector))
+  }
+}
+
+type Step = tick | run | run_to_end | visit | reload
+
+const steps: List<Step> = Step.all + [:tick, :tick, :run_to_end]
+
+// Each of these has a piston that loses light to cloud.
+const caves = [("Cloudy Hollow", "Mon Tue Thu Fri Sun"), ("Warm Grotto", "Tue Wed Sat")]
+
+test "whatever is ticked, run or visited, the traces show the weather that their run had" {
+  set_time_limit(300s)
+  var rng = random.new(each(0..2))
+  tab = open_page()
+  var shown = 0, is_ticked = false
+  var was_clear: Bool? = none
+  tab.click(caves[shown].0)
+  for _ in 0..20 {
+    step = steps[rng.below(steps.size)]
+    match step {
+      :tick => {
+        tab.click(box)
+        is_ticked = not is_ticked
+      }
+      :run | :run_to_end => {
+        if tab.is_visible("Stop") { tab.click("Stop") }
+        if step == :run { tab.click("Run the week") } else { run_to_end(tab) }
+        was_clear = is_ticked
+      }
+      :visit | :reload => {
+        if step == :visit { shown = 1 - shown }
+        if step == :visit { tab.click(caves[shown].0) } else { tab.reload() }
+        is_ticked = false
+        was_clear = none
+      }
+    }
+
+    expect tab.is_checked(box) == is_ticked
+    expect cloudy_names(tab) == if was_clear else is_ticked { "" } else { caves[shown].1 }
+    expect said_in(tab).has(".traces") == (was_clear == true)
+    if was_clear is some(is_clear) { expect loses_to_cloud(tab, 1) != is_clear }
   }
 }

@@ -52,9 +52,10 @@ const windows = [
 
 test "in any window, scrolled to either end, the week's card comes into view and hides nothing" {
   set_time_limit(300s)
-  is_won = each(false, true)
+  (is_won, has_clear_skies) = each((false, false), (true, false), (true, true))
   tab = open_page()
   tab.click("The Blinker")
+  if has_clear_skies { tab.click("Clear skies") }
   if is_won {
     place(tab, "Latch", -4, 1)
     tab.click("Piston 1")
@@ -151,7 +152,9 @@ test "the room that keeps the picture still is given back, and never adds up" {
   before = click_when_scrolled(tab, 3, 1)
   for _ in 0..3 { expect scroll(tab, "end") == before }
   _ = scroll(tab, "home")
-  expect scroll(tab, "end").y == before.y + 28.0
+
+  // A piston's panel is this much shorter than the summary was.
+  expect scroll(tab, "end").y == before.y + 51.0
 }
 
 test "a click on a part puts the week's card away, and leaves the week and the picture" {

@@ -11,4 +11,7 @@ dl > div { display: block; }
 dt { color: var(--muted-foreground); font-size: 0.75rem; }
 dd { margin: 0; color: var(--sun); font-weight: 600; }
 
+/* A click in the blank beside the box mustn't end the week. */
+label { justify-self: start; }
+
 details, summary { min-height: 0; margin: 0; padding: 0; border: 0; }

@@ -10,6 +10,7 @@ import ../state/playback
 import ../state/workshop
 import ./close_up { CloseUp }
 import ./plot { Legend, Marks, Plot }
+import ./weather { RunWeather }
 
 live traces: List<Trace> = if playback.run is some(run) { traces_of(run) } else { [] }
 live lifts: List<Lift> = if playback.run is some(run) { daily_lifts(run) } else { [] }
@@ -32,6 +33,7 @@ pub view Traces() {
     class.one-day={playback.open_day is not none}
     aria-label="Temperature traces"
   >
+    <RunWeather/>
     <div class="scroller">
       <div class="line">
         <h2>

@@ -6,12 +6,14 @@ import ../rules/engine { tooth_cm }
 import ../state/playback
 import ../state/workshop
 import ./briefing { MedalIcon }
+import ./weather { RunWeather }
 import ./wording { meters, teeth }
 
 pub view Verdict() {
   <div role="status">
     if playback.shows_card and playback.run is some(run) {
       <div id="verdict" class="panel verdict" on.mount={Window.scroll_into_view("verdict")}>
+        <RunWeather/>
         if winning_time(run, workshop.cave) is some(time) {
           <Success out_at={time}/>
         } else if run.lifts_bucket_out() {

@@ -1,0 +1,1 @@
+.badge { justify-self: start; }
