@@ -1,6 +1,8 @@
 import test_tabs { BoundingBox, BrowserTab, css, wait }
 import ./app
-import ./driver { click_peg, clock, facts, open_page, place, run_to_end, section_of, teeth_row, text_of }
+import ./driver {
+  click_peg, clock, facts, open_page, place, run_to_end, section_of, teeth_row, text_of,
+}
 
 with test_tabs
 

@@ -18,7 +18,9 @@ pub fn teeth_row(tab: BrowserTab) -> Text { tab.texts(css(".teeth b")).join(", "
 
 pub fn section_of(piston: Int) -> Text { ".piston-day[aria-label^='Piston {piston} on']" }
 
-pub fn facts(tab: BrowserTab, piston: Int) -> Text { text_of(tab, "{section_of(piston)} .facts li") }
+pub fn facts(tab: BrowserTab, piston: Int) -> Text {
+  text_of(tab, "{section_of(piston)} .facts li")
+}
 
 // Where a place in the cave is on the canvas, in the screen's pixels.
 fn on_canvas(tab: BrowserTab, x: Int, depth: Int) -> (F64, F64) {
