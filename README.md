@@ -128,16 +128,25 @@ The rules are in site/src/rules/, and use whole numbers only. A run is worked ou
 - Proved: the minute that the beam came, the minutes in which the counted strokes got fully out, and the hottest temperature.
 - Only tested: how they're written and rounded, the chart and its labels, and when a day can be opened or is closed.
 
+**Under clear skies, no piston loses any light to cloud, and with the box unticked every week is just as it was.**
+- Proved: in a week under clear skies, no minute has cloud, and each piston's recorded light is all of a cloudless sun's that gets past the bucket and the parts. The air, the bucket's weight and the goal are the cave's own.
+- Proved: without clear skies, a week is given just the cave's own air, bucket, goal and cloud.
+- Only tested: that the run and the picture follow the box, and what ticks and unticks it.
+
+**The traces always show the weather that their run had.**
+- Only tested, by examples and against a plain model, while the box is ticked, weeks are run, caves are visited and the page is reloaded at random. That covers the days' names, the light lost to cloud and "Under clear skies".
+
 **A machine stays within its cave's kit.**
 - Proved: no two parts share a peg. Placing, moving, tuning, linking or removing a part keeps a machine within its kit, and changes nothing if it's refused. A part that's removed takes its links with it.
 - Proved: moving or tuning a part changes just its peg or its settings, and removing one leaves every other part, provided that no two have one name.
 - Checked at run time: a saved machine that can't be read, or doesn't fit its kit, gives way to the cave's own. The other machines and the best times are kept, unless the saved text isn't JSON at all.
 - Only tested: what counts as fitting the kit, that a fair change is accepted, and which change a click or a drag asks for.
 
-**A cave's kept machine, brought back and run, lifts the bucket out at exactly that cave's best time, even with two tabs open.**
+**A cave's kept machine, brought back and run in that cave's own weather, lifts the bucket out at exactly that cave's best time, even with two tabs open.**
 - Checked at run time: a kept machine is given a week's run before it's offered. That check is proved to pass just the machines that fit the kit and first have the bucket out in that very minute. So retuning a number keeps the old times, but takes the button from those that their machines no longer make.
 - Proved: a win leaves the sooner of the two times, and never pairs a time with another run's machine. Only a better time replaces a usable machine, and an equal one replaces an unusable one.
-- Only tested: that the page saves and brings back that machine, with one tab or two, and when the button shows or is disabled.
+- Proved: a week sets a time exactly when it had the cave's own weather and got the bucket out. So whatever the box says, a machine that fits the kit sets no time that it wouldn't make in that weather.
+- Only tested: that the page saves just those times, that it saves and brings back that machine, with one tab or two, and when the button shows or is disabled.
 
 **Undo and Redo only ever bring back a machine of the cave on show.**
 - Only tested, against a plain model, while two tabs visit caves, tune, drag, undo, redo and start over at random.
@@ -145,7 +154,7 @@ The rules are in site/src/rules/, and use whole numbers only. A run is worked ou
 
 What the proofs leave open about a week is tested against a plain model, rules/model.tests, which has its own copy of every number. It's compared with the record at every minute, for each cave's first and gold machines, and for random ones with teams, scaffolds and latches. So to retune a number, change it there too.
 
-The screen is tested by page tests that read back figures, traces and the canvas's pixels. After each of their events, a `tested claim` checks that the week on show is that of the machine and the cave on show, another that the tool in the hand has spares, and a third that the open day has been watched. Saving and medals are only tested too, and so is that each cave can be won for gold, and won by following its hint (site/src/rules/caves.tests has spoilers). So are where the week's card goes and when it's put away, that the picture stays put, and how far each ratchet's wheel is turned. Nothing checks how the sound sounds, or how the winch, the ratchets' levers, the latches and the cables are drawn.
+The screen is tested by page tests that read back figures, traces and the canvas's pixels. After each of their events, a `tested claim` checks that the week on show is that of the machine, the cave and the weather on show, another that the tool in the hand has spares, and a third that the open day has been watched. Saving and medals are only tested too, and so is that each cave can be won for gold, and won by following its hint (site/src/rules/caves.tests has spoilers). So are where the week's card goes and when it's put away, that the picture stays put, and how far each ratchet's wheel is turned. Nothing checks how the sound sounds, or how the winch, the ratchets' levers, the latches and the cables are drawn.
 
 ## The code
 

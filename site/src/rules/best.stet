@@ -26,7 +26,23 @@ pub fn Best.usable_machine(self, cave: Cave) -> Design? {
 
 // The time that a week sets in this cave. Only a week in the cave's own weather sets one.
 pub fn winning_time(week: Week, cave: Cave) -> Minute? {
+  claim result
+    == if week.site == cave.site {
+      week.frames.find_where(it => it.height_cm >= cave.site.depth_cm)
+    } else {
+      none
+    }
+
   if week.site == cave.site and week.lifts_bucket_out() { week.last_minute() } else { none }
+}
+
+// Whatever the box says, no time is set that its machine wouldn't make in the cave's own weather.
+pub proof fn a_time_can_be_made_again(machine: Design, cave: Cave, has_clear_skies: Bool) {
+  spec week = Week(machine, cave.site_with(has_clear_skies))
+
+  require machine.fits(cave.kit), Week(machine, cave.site_with(has_clear_skies)) returns _
+
+  claim if winning_time(week, cave) is some(time) { makes_time(machine, cave, time) }
 }
 
 // The best, after this machine has had the bucket out at this time.

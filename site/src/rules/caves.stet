@@ -22,6 +22,10 @@ pub fn Cave.starting_design(self) -> Design {
 
 // What a machine is up against here, with the cloud taken away or not.
 pub fn Cave.site_with(self, has_clear_skies: Bool) -> Site {
+  claim if has_clear_skies { result.has_clear_skies() } else { result == @site }
+  claim result.depth_cm == @site.depth_cm and result.bucket_kg == @site.bucket_kg
+  claim result.air == @site.air
+
   if has_clear_skies { Site { ..@site, cloudy_days: [] } } else { @site }
 }
 

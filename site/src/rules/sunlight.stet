@@ -1,5 +1,6 @@
 // Reads a week's record, and says where one piston's light went on one day.
 import ./calendar { Minute, day_minutes }
+import ./caves { Cave }
 import ./design { Design }
 import ./diagnosis { daily_reports, offered_on, open_light, readings_on }
 import ./light { is_in_way, light_on }
@@ -130,6 +131,21 @@ pub proof fn shaded_is_under_70(week: Week, index: Size, day: Size) {
   require daily_reports(week, index) returns _, sunlight_on(week, index, day) returns _
   claim daily_reports(week, index)[day].troubles.has(:shaded)
     == (sunlight_on(week, index, day) is some(shares) and shares.received < 70)
+}
+
+// Under clear skies, a piston gets all of a cloudless sun's light that shadows leave it.
+pub proof fn clear_skies_take_no_light(week: Week, cave: Cave, index: Size, minute: Minute) {
+  spec parts = week.design.parts
+
+  require week.site == cave.site_with(true)
+  require index < parts.size, parts[index].device is :piston(_), 0 < minute < week.frames.size
+
+  spec shadows = laws.shadows(week.frames[minute - 1], parts, week.site)
+  claim sky.cloud_cover(minute, week.site.cloudy_days) == 0
+  claim week.frames[minute].readings[index].light
+    == light_on(parts[index].surface(0), sky.sun_at(minute, []), shadows)
+
+  light_is_recorded(week, index, minute)
 }
 
 // Whether this is a shade that moves with the piston.
