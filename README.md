@@ -82,26 +82,32 @@ While **Clear skies** is ticked, the cave on show has no cloud on any day, in a 
 
 ## The rules, and what's proved
 
-The rules are in site/src/rules/, and use whole numbers only. A run is worked out as a record of every minute, and the page shows that record. rules/laws.stet states the spec's four rules of it, and they're proved for every machine, cave and minute. The proofs are about calls that return, and don't rule out a panic. Nothing that's drawn on the screen is proved.
+A run is worked out as a record of every minute, and the page shows that record. The first four rules below are the spec's, and rules/laws.stet states them for every machine, cave and minute.
+
+All but one of the proofs are of the code in site/src/rules/, which uses whole numbers only. They leave out three things:
+
+- **The page.** That it runs the right machine, and shows and saves the answers correctly, is only tested.
+- **Crashes.** A proof says that an answer is right, and not that the code always gives one.
+- **Two parts with one name.** What's said of links, and of changing one part, assumes that names differ. It's proved that building never repeats a name, and that a machine with a repeated one doesn't fit its kit.
 
 **A piston warms according to the light that actually reaches it.**
 - Proved: its recorded light is what gets past the bucket and the machine's parts, as they stood a minute before. It gets an eighth of the sun's light for each eighth of it whose middle can see the sun.
 - Proved: it gets nothing when it's outside the beam or wholly in one thing's shadow, and everything when it's wholly in the beam with nothing in the way. Another obstacle, or a wider one, never adds light.
-- Proved: its wax starts at the air's temperature. Each minute it moves toward a temperature that's set by that light, at least until it's within a degree, and never past it. More light never leaves it cooler. With no light it doesn't rise, if it's at least as warm as the air.
+- Proved: its wax starts at the air's temperature. Each minute it moves toward a temperature that's set by that light, at least until it's within a degree, and never past it. In any one minute, more light never leaves it cooler. With no light it doesn't rise, if it's at least as warm as the air.
 - Proved: the sun shines just between dawn and dusk, while its beam moves only to the right. There's cloud just from noon on a cloudy day, and it never moves or brightens the beam.
 - Only tested: how fast wax warms, the parts' sizes and the pegs' places, the sun's exact angle and strength, and how much of it cloud takes.
 
 **It moves only if it can overcome its load.**
-- Proved: linked parts move as one, apart from what a latch holds. They take one step, out or home, exactly when there's room and their net thrust exceeds their load. That's 1 N for each part, and on the way out, 1 N for each kilogram of the bucket for each tooth that a ratchet is set to.
+- Proved: linked parts move as one, apart from what a latch holds. A stroke has 24 steps. Each minute they take one, out or home, exactly when there's room and their net thrust exceeds their load. The load is 1 N for each part. On the way out, each tooth that a ratchet is set to adds 1 N for each kilogram of the bucket.
 - Proved: no ratchet gains a tooth unless that thrust exceeds the bucket's load on it. Solid wax never pushes, and warmer wax never pushes less. If the push that the workshop gives for a group exceeds its load, it goes on out for as long as all its wax is molten.
-- Proved: each part is in just one group. Two parts share a group exactly when a chain of links joins them, provided that no two parts have one name. Building never gives two parts one name, and a machine that fits its kit has no such pair.
+- Proved: each part is in just one group. Two parts share a group exactly when a chain of links joins them.
 - Proved: a latch is thrown only by the rod getting all the way out, and let go only by its getting home. It holds just its own group's shades, and they stay still unless the rod is within three steps of an end.
 - Only tested: how hard each wax and each spring pushes.
 
 **Ratchets advance by whole teeth and never slip back.**
 - Proved: each minute, each ratchet's recorded teeth stay as they are, or go up by one as its lever goes out past the edge of a tooth. The bucket never sinks during a week.
-- Proved of the engine's ratchets: one gains a tooth exactly when its lever gets a whole tooth beyond its pawl. A stroke from home to fully out, without turning back, gains just the teeth that it's set to. A lever that trembles within less than a tooth gains one at most.
-- Only tested: that a week's record gains every tooth that's due. Each minute of it is proved to show the engine's teeth, but no one claim follows a stroke through the record.
+- Proved of a ratchet on its own: it gains a tooth exactly when its lever gets a whole tooth beyond its catch. A stroke from home to fully out, without turning back, gains just the teeth that it's set to. A lever that trembles within less than a tooth gains one at most.
+- Only tested: that a whole week's record has every tooth that's due.
 
 **The bucket's height always matches the teeth gained.**
 - Proved: at every recorded minute, the ratchets' teeth add up to the total, and the height is 10 cm for each. A week starts with none, and ends in the first minute that the bucket is out, or else when Sunday does.
@@ -114,8 +120,8 @@ The rules are in site/src/rules/, and use whole numbers only. A run is worked ou
 **A piston's shares add up to exactly 100%, and name only things that really stood between it and the sun that day.**
 - Proved: a day has shares exactly when the beam came. They add up to 100, no shadow has 0%, and the shadows are largest first.
 - Proved: in some minute of that day the piston lost light, while the thing that's named, as it stood a minute before, was between the sun and an eighth of it that was in the beam.
-- Proved of the steps on their own: a shaded eighth's light goes to the highest thing in its way, and then the furthest left. Rounding leaves each listed shadow less than a point from its exact share.
-- Only tested, against the plain model: each shadow's percent, and so the equal split, who gets a leftover point, and ties. Which shade is "its own" is tested by examples.
+- Proved of two steps, each on its own: a shaded eighth's light goes to the highest thing in its way, and then the furthest left, and rounding moves a listed share by less than a point.
+- Only tested: that each shadow's percent is right, including the equal split, who gets a leftover point, and ties. Which shade is "its own" is tested by examples.
 
 **A whole day is marked "shaded" exactly when its Received is under 70%.**
 - Proved, for every piston and whole day. Received is proved to be the day's recorded light, as a share of what it would have had with nothing in the way, rounded down.
@@ -128,33 +134,45 @@ The rules are in site/src/rules/, and use whole numbers only. A run is worked ou
 - Proved: the minute that the beam came, the minutes in which the counted strokes got fully out, and the hottest temperature.
 - Only tested: how they're written and rounded, the chart and its labels, and when a day can be opened or is closed.
 
-**Under clear skies, no piston loses any light to cloud, and with the box unticked every week is just as it was.**
+**Under clear skies, no piston loses any light to cloud, and with the box unticked a week is just what it would be with no box.**
 - Proved: in a week under clear skies, no minute has cloud, and each piston's recorded light is all of a cloudless sun's that gets past the bucket and the parts. The air, the bucket's weight and the goal are the cave's own.
-- Proved: without clear skies, a week is given just the cave's own air, bucket, goal and cloud.
+- Proved: without clear skies, the air, bucket, goal and cloud are just the cave's own.
 - Only tested: that the run and the picture follow the box, and what ticks and unticks it.
 
 **The traces always show the weather that their run had.**
-- Only tested, by examples and against a plain model, while the box is ticked, weeks are run, caves are visited and the page is reloaded at random. That covers the days' names, the light lost to cloud and "Under clear skies".
+- Only tested, by examples, and by ticking the box, running weeks, visiting caves and reloading at random. That covers the days' names, the light lost to cloud and "Under clear skies".
 
 **A machine stays within its cave's kit.**
 - Proved: no two parts share a peg. Placing, moving, tuning, linking or removing a part keeps a machine within its kit, and changes nothing if it's refused. A part that's removed takes its links with it.
-- Proved: moving or tuning a part changes just its peg or its settings, and removing one leaves every other part, provided that no two have one name.
+- Proved: moving or tuning a part changes just its peg or its settings, and removing one leaves every other part.
 - Checked at run time: a saved machine that can't be read, or doesn't fit its kit, gives way to the cave's own. The other machines and the best times are kept, unless the saved text isn't JSON at all.
 - Only tested: what counts as fitting the kit, that a fair change is accepted, and which change a click or a drag asks for.
 
 **A cave's kept machine, brought back and run in that cave's own weather, lifts the bucket out at exactly that cave's best time, even with two tabs open.**
-- Checked at run time: a kept machine is given a week's run before it's offered. That check is proved to pass just the machines that fit the kit and first have the bucket out in that very minute. So retuning a number keeps the old times, but takes the button from those that their machines no longer make.
-- Proved: a win leaves the sooner of the two times, and never pairs a time with another run's machine. Only a better time replaces a usable machine, and an equal one replaces an unusable one.
-- Proved: a week sets a time exactly when it had the cave's own weather and got the bucket out. So whatever the box says, a machine that fits the kit sets no time that it wouldn't make in that weather.
-- Only tested: that the page saves just those times, that it saves and brings back that machine, with one tab or two, and when the button shows or is disabled.
+- Checked at run time: a kept machine is given a week's run before it's offered. That check is proved to pass just the machines that fit the kit and make that very time. So if the game's numbers are retuned, an old time stays, but loses its button if its machine no longer makes it.
+- Proved: after a win, the best time is the sooner of the old and the new, and is never paired with another run's machine. If the kept machine passes the check, only a better time replaces it. If it doesn't, an equal time does too.
+- Proved: a week earns a time exactly when it had the cave's own weather and got the bucket out. So whatever the box says, a machine that fits the kit earns no time that it wouldn't make in that weather.
+- Only tested: that the page saves just those times, that it saves and brings back that machine, and when the button shows or is disabled. A time is saved only once the week has been watched or skipped to its end.
+- Two tabs are only tested taking turns. If both save at the same moment, a win can be lost (REVIEWS.md).
 
 **Undo and Redo only ever bring back a machine of the cave on show.**
-- Only tested, against a plain model, while two tabs visit caves, tune, drag, undo, redo and start over at random.
-- Proved, by Stet's experimental model of a page: `start_over` is only ever called after a question has been answered with yes.
+- Only tested, by having two tabs visit caves, tune, drag, undo, redo and start over at random.
+
+**Start over asks first.**
+- Proved: the code that starts over runs only after a question has been answered with yes. This is the one proof about the page, and Stet's proofs of pages are experimental.
+- Only tested: that the button uses that code, that cancelling changes nothing, and that Undo brings the machine back.
 
 What the proofs leave open about a week is tested against a plain model, rules/model.tests, which has its own copy of every number. It's compared with the record at every minute, for each cave's first and gold machines, and for random ones with teams, scaffolds and latches. So to retune a number, change it there too.
 
-The screen is tested by page tests that read back figures, traces and the canvas's pixels. After each of their events, a `tested claim` checks that the week on show is that of the machine, the cave and the weather on show, another that the tool in the hand has spares, and a third that the open day has been watched. Saving and medals are only tested too, and so is that each cave can be won for gold, and won by following its hint (site/src/rules/caves.tests has spoilers). So are where the week's card goes and when it's put away, that the picture stays put, and how far each ratchet's wheel is turned. Nothing checks how the sound sounds, or how the winch, the ratchets' levers, the latches and the cables are drawn.
+The screen is tested by page tests that read back figures, traces and the canvas's pixels. After each event, they check that the week on show is that of the machine, the cave and the weather on show, that the tool in the hand has spares, and that the open day has been watched.
+
+These are only tested too:
+
+- Saving and medals.
+- That each cave can be won for gold, and won by following its hint (site/src/rules/caves.tests has spoilers).
+- Where the week's card goes and when it's put away, that the picture stays put, and how far each ratchet's wheel is turned.
+
+Nothing checks how the sound sounds, or how the winch, the ratchets' levers, the latches and the cables are drawn.
 
 ## The code
 
