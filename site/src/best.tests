@@ -2,40 +2,17 @@ import random
 import test_tabs { BrowserTab, css, open_blank_tab }
 import ./app
 import ./rules/calendar { week_minutes }
-import ./driver { click_peg, drag_peg, open_page, place, run_to_end, text_of }
+import ./driver { build_gold_machine, click_peg, drag_peg, open_page, place, run_time, run_to_end, set_teeth, text_of }
 
 with test_tabs
 
 const bring_back = "Bring back my best"
-
-fn set_teeth(tab: BrowserTab, teeth: Int) {
-  for column in [-3, -1] {
-    click_peg(tab, column, 0)
-    tab.type("Teeth a stroke", "{teeth}")
-  }
-}
 
 fn teeth_set(tab: BrowserTab) -> List<Text> {
   [-3, -1].map(column => {
     click_peg(tab, column, 0)
     tab.value("Teeth a stroke")
   })
-}
-
-fn build_gold_machine(tab: BrowserTab) {
-  click_peg(tab, -2, 1)
-  tab.click("Beeswax")
-  place(tab, "Piston", -1, 1)
-  tab.click("Beeswax")
-  place(tab, "Ratchet", -1, 0)
-  tab.click("Piston 2")
-  set_teeth(tab, 5)
-}
-
-// Runs the week, and gives the time at which the bucket came out.
-fn run_time(tab: BrowserTab) -> Text? {
-  run_to_end(tab)
-  (try text_of(tab, ".verdict p").strip_prefix("Your time is ")).cut('.').0
 }
 
 test "the machine that set the best time can be brought back after a reload, and that undone" {

@@ -76,6 +76,31 @@ pub fn start_over(tab: BrowserTab) {
   tab.click("Yes, start over")
 }
 
+// Sets both of the gold machine's ratchets.
+pub fn set_teeth(tab: BrowserTab, teeth: Int) {
+  for column in [-3, -1] {
+    click_peg(tab, column, 0)
+    tab.type("Teeth a stroke", "{teeth}")
+  }
+}
+
+// Builds in the first cave, which this wins on Thursday at 10:50.
+pub fn build_gold_machine(tab: BrowserTab) {
+  click_peg(tab, -2, 1)
+  tab.click("Beeswax")
+  place(tab, "Piston", -1, 1)
+  tab.click("Beeswax")
+  place(tab, "Ratchet", -1, 0)
+  tab.click("Piston 2")
+  set_teeth(tab, 5)
+}
+
+// Runs the week, and gives the time at which the bucket came out.
+pub fn run_time(tab: BrowserTab) -> Text? {
+  run_to_end(tab)
+  (try text_of(tab, ".verdict p").strip_prefix("Your time is ")).cut('.').0
+}
+
 // Builds in the last cave: two blinkers, and four more pistons with a ratchet each.
 pub fn build_large_machine(tab: BrowserTab) {
   tab.click("Great Deep")
