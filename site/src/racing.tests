@@ -1,7 +1,10 @@
 // Two windows that save at the same moment, before either has heard from the other.
+import json
 import test_tabs { BrowserTab, css, open_tab }
 import ./app
-import ./driver { build_gold_machine, click_peg, place, run_time, start_over, text_of }
+import ./rules/caves { CaveId, gold_machine }
+import ./rules/design
+import ./driver { build_gold_machine, click_peg, open_page, place, run_time, start_over, text_of }
 
 with test_tabs
 
@@ -89,5 +92,57 @@ test "wins in two caves at the same moment are both kept, each with its machine"
   for (cave, time) in [("First Light", "Thursday 10:50"), ("The Blinker", "Saturday 08:56")] {
     expect best_in(first, cave) == "Best: {time}"
     expect kept_machines_time(first) == time
+  }
+}
+
+// Takes the window back to before any save was made, with a winning machine in every cave.
+fn rewind(tab: BrowserTab, shown: CaveId) {
+  designs =
+    Map.of(CaveId.all, id => (Text(id.name), design.assemble(gold_machine(id), id.cave.kit)))
+  for key in tab.stored_keys(:local) { tab.store(:local, key, none) }
+  tab.store(:local, "sinkhole.progress", "\{\"designs\":{json.encode(designs)}}")
+  tab.click(shown.cave.title)
+}
+
+type Tinkering = tune | remove | unlink | start_over | redo
+
+fn tinker(tab: BrowserTab, how: Tinkering) {
+  tab.click("Ratchet 1")
+  match how {
+    :tune => tab.type("Teeth a stroke", "1")
+    :remove => tab.click("Remove")
+    :unlink => tab.click("Piston 1")
+    :start_over => start_over(tab)
+    :redo => for button in ["Remove", "Undo", "Redo"] { tab.click(button) }
+  }
+
+  tab.press("escape")
+}
+
+test "every win and every change is kept, when windows win and tinker in all the caves at once" {
+  set_time_limit(300s)
+  var saves = List<List<(Text, Text?)>>(), outcomes = List<(CaveId, Text, Text)>()
+  tab = open_page()
+  for id in CaveId.all {
+    rewind(tab, id)
+    saves.push(saves_during(tab, () => { expect run_time(tab) is not none }))
+    best = text_of(tab, ".best")
+    rewind(tab, id)
+    how = Tinkering.all[Int(id) % Tinkering.all.size]
+    saves.push(saves_during(tab, () => tinker(tab, how)))
+    outcomes.push((id, best, text_of(tab, ".overview")))
+  }
+
+  // Of any two saves, each comes last in one of these orders.
+  for order in [saves, saves.reversed()] {
+    rewind(tab, :first_light)
+    deliver([tab], order.flat_map(it => it))
+    for is_reloaded in [false, true] {
+      if is_reloaded { tab.reload() }
+      for (id, best, machine) in outcomes {
+        expect best_in(tab, id.cave.title) == best and text_of(tab, ".overview") == machine
+        expect tab.is_enabled("Bring back my best")
+      }
+    }
   }
 }

@@ -8,7 +8,7 @@ fn medal_won(id: CaveId, groups: [List<Placement>]) -> Medal? {
   if week.lifts_bucket_out() { id.cave.medal(week.last_minute()) } else { none }
 }
 
-table gold_machine(id: CaveId) -> List<List<Placement>> {
+pub table gold_machine(id: CaveId) -> List<List<Placement>> {
   :first_light   => [
     [(slim(:beeswax), -2, 1), (:ratchet(5), -3, 0)],
     [(slim(:paraffin), -1, 1), (:ratchet(4), -1, 0)],
