@@ -23,6 +23,8 @@ Some things that you might not expect:
 
 - Any change to the machine ends the week, even one in another tab, and so does taking up Link or a new part. The next run starts from Monday.
 - Each cave keeps its own Undo and Redo until the page is reloaded. A change in another tab clears just that cave's, whether or not it's on show.
+- Work in one cave never undoes a change or a win in another, and tinkering never undoes a win, whatever other windows are open. If two windows change the same cave's machine at the same moment, either change may stand.
+- A save from an older page opens with everything in it. If such a page is still open, its sooner times count here too, but its changes to a cave's machine don't, once this page has changed that machine.
 - A drag of the teeth slider is one step of Undo, or none if it ends where it began. Each press of an arrow key is a step.
 - A tool becomes Move when any change leaves it no spares.
 - Start over asks first, unless the machine is already the cave's own. Two machines are the same if they have the same parts and links, in whatever order those were added.
@@ -145,7 +147,7 @@ All but one of the proofs are of the code in site/src/rules/, which uses whole n
 **A machine stays within its cave's kit.**
 - Proved: no two parts share a peg. Placing, moving, tuning, linking or removing a part keeps a machine within its kit, and changes nothing if it's refused. A part that's removed takes its links with it.
 - Proved: moving or tuning a part changes just its peg or its settings, and removing one leaves every other part.
-- Checked at run time: a saved machine that can't be read, or doesn't fit its kit, gives way to the cave's own. The other machines and the best times are kept, unless the saved text isn't JSON at all.
+- Checked at run time: a saved machine that can't be read, or doesn't fit its kit, gives way to the cave's own. The other machines and the best times are kept, unless they're in an older page's save whose text isn't JSON at all.
 - Only tested: what counts as fitting the kit, that a fair change is accepted, and which change a click or a drag asks for.
 
 **A cave's kept machine, brought back and run in that cave's own weather, lifts the bucket out at exactly that cave's best time, even with two tabs open.**
@@ -153,7 +155,11 @@ All but one of the proofs are of the code in site/src/rules/, which uses whole n
 - Proved: after a win, the best time is the sooner of the old and the new, and is never paired with another run's machine. If the kept machine passes the check, only a better time replaces it. If it doesn't, an equal time does too.
 - Proved: a week earns a time exactly when it had the cave's own weather and got the bucket out. So whatever the box says, a machine that fits the kit earns no time that it wouldn't make in that weather.
 - Only tested: that the page saves just those times, that it saves and brings back that machine, and when the button shows or is disabled. A time is saved only once the week has been watched or skipped to its end.
-- Two tabs are only tested taking turns. If both save at the same moment, a win can be lost (REVIEWS.md).
+
+**A win that the card says counts is never lost to another window's tinkering, or to its win in another cave.**
+- Only tested, by winning and tinkering in all six caves from the same start, and having the saves arrive in both orders. Each cave's machine and each cave's best are saved apart, so no such save touches another.
+- Proved: of a cave's best and the one in an older page's save, the sooner is taken, with its own machine. Reading the two is only tested.
+- Not covered: two different machines winning the same cave in the same instant, when either win may stand. A change of machine ends the other window's week as soon as it's heard.
 
 **Undo and Redo only ever bring back a machine of the cave on show.**
 - Only tested, by having two tabs visit caves, tune, drag, undo, redo and start over at random.

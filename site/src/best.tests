@@ -2,7 +2,10 @@ import random
 import test_tabs { BrowserTab, css, open_blank_tab }
 import ./app
 import ./rules/calendar { week_minutes }
-import ./driver { build_gold_machine, click_peg, drag_peg, open_page, place, run_time, run_to_end, set_teeth, text_of }
+import ./driver {
+  build_gold_machine, click_peg, drag_peg, open_page, place, run_time, run_to_end, set_teeth,
+  text_of,
+}
 
 with test_tabs
 
@@ -45,6 +48,10 @@ const slower = gold.replace(`"ratchet":5`, `"ratchet":4`)
 fn entry(field: Str, value: Str) -> Text { "\"{field}\":\{\"first_light\":{value}}" }
 
 fn save_of(fields: [Text]) -> Text { "\{{fields.join(",")}}" }
+
+const best_key = "sinkhole.best.first_light"
+
+fn saved_best(time: Str, machine: Str) -> Text { "\{\"time\":{time},\"machine\":{machine}}" }
 
 fn open_save(fields: [Text]) -> BrowserTab {
   tab = open_blank_tab()
@@ -107,6 +114,59 @@ test "a kept machine that can't be read, be built or make its time is as good as
   expect run_time(tab) == "Thursday 10:50" and tab.is_disabled(bring_back)
 }
 
+test "a cave's saved time outlasts damage to its kept machine" {
+  set_time_limit(120s)
+  tab = open_save([entry("designs", gold)])
+  tab.store(:local, best_key, saved_best("4610", each(gold.replace("beeswax", "tallow"), slower)))
+  expect text_of(tab, ".best") == "Best: Thursday 10:50" and not tab.is_visible(bring_back)
+  expect run_time(tab) == "Thursday 10:50" and tab.is_disabled(bring_back)
+}
+
+// A piston on the floor, 2 left, that's linked to a ratchet.
+fn lone_piston(bore: Str, column: Int, teeth: Int) -> Text {
+  `{"parts":[{"number":1,"peg":{"column":-2,"tier":1},"device":{"piston":{"wax":"paraffin",`
+    + "\"bore\":\"{bore}\"}}},\{\"number\":1,\"peg\":\{\"column\":{column},\"tier\":0},"
+    + "\"device\":\{\"ratchet\":{teeth}}}],\"links\":["
+    + `{"piston":{"kind":"piston","number":1},"driven":{"kind":"ratchet","number":1}}]}`
+}
+
+test "a save that has all the caves in one value opens with everything, and can be built on" {
+  set_time_limit(120s)
+  (own, ore) = (lone_piston("slim", -3, 3), lone_piston("stout", -1, 2))
+  tab = open_save([
+    "\"designs\":\{\"first_light\":{own},\"ore_pit\":{ore}}",
+    entry("best_times", "4610"),
+    entry("best_designs", gold),
+  ])
+
+  for teeth in ["2", "3"] {
+    tab.click(css("[role=tab]", showing: "First Light"))
+    expect text_of(tab, ".overview strong") == "Push 60 N, load 44 N."
+    expect text_of(tab, ".best") == "Best: Thursday 10:50"
+    tab.click(bring_back)
+    expect teeth_set(tab) == ["5", "5"]
+    if teeth == "3" { expect run_time(tab) == "Thursday 10:50" }
+    tab.click("Undo")
+
+    tab.click("Ore Pit")
+    click_peg(tab, -1, 0)
+    expect tab.value("Teeth a stroke") == teeth
+    tab.type("Teeth a stroke", "3")
+    tab.reload()
+  }
+}
+
+test "a sooner time that an older page saves later becomes the best, with its machine" {
+  set_time_limit(120s)
+  tab = open_save([entry("designs", slower)])
+  expect run_time(tab) == "Thursday 12:05"
+  older = [entry("designs", slower), entry("best_times", "4610"), entry("best_designs", gold)]
+  tab.store(:local, "sinkhole.progress", save_of(older))
+  expect text_of(tab, ".best") == "Best: Thursday 10:50"
+  tab.click(bring_back)
+  expect teeth_set(tab) == ["5", "5"]
+}
+
 test "a kept machine outlasts damage to the cave's other one" {
   tab = open_save([entry("designs", "7"), entry("best_times", "4610"), entry("best_designs", gold)])
   tab.click(bring_back)
@@ -114,10 +174,12 @@ test "a kept machine outlasts damage to the cave's other one" {
 }
 
 test "a slower win doesn't replace a best that another tab has set unheard" {
+  set_time_limit(120s)
   tab = open_save([entry("designs", slower)])
   tab.click("Run the week")
-  theirs = [entry("designs", slower), entry("best_times", "4610"), entry("best_designs", gold)]
-  tab.store(:local, "sinkhole.progress", save_of(theirs), is_heard: false)
+  older = [entry("designs", slower), entry("best_times", "4610"), entry("best_designs", gold)]
+  (key, theirs) = each((best_key, saved_best("4610", gold)), ("sinkhole.progress", save_of(older)))
+  tab.store(:local, key, theirs, is_heard: false)
   tab.click("Skip to the end")
   expect text_of(tab, ".best") == "Best: Thursday 10:50"
   tab.click(bring_back)
@@ -133,6 +195,7 @@ test "a win under clear skies sets no time and wins no medal, though no cloud wa
   expect tab.has_text(css(".verdict"), "Under clear skies")
   expect text_of(tab, ".best") == "" and tab.count(css(".medal")) == 0
   expect tab.stored(:local, "sinkhole.progress") == save_of([entry("designs", gold)])
+  expect tab.stored_keys(:local) == ["sinkhole.progress"]
 
   tab.click("Clear skies")
   expect run_time(tab) == "Thursday 10:50" and text_of(tab, ".verdict p").ends_with("wins gold.")

@@ -88,6 +88,18 @@ test "a saved machine that the kit couldn't build gives way to the cave's own" {
   expect shows_piston(tab, -2, 1) and not shows_piston(tab, 3, 2)
 }
 
+test "a cave's saved machine stands in for an older save's, even if it has to give way itself" {
+  set_time_limit(120s)
+  sound = `{"parts":[{"number":1,"device":{"piston":{}},"peg":{"column":4,"tier":1}}]}`
+  machine = each(Text(sound), sound.replace(`"tier":1`, `"tier":2`), sound.first_bytes(20))
+  tab = open_page()
+  tab.store(:local, "sinkhole.progress", saved_piston(1))
+  tab.store(:local, "sinkhole.machine.first_light", machine)
+  tab.reload()
+  expect [-2, 3, 4].filter(it => shows_piston(tab, it, 1))
+    == [if machine == sound { 4 } else { -2 }]
+}
+
 test "a saved machine with two parts of one name gives way too, and the best time is kept" {
   first = `{"number":1,"device":{"piston":{}},"peg":{"column":3,"tier":1}}`
   second = `{"number":1,"device":{"piston":{}},"peg":{"column":4,"tier":1}}`
@@ -131,7 +143,7 @@ test "whatever is wrong with one saved machine or time, every other one is kept"
   tab.store(:local, "sinkhole.cave", `"great_deep"`)
   tab.visit("/")
 
-  // A save writes everything again, and the text that it replaces can still be had.
+  // After another save, the damaged text can still be had.
   place(tab, "Piston", 1, 1)
   tab.reload()
   expect tab.stored_keys(:local).any(key => tab.stored(:local, key) == saved)

@@ -1,4 +1,5 @@
 // The soonest that a cave's bucket has come out, and the machine that did it.
+import json { Json }
 import ./calendar { Minute }
 import ./caves { Cave }
 import ./design { Design }
@@ -6,6 +7,7 @@ import ./week { Week }
 
 // An older save has no machine, and one that was edited by hand may have the wrong one.
 pub data Best { time: Minute, machine: Design? }
+pub Best is Json { is_saved = true }
 
 // Whether the machine can be built in this cave, and has the bucket out in just this minute.
 spec fn makes_time(machine: Design, cave: Cave, time: Minute) -> Bool {
@@ -65,4 +67,17 @@ pub fn after_win(before: Best?, machine: Design, time: Minute, cave: Cave) -> Be
   best = before else return won
   if best == won or best.time < time { return best }
   if best.time == time and best.usable_machine(cave) is not none { best } else { won }
+}
+
+// Of two bests for one cave, the one with the sooner time, and the first if they tie.
+pub fn sooner(first: Best?, second: Best?) -> Best? {
+  claim result == first or result == second
+  claim if first is some(best) {
+    result is some(kept) and (kept == best or kept.time < best.time)
+  }
+
+  claim if second is some(best) { result is some(kept) and kept.time <= best.time }
+
+  (one, other) = (first else return second, second else return first)
+  if other.time < one.time { other } else { one }
 }
