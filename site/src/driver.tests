@@ -66,6 +66,14 @@ pub fn shows_piston(tab: BrowserTab, column: Int, tier: Int) -> Bool {
   brightness(tab, 62 * column + 20, 384 - 66 * tier + 7) == 168
 }
 
+pub const slider = "Teeth a stroke"
+
+// Where the slider's thumb is at this setting.
+pub fn thumb(tab: BrowserTab, teeth: Int) -> (F64, F64) {
+  track = tab.bounding_box(slider)
+  (8.0 + (track.width - 16.0) * F64(teeth - 1) / 7.0, track.height / 2.0)
+}
+
 pub fn run_to_end(tab: BrowserTab) {
   tab.click(css(".transport .primary"))
   tab.click("Skip to the end")

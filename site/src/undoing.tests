@@ -2,7 +2,7 @@ import random
 import test_tabs { BrowserTab, css, role }
 import ./app
 import ./driver {
-  click_peg, clock, open_page, peg_on_canvas, place, run_to_end, start_over, text_of,
+  click_peg, clock, open_page, peg_on_canvas, place, run_to_end, slider, start_over, text_of, thumb,
 }
 
 with test_tabs
@@ -56,14 +56,6 @@ test "Start over asks nothing when the first machine has been put together again
   tab.click("Run the week")
   tab.click("Start over")
   expect not tab.is_visible(role(:dialog)) and tab.is_visible("Pause")
-}
-
-const slider = "Teeth a stroke"
-
-// Where the slider's thumb is at this setting.
-fn thumb(tab: BrowserTab, teeth: Int) -> (F64, F64) {
-  track = tab.bounding_box(slider)
-  (8.0 + (track.width - 16.0) * F64(teeth - 1) / 7.0, track.height / 2.0)
 }
 
 // Takes hold of the slider at the first setting, and moves it to each of the others.
