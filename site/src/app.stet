@@ -6,6 +6,7 @@ import widgets/tabs
 import widgets/toasts
 import widgets/tooltips
 import ./state/commands { commands, perform }
+import ./state/fingers
 import ./state/sound
 import ./state/workshop
 import ./views/briefing { Briefing, CaveTabs }
@@ -26,6 +27,7 @@ view Page() {
 
   <main
     class="dark"
+    on.mount={fingers.watch_page()}
     on.keydown={if @listener.press(event, commands()) is some(id) { perform(id, event.repeat) }}
   >
     <header>

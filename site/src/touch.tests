@@ -1,7 +1,7 @@
 // Fingers on a touch screen, which scroll and zoom the page as well as build.
 import test_tabs { BrowserTab, css, open_blank_tab, wait }
 import ./app
-import ./driver { peg_on_canvas, shows_piston, slider, text_of, thumb }
+import ./driver { peg_on_canvas, slider, text_of, thumb }
 
 with test_tabs
 
@@ -16,34 +16,46 @@ fn open_phone(width: Int, tall: Int) -> BrowserTab {
   tab
 }
 
+// A finger's place is kept in the window's pixels, since the page may scroll under it.
+fn in_window(tab: BrowserTab, target: Str, at: Point) -> Point {
+  box = tab.bounding_box(target)
+  (box.x + at.0, box.y + at.1)
+}
+
+fn peg_in_window(tab: BrowserTab, column: Int, tier: Int) -> Point {
+  in_window(tab, css("canvas"), peg_on_canvas(tab, column, tier))
+}
+
+fn land(tab: BrowserTab, at: Point, finger: Int = 1) {
+  page = tab.bounding_box(css("main"))
+  tab.finger_down(css("main"), at.0 - page.x, at.1 - page.y, finger: finger)
+}
+
+fn slide_to(tab: BrowserTab, at: Point, finger: Int = 1) {
+  page = tab.bounding_box(css("main"))
+  tab.finger_move(css("main"), at.0 - page.x, at.1 - page.y, finger: finger)
+}
+
 fn tap_peg(tab: BrowserTab, column: Int, tier: Int) {
-  (x, y) = peg_on_canvas(tab, column, tier)
-  tab.finger_down(css("canvas"), x, y)
+  land(tab, peg_in_window(tab, column, tier))
   tab.finger_up()
 }
 
 type Pair = pinch | scroll
 
-// It comes down 50 px right of the first, and 30 px up, on whatever is there.
-fn land_second_finger(tab: BrowserTab, target: Str, first: Point) {
-  (inner, page) = (tab.bounding_box(target), tab.bounding_box(css("main")))
-  (x, y) = (inner.x - page.x + first.0, inner.y - page.y + first.1)
-  tab.finger_down(css("main"), x + 50.0, y - 30.0, finger: 2)
-}
-
-fn use_two_fingers(tab: BrowserTab, target: Str, at: Point, how: Pair, gap: Duration = 0ms) {
+fn use_two_fingers(tab: BrowserTab, at: Point, how: Pair, gap: Duration = 0ms) {
   (x, y) = at
-  tab.finger_down(target, x, y)
+  land(tab, at)
   wait(gap)
-  land_second_finger(tab, target, at)
+  land(tab, (x + 50.0, y - 30.0), finger: 2)
   match how {
     :pinch => {
-      tab.finger_move(target, x + 90.0, y - 54.0, finger: 2)
-      tab.finger_move(target, x - 25.0, y + 15.0)
+      slide_to(tab, (x + 90.0, y - 54.0), finger: 2)
+      slide_to(tab, (x - 25.0, y + 15.0))
     }
-    :scroll => for up in [20.0, 40.0, 60.0, 80.0, 100.0, 120.0] {
-      tab.finger_move(target, x, y - up)
-      tab.finger_move(target, x + 50.0, y - 30.0 - up, finger: 2)
+    :scroll => for up in [40.0, 80.0, 120.0] {
+      slide_to(tab, (x, y - up))
+      slide_to(tab, (x + 50.0, y - 30.0 - up), finger: 2)
     }
   }
 
@@ -54,28 +66,37 @@ test "two fingers place no piston" {
   set_time_limit(120s)
   tab = open_phone(390, 800)
   tab.tap("Piston")
-  use_two_fingers(
-    tab,
-    css("canvas"),
-    peg_on_canvas(tab, -4, 1),
-    each(Pair.all),
-    gap: each(0ms, 15ms),
-  )
+  use_two_fingers(tab, peg_in_window(tab, -4, 1), each(Pair.all), gap: each(0ms, 15ms))
   expect text_of(tab, ".spares") == "1 | 1" and tab.is_disabled("Undo")
 
   tap_peg(tab, -4, 1)
-  expect text_of(tab, ".spares") == "0 | 1" and shows_piston(tab, -4, 1)
+  expect text_of(tab, ".inspector h2") == "Piston 2 Floor, 4 left"
 }
 
 test "a pinch with a loose cable in the hand cuts no link" {
   tab = open_phone(390, 800)
   tab.tap("Link")
   tap_peg(tab, -2, 1)
-  use_two_fingers(tab, css("canvas"), peg_on_canvas(tab, -3, 0), :pinch)
+  use_two_fingers(tab, peg_in_window(tab, -3, 0), :pinch)
   expect tab.is_checked("Ratchet 1") and tab.is_disabled("Undo")
   tab.reload()
   tap_peg(tab, -2, 1)
   expect tab.is_checked("Ratchet 1")
+}
+
+test "a tap that slips a little still places a part, and fastens a loose cable, where it landed" {
+  tab = open_phone(390, 800)
+  for (tool, column, tier, slip) in [
+    ("Piston", -4, 1, 13.0), ("Link", -4, 1, 0.0), ("", -3, 0, 9.0),
+  ] {
+    if tool != "" { tab.tap(tool) }
+    (x, y) = peg_in_window(tab, column, tier)
+    land(tab, (x, y))
+    slide_to(tab, (x + slip, y))
+    tab.finger_up()
+  }
+
+  expect text_of(tab, ".inspector h2") == "Piston 2 Floor, 4 left" and tab.is_checked("Ratchet 1")
 }
 
 // The ways to scroll or zoom. In a late pinch, the first finger has set off before the second
@@ -85,20 +106,20 @@ type Gesture = two_fingers(Pair) | late_pinch | swipe(F64)
 const pairs: List<Gesture> = [:two_fingers(:pinch), :two_fingers(:scroll), :late_pinch]
 const swipes: List<Gesture> = [:swipe(-60.0), :swipe(60.0)]
 
-fn make_gesture(tab: BrowserTab, target: Str, at: Point, gesture: Gesture) {
+fn make_gesture(tab: BrowserTab, at: Point, gesture: Gesture) {
   (x, y) = at
   match gesture {
-    :two_fingers(how) => use_two_fingers(tab, target, at, how)
+    :two_fingers(how) => use_two_fingers(tab, at, how)
     :late_pinch => {
-      tab.finger_down(target, x, y)
-      tab.finger_move(target, x - 50.0, y)
-      land_second_finger(tab, target, at)
-      tab.finger_move(target, x + 90.0, y - 54.0, finger: 2)
+      land(tab, at)
+      slide_to(tab, (x - 50.0, y))
+      land(tab, (x + 50.0, y - 30.0), finger: 2)
+      slide_to(tab, (x + 90.0, y - 54.0), finger: 2)
       for finger in 1..=2 { tab.finger_up(finger: finger) }
     }
     :swipe(down) => {
-      tab.finger_down(target, x, y)
-      tab.finger_move(target, x + 5.0, y + down)
+      land(tab, at)
+      slide_to(tab, (x + 5.0, y + down))
       tab.finger_up()
     }
   }
@@ -126,18 +147,24 @@ test "no scroll or zoom from the picture changes the machine or the hand, whatev
   set_time_limit(300s)
   holding = each(Holding.all)
   tab = open_phone(390, 800)
+  take_up(tab, holding)
+  var before = workshop_shown(tab)
 
   // These are the piston, the ratchet, an empty peg on each of their tiers, and the rock.
-  for i, (column, tier) in [(-2, 1), (-3, 0), (-4, 1), (2, 0), (3, 3)] {
-    for gesture in if i < 2 { pairs } else { pairs + swipes } {
-      take_up(tab, holding)
-      before = workshop_shown(tab)
-      make_gesture(tab, css("canvas"), peg_on_canvas(tab, column, tier), gesture)
+  for (column, tier) in [(-2, 1), (-3, 0), (-4, 1), (2, 0), (3, 3)] {
+    is_on_part = column is -2 | -3
+    for gesture in if is_on_part { pairs } else { pairs + swipes } {
+      make_gesture(tab, peg_in_window(tab, column, tier), gesture)
       expect tab.is_disabled("Undo") and tab.stored_keys(:local) == []
 
-      // Until its second finger lands, a late pinch from a part is a drag, which takes that part
-      // up.
-      if i >= 2 or gesture != :late_pinch { expect workshop_shown(tab) == before }
+      // Until its second finger lands, a late pinch from a part is a drag, which takes it up.
+      if is_on_part and gesture == :late_pinch {
+        take_up(tab, holding)
+        before = workshop_shown(tab)
+      }
+
+      expect workshop_shown(tab) == before
+      if tab.bounding_box(css("main")).y < 0.0 { tab.scroll_by(css(".transport"), 0.0, -800.0) }
     }
   }
 }
@@ -148,7 +175,7 @@ test "no scroll or zoom from the teeth slider changes the machine" {
   tab = open_phone(390, 800)
   tap_peg(tab, -3, 0)
   tab.scroll_by(css("canvas"), 0.0, 400.0)
-  make_gesture(tab, slider, thumb(tab, 6), gesture)
+  make_gesture(tab, in_window(tab, slider, thumb(tab, 6)), gesture)
   expect tab.value(slider) == "3" and text_of(tab, ".forces strong") == "Push 60 N, load 44 N."
   expect tab.is_disabled("Undo")
   if gesture != :late_pinch { expect tab.stored_keys(:local) == [] }

@@ -1,6 +1,8 @@
 // Turns the canvas's events into movements of the inventor's hand.
 import ../drawing/guides { peg_near }
 import ../drawing/shapes { Point }
+import ../rules/peg { Peg }
+import ./fingers
 import ./hand
 import ./workshop
 
@@ -8,46 +10,81 @@ import ./workshop
 // measured in the window, since a scroll or a resize can move the canvas under the pointer.
 const drag_distance = 6.0
 
-data Press { id: Int, start: Point, is_drag: Bool = false }
+// A mouse acts as it comes down. A finger or a pen may be starting to scroll or zoom, so it's left
+// waiting until it lifts or starts to drag a part.
+data Press { id: Int, start: Point, peg: Peg?, is_waiting: Bool, is_drag: Bool = false }
 
 // The pointer that's down. Any other is ignored, so that a second finger can't spoil a drag.
 var pressing: Press? = none
 
-fn aim(event: PointerEvent) {
+fn peg_under(event: PointerEvent) -> Peg? {
   scale = shapes.width / event.width
   point = (shapes.left + event.x * scale, shapes.top + event.y * scale)
-  hand.point_at(peg_near(point, workshop.cave.kit.top_tier))
+  peg_near(point, workshop.cave.kit.top_tier)
+}
+
+fn has_part(peg: Peg?) -> Bool { peg is some(it) and workshop.design.part_at(it) is not none }
+
+fn can_scroll(event: PointerEvent) -> Bool { event.touch or event.pen }
+
+fn Press.distance_to(self, event: PointerEvent) -> F64 {
+  (event.client_x - @start.0).hypot(event.client_y - @start.1)
 }
 
 pub fn follow(event: PointerEvent) {
   if edit @pressing is some(down) {
     if down.id != event.id { return }
-    distance = (event.client_x - down.start.0).hypot(event.client_y - down.start.1)
-    if distance >= drag_distance { down.is_drag = true }
+    if down.distance_to(event) >= drag_distance { down.is_drag = true }
     if not down.is_drag { return }
   }
 
-  aim(event)
+  peg = peg_under(event)
+  if @pressing is some(down) and down.is_waiting {
+    is_off_part = has_part(down.peg) and peg != down.peg
+    if down.distance_to(event) < fingers.tap_distance and not is_off_part { return }
+    stop_waiting(down)
+  }
+
+  hand.point_at(peg)
+}
+
+// A finger that's no longer a tap is dragging the part that it was on, or else isn't building.
+fn stop_waiting(down: Press) {
+  if fingers.touching != :one_finger or not has_part(down.peg) {
+    @pressing = none
+    return
+  }
+
+  @pressing = Press { ..down, is_waiting: false }
+  hand.let_go()
+  hand.point_at(down.peg)
+  hand.press()
 }
 
 pub fn press(event: PointerEvent) {
   if event.button != 0 or (@pressing is some(down) and down.id != event.id) { return }
-  @pressing = Press { id: event.id, start: (event.client_x, event.client_y) }
-  aim(event)
-  hand.press()
+  (peg, is_waiting) = (peg_under(event), can_scroll(event))
+  @pressing = Press { id: event.id, start: (event.client_x, event.client_y), peg, is_waiting }
+  hand.point_at(peg)
+  if not is_waiting { hand.press() }
 }
 
 pub fn release(event: PointerEvent) {
   if @pressing?.id != event.id { return }
+  if can_scroll(event) and fingers.touching == :moving_page { return cancel(event) }
   follow(event)
-  @pressing = none
+  down = @pressing.take() else return
+  if down.is_waiting {
+    if fingers.touching != :one_finger { return }
+    hand.press()
+  }
+
   hand.release()
 }
 
 pub fn cancel(event: PointerEvent) {
   if @pressing?.id != event.id { return }
-  @pressing = none
-  hand.let_go()
+  if @pressing.take() is some(down) and not down.is_waiting { hand.let_go() }
 }
 
 pub fn leave() {

@@ -6,6 +6,7 @@ import ../drawing/scene { Scene }
 import ../drawing/shapes
 import ../rules/calendar
 import ../rules/part { Device }
+import ../state/fingers
 import ../state/gestures
 import ../state/hand
 import ../state/playback
@@ -71,7 +72,10 @@ pub view Stage() {
       tabindex="0"
       aria-label="The cave. The arrow keys choose a peg, and Enter uses the tool there."
       class.on-peg={hand.cursor is not none}
-      on.mount={watch_width(element)}
+      on.mount={
+        watch_width(element)
+        fingers.watch_for_flicks(element)
+      }
       on.pointerdown={gestures.press(event)}
       on.pointermove={gestures.follow(event)}
       on.pointerup={gestures.release(event)}
