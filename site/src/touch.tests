@@ -180,3 +180,21 @@ test "no scroll or zoom from the teeth slider changes the machine" {
   expect tab.is_disabled("Undo")
   if gesture != :late_pinch { expect tab.stored_keys(:local) == [] }
 }
+
+test "a finger's tap or drag on the teeth slider sets it, as one step of Undo" {
+  set_time_limit(120s)
+  tab = open_phone(390, 800)
+  tap_peg(tab, -3, 0)
+  tab.scroll_by(css("canvas"), 0.0, 400.0)
+  path = each(List.filled(1, 6), [3, 8, 6], [1, 6])
+  land(tab, in_window(tab, slider, thumb(tab, path[0])))
+  for teeth in path[1..] {
+    slide_to(tab, in_window(tab, slider, thumb(tab, teeth)))
+    expect text_of(tab, ".forces strong") == "Push 60 N, load {14 * teeth + 2} N."
+  }
+
+  tab.finger_up()
+  expect tab.value(slider) == "6" and text_of(tab, ".forces strong") == "Push 60 N, load 86 N."
+  tab.tap("Undo")
+  expect tab.value(slider) == "3" and tab.is_disabled("Undo")
+}

@@ -4,14 +4,20 @@ import browser
 // A tap may slip by up to this many pixels. By then, a browser that's going to scroll has begun.
 pub const tap_distance = 16.0
 
-pub type Touching = one_finger | several_fingers | moving_page
+type Touching = one_finger | several_fingers | moving_page
 
 // This outlasts the fingers, so it can still be asked as each of them lifts.
-pub var touching = Touching.one_finger
+var touching = Touching.one_finger
+
+// A drag that's under way outlasts a stray second finger, so long as nothing moves while it's down.
+pub fn may_build(is_drag: Bool) -> Bool {
+  @touching == :one_finger or (is_drag and @touching == :several_fingers)
+}
 
 // The fingers needn't all be on one element.
 pub fn watch_page() {
   document.on_pointerdown(event => if event.is_primary { @touching = :one_finger }, capture: true)
+  document.on_pointercancel(_ => @touching = :moving_page, capture: true)
   document.on_touchstart(event => {
     if event.touches.size > 1 and @touching == :one_finger { @touching = :several_fingers }
   })

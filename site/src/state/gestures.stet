@@ -50,7 +50,7 @@ pub fn follow(event: PointerEvent) {
 
 // A finger that's no longer a tap is dragging the part that it was on, or else isn't building.
 fn stop_waiting(down: Press) {
-  if fingers.touching != :one_finger or not has_part(down.peg) {
+  if not fingers.may_build(is_drag: false) or not has_part(down.peg) {
     @pressing = none
     return
   }
@@ -71,14 +71,11 @@ pub fn press(event: PointerEvent) {
 
 pub fn release(event: PointerEvent) {
   if @pressing?.id != event.id { return }
-  if can_scroll(event) and fingers.touching == :moving_page { return cancel(event) }
+  is_drag = @pressing?.is_waiting == false
+  if can_scroll(event) and not fingers.may_build(is_drag: is_drag) { return cancel(event) }
   follow(event)
   down = @pressing.take() else return
-  if down.is_waiting {
-    if fingers.touching != :one_finger { return }
-    hand.press()
-  }
-
+  if down.is_waiting { hand.press() }
   hand.release()
 }
 

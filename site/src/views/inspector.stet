@@ -3,11 +3,12 @@ import icons { Icon }
 import ../rules/linkage { Linkage }
 import ../rules/part { Fold, Part }
 import ../rules/piston { Piston, Wax, full_stroke }
-import ../rules/ratchet { Gearing, highest_gearing }
+import ../rules/ratchet { Gearing }
 import ../rules/sky { full_light }
 import ../state/hand
 import ../state/playback
 import ../state/workshop
+import ./teeth_slider { TeethSlider }
 import ./wording { celsius, teeth }
 
 pub view Inspector() {
@@ -119,21 +120,9 @@ view PistonSettings(number: Int, piston: Piston) {
 }
 
 view RatchetSettings(number: Int, gearing: Gearing) {
-  // A drag that lost its slider never heard that it was over, so the next slider ends its step.
-  task end_lost_drag { workshop.end_step() }
-
   <label>
     "{teeth(gearing)} a stroke, at {workshop.cave.site.bucket_kg} N a tooth"
-    <input
-      type="range"
-      aria-label="Teeth a stroke"
-      min="1"
-      max={highest_gearing}
-      value={gearing}
-      on.input={workshop.slide(number, :ratchet(value))}
-      on.change={workshop.end_step()}
-      on.pointercancel={workshop.end_step()}
-    />
+    <TeethSlider number={number} gearing={gearing}/>
   </label>
 }
 
