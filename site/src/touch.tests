@@ -1,7 +1,7 @@
 // Fingers on a touch screen, which scroll and zoom the page as well as build.
 import test_tabs { BrowserTab, css, open_blank_tab, wait }
 import ./app
-import ./driver { peg_on_canvas, slider, text_of, thumb }
+import ./driver { height, peg_on_canvas, run_to_end, slider, text_of, thumb }
 
 with test_tabs
 
@@ -197,4 +197,67 @@ test "a finger's tap or drag on the teeth slider sets it, as one step of Undo" {
   expect tab.value(slider) == "6" and text_of(tab, ".forces strong") == "Push 60 N, load 86 N."
   tab.tap("Undo")
   expect tab.value(slider) == "3" and tab.is_disabled("Undo")
+}
+
+fn center_picture(tab: BrowserTab, tall: Int) {
+  tab.hover(css(".transport"))
+  picture = tab.bounding_box(css("canvas"))
+  tab.scroll_by(css(".transport"), 0.0, picture.y + (picture.height - F64(tall)) / 2.0)
+}
+
+// Swipes at the screen's left, where there's no part, until the whole target is in view.
+fn swipe_to(tab: BrowserTab, target: Str, tall: Int) {
+  for _ in 0..12 {
+    box = tab.bounding_box(target)
+    if box.y >= 0.0 and box.y + box.height <= F64(tall) { return }
+    make_gesture(tab, (40.0, F64(tall) / 2.0), :swipe(if box.y < 0.0 { 100.0 } else { -100.0 }))
+  }
+
+  expect 0.0 <= tab.bounding_box(target).y <= F64(tall) - tab.bounding_box(target).height
+}
+
+test "on a phone held sideways, one finger scrolls from the picture to the controls on each side" {
+  set_time_limit(120s)
+  (width, tall) = each((844, 390), (800, 360), (667, 375))
+  tab = open_phone(width, tall)
+  center_picture(tab, tall)
+  for target in [css(".caves"), "Run the week", css(".tools")] { swipe_to(tab, target, tall) }
+  expect tab.is_disabled("Undo") and tab.stored_keys(:local) == []
+  run_to_end(tab)
+  expect height(tab) == "2.1 m of 3.6 m 21 teeth gained"
+}
+
+// The page has to stay where it is.
+fn drag_finger(tab: BrowserTab, from: (Int, Int), to: (Int, Int)) {
+  top = tab.bounding_box(css("canvas")).y
+  land(tab, peg_in_window(tab, from.0, from.1))
+  slide_to(tab, peg_in_window(tab, to.0, to.1))
+  tab.finger_up()
+  expect tab.bounding_box(css("canvas")).y == top
+}
+
+test "one finger moves, places and links parts without scrolling, each as a step of Undo" {
+  set_time_limit(120s)
+  (width, tall) = each((390, 800), (844, 390))
+  tab = open_phone(width, tall)
+  tab.tap("Ore Pit")
+  own = text_of(tab, ".overview")
+  center_picture(tab, tall)
+  drag_finger(tab, (-2, 1), (-2, 2))
+  expect text_of(tab, ".inspector h2") == "Piston 1 Lower scaffold, 2 left"
+
+  tab.tap("Piston")
+  center_picture(tab, tall)
+  tap_peg(tab, -4, 1)
+  expect text_of(tab, ".inspector h2") == "Piston 2 Floor, 4 left"
+
+  tab.tap("Link")
+  center_picture(tab, tall)
+  drag_finger(tab, (-4, 1), (-1, 0))
+  expect tab.is_checked("Ratchet 1")
+
+  for _ in 0..3 { tab.tap("Undo") }
+  expect tab.is_disabled("Undo") and text_of(tab, ".overview") == own
+  tab.tap("Piston 1")
+  expect text_of(tab, ".inspector h2") == "Piston 1 Floor, 2 left"
 }
