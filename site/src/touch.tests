@@ -1,6 +1,8 @@
 // Fingers on a touch screen, which scroll and zoom the page as well as build.
+import random
 import test_tabs { BrowserTab, css, open_blank_tab, wait }
 import ./app
+import ./rules/peg { Peg }
 import ./driver { height, peg_on_canvas, run_to_end, slider, text_of, thumb }
 
 with test_tabs
@@ -260,4 +262,63 @@ test "one finger moves, places and links parts without scrolling, each as a step
   expect tab.is_disabled("Undo") and text_of(tab, ".overview") == own
   tab.tap("Piston 1")
   expect text_of(tab, ".inspector h2") == "Piston 1 Floor, 2 left"
+}
+
+const screens = [(320, 568), (390, 800), (568, 320), (667, 375), (844, 390), (1024, 500)]
+
+fn is_on_a_part(tab: BrowserTab, at: Point) -> Bool {
+  reach = 34.0 * tab.bounding_box(css("canvas")).width / 960.0
+  [(-2, 1), (-3, 0)].any(((column, tier)) => {
+    (x, y) = peg_in_window(tab, column, tier)
+    (at.0 - x).abs() <= reach and (at.1 - y).abs() <= reach
+  })
+}
+
+test "wherever the page is scrolled to, a finger that's on no part scrolls it up and down" {
+  set_time_limit(300s)
+  screen = each(0..screens.size)
+  var rng = random.new(screen)
+  (width, tall) = screens[screen]
+  tab = open_phone(width, tall)
+  take_up(tab, Holding.all[screen % Holding.all.size])
+
+  // Each swipe starts where the last left off, down to the page's foot and then up to its top.
+  for way in [-1.0, 1.0] {
+    loop {
+      page = tab.bounding_box(css("main"))
+      room = if way < 0.0 { page.y + page.height - F64(tall) } else { -page.y }
+      if room < 1.0 { break }
+      at = (F64(20 + rng.below(width - 60)), F64(110 + rng.below(tall - 220)))
+      if is_on_a_part(tab, at) { continue }
+      make_gesture(tab, at, :swipe(100.0 * way))
+      expect way * (tab.bounding_box(css("main")).y - page.y) >= min(room - 1.0, 60.0)
+    }
+  }
+
+  expect tab.is_disabled("Undo")
+}
+
+test "a finger drags a part or a cable in any direction, and the page stays still" {
+  set_time_limit(120s)
+  tool = each("Move", "Link")
+  tab = open_phone(844, 390)
+  tab.tap("Great Deep")
+  for (kind, column, tier) in [("Piston", -3, 2), ("Latch", 3, 2)] {
+    tab.tap(kind)
+    center_picture(tab, 390)
+    tap_peg(tab, column, tier)
+  }
+
+  tab.tap(tool)
+  center_picture(tab, 390)
+  for i, (right, up) in [(0, 1), (0, -1), (1, 0), (-1, 0), (1, 1), (-1, -1), (1, -1), (-1, 1)] {
+    (top, near) = (tab.bounding_box(css("canvas")).y, Peg { column: right - 3, tier: up + 2 })
+    land(tab, peg_in_window(tab, -3, 2))
+    slide_to(tab, peg_in_window(tab, near.column, near.tier))
+    expect text_of(tab, ".cursor-status") == "{near.describe()}: empty"
+    slide_to(tab, peg_in_window(tab, if tool == "Link" { 3 } else { -3 }, 2))
+    tab.finger_up()
+    expect tab.bounding_box(css("canvas")).y == top
+    expect tab.is_checked("Latch 1") == (tool == "Link" and i % 2 == 0)
+  }
 }
