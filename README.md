@@ -26,6 +26,7 @@ Some things that you might not expect:
 - Work in one cave never undoes a change or a win in another, and tinkering never undoes a win, whatever other windows are open. If two windows change the same cave's machine at the same moment, either change may stand.
 - A save from an older page opens with everything in it. If such a page is still open, its sooner times count here too, but its changes to a cave's machine don't, once this page has changed that machine.
 - A drag of the teeth slider is one step of Undo, or none if it ends where it began. Each press of an arrow key is a step.
+- One finger scrolls the page from anywhere but a part, whatever is in the hand. From a part, it drags that part or its cable.
 - A pinch or a scroll only zooms or scrolls, whatever is in the hand. So on the picture, a finger or a pen changes the machine only as it lifts, and a tap that stops a flicked page does nothing. Its drag from a part always starts with that part, even if a loose cable was in the hand.
 - A finger sets the teeth slider by a tap or a sideways drag. If a second finger makes that a pinch, the slider goes back, though the week has ended. Chromium doesn't zoom from a slider.
 - A tool becomes Move when any change leaves it no spares.

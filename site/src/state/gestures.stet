@@ -84,6 +84,11 @@ pub fn cancel(event: PointerEvent) {
   if @pressing.take() is some(down) and not down.is_waiting { hand.let_go() }
 }
 
+// Whether the pointer that's down is dragging a part or a cable, or would be if it moved.
+pub fn has_hold() -> Bool {
+  @pressing is some(down) and has_part(down.peg) and fingers.may_build(is_drag: not down.is_waiting)
+}
+
 pub fn leave() {
   if @pressing is none { hand.point_at(none) }
 }

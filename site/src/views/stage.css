@@ -5,7 +5,7 @@
   border-radius: 12px 12px 0 0;
 }
 
-canvas { display: block; width: 100%; aspect-ratio: 960 / 550; touch-action: pinch-zoom; }
+canvas { display: block; width: 100%; aspect-ratio: 960 / 550; touch-action: manipulation; }
 canvas:focus-visible { outline-offset: -2px; }
 .on-peg { cursor: pointer; }
 

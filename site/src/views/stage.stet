@@ -47,6 +47,16 @@ fn watch_width(canvas: HTMLCanvasElement) {
   observer.observe(canvas)
 }
 
+// A finger scrolls the page unless it's on a part, and no style can tell one place on a canvas from
+// another.
+fn watch_fingers(canvas: HTMLCanvasElement) {
+  fingers.watch_for_flicks(canvas)
+  canvas.on_touchmove(
+    event => if event.touches.size == 1 and gestures.has_hold() { event.prevent_default() },
+    passive: false,
+  )
+}
+
 var painted_rock: Backdrop? = none
 
 fn paint_on(canvas: HTMLCanvasElement) {
@@ -74,7 +84,7 @@ pub view Stage() {
       class.on-peg={hand.cursor is not none}
       on.mount={
         watch_width(element)
-        fingers.watch_for_flicks(element)
+        watch_fingers(element)
       }
       on.pointerdown={gestures.press(event)}
       on.pointermove={gestures.follow(event)}
