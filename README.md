@@ -5,7 +5,7 @@ A puzzle in a web page. One patch of sunlight crosses the floor of a sinkhole ea
 It's written in Stet, whose pages are experimental. It has been tried only in Chromium.
 
     stet run --watch    # serves the page, and prints its address
-    stet test           # needs Node 22.15 or later, and Chromium
+    stet test --scripts # needs Node 22.15 or later, and Chromium
     stet prove
 
 ## How to play
@@ -35,6 +35,7 @@ Some things that you might not expect:
 - If a time has no machine that can be read, fits the kit and makes that very time, as in an older save, the time stays. There's then no button until a run equals or beats it.
 - The card that ends the week is beside the picture, or under it in a narrow window, where the page scrolls to it if it has to. Clicking a part in the picture, pressing Enter on one, or selecting one by its name anywhere on the page puts the card away and leaves the week on show. It's back when the clock next comes to the week's end.
 - Selecting a part, or letting go of it, leaves the picture where it is. On a scrolled page that can leave a gap at the foot, until you scroll back. In a narrow window that's scrolled right past the picture, what's in view stays put instead.
+- If the browser's graphics restart, the picture is drawn again as soon as it's given back. The machine, the clock and Undo stay as they were.
 - Nights pass five times as fast as days, in the picture and in the traces.
 - Pistons, shades, latches and the bucket cast shadows. Rods, ropes, scaffolding and plants don't.
 - Warm air alone may lift the bucket. Wax starts at the air's temperature, so in Warm Grotto soft wax makes one stroke without any sun.
@@ -179,6 +180,7 @@ These are only tested too:
 
 - Saving and medals.
 - That each cave can be won for gold, and won by following its hint (site/src/rules/caves.tests has spoilers).
+- That the picture comes back whole after the graphics restart, by a script in test/ that ends Chromium's GPU process.
 - Where the week's card goes and when it's put away, that the picture stays put, and how far each ratchet's wheel is turned.
 
 Nothing checks how the sound sounds, or how the winch, the ratchets' levers, the latches and the cables are drawn.

@@ -10,7 +10,7 @@ const flags = [
   "--disable-domain-blocking-for-3d-apis",
 ]
 
-const screen = { width: 1280, height: 800 }
+const screen = { width: 960, height: 600 }
 
 // It's a screenshot, since reading a canvas's own pixels can take the canvas off the GPU.
 async function picture(page) {

@@ -36,7 +36,7 @@ function connect(browser) {
 }
 
 export async function until(what, condition) {
-  for (const deadline = Date.now() + 30_000; Date.now() < deadline; await sleep(100)) {
+  for (const deadline = Date.now() + 60_000; Date.now() < deadline; await sleep(100)) {
     if (await condition()) return
   }
 

@@ -16,6 +16,10 @@ pub fn Backdrop.new(canvas: HTMLCanvasElement) -> Backdrop {
   }
 }
 
+pub fn Backdrop.sheets(self) -> List<HTMLCanvasElement> {
+  [@back.night, @back.day, @front.night, @front.day]
+}
+
 fn paint_layer(like: HTMLCanvasElement, paint: fn(Pen, F64)) -> Layer {
   Layer {
     night: paint_sheet(like, pen => paint(pen, 0.0)),

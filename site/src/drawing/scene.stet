@@ -12,7 +12,7 @@ import ./guides { Guides }
 import ./heavens
 import ./parts
 import ./rigging { cable_end }
-import ./shapes { Pen, prepare }
+import ./shapes { Pen, height, left, prepare, top, width }
 
 pub data Scene {
   site: Site,
@@ -25,6 +25,9 @@ pub data Scene {
 
 pub fn Scene.paint(self, pen: Pen, rock: Backdrop) {
   prepare(pen)
+
+  // Without this, earlier frames would show through the seam where the layers of rock meet.
+  pen.clear_rect(left, top, width, height)
   day = heavens.daylight(@minute)
   sun = sky.sun_at(@minute, @site.cloudy_days)
   heavens.draw(pen, @minute, @site.cloudy_days)

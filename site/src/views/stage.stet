@@ -59,6 +59,14 @@ fn watch_fingers(canvas: HTMLCanvasElement) {
 
 var painted_rock: Backdrop? = none
 
+// When the browser's graphics restart, it gives each canvas back blank, and the rock's too.
+var restarts = 0
+
+fn paint_again() {
+  @painted_rock = none
+  @restarts += 1
+}
+
 fn paint_on(canvas: HTMLCanvasElement) {
   pen = canvas.get_context("2d") else return
   if @painted_rock?.pixel_width != canvas.width { @painted_rock = Backdrop(canvas) }
@@ -67,10 +75,16 @@ fn paint_on(canvas: HTMLCanvasElement) {
 
 pub view Stage() {
   task paint {
-    restart on @picture, @pixel_width
+    restart on @picture, @pixel_width, @restarts
 
     await next_draw()
     paint_on(document.element("canvas#cave"))
+  }
+
+  task watch_rock {
+    restart on @painted_rock
+
+    for sheet in @painted_rock?.sheets() else [] { sheet.on_contextrestored(_ => paint_again()) }
   }
 
   <div class="stage">
@@ -85,6 +99,7 @@ pub view Stage() {
       on.mount={
         watch_width(element)
         watch_fingers(element)
+        element.on_contextrestored(_ => paint_again())
       }
       on.pointerdown={gestures.press(event)}
       on.pointermove={gestures.follow(event)}
