@@ -180,3 +180,25 @@ test "a day's teeth appear with its marks, at the dawn that ends it" {
   run_to_end(tab)
   expect teeth_row(tab) == "0, 0, 0, 0, 0, 0, 0"
 }
+
+fn advice_for_stalled(tab: BrowserTab) -> Text {
+  tab.texts(css(".meaning:has(.trouble-stalled)")).join(" | ")
+}
+
+test "the advice for a piston that its own shade stalls speaks of the load, a shadow and a latch" {
+  tab = open_page()
+  tab.click("The Blinker")
+  run_to_end(tab)
+  expect height(tab) == "2.1 m of 5.6 m 21 teeth gained"
+  expect reports_of(tab, 1).map(it => it.contains("shaded")) == List.filled(7, true)
+  expect reports_of(tab, 1).map(it => it.contains("stalled")) == List.filled(6, true) + [false]
+  for words in ["load", "a shadow falls on it", "A latch makes a piston's own shade wait"] {
+    expect advice_for_stalled(tab).contains(words)
+  }
+
+  tab.click("Ore Pit")
+  run_to_end(tab)
+  expect reports_of(tab, 1) == all_week("stalled")
+  expect advice_for_stalled(tab).contains("Try fewer teeth, or see if a linked piston is cold.")
+  expect not advice_for_stalled(tab).contains("latch")
+}
