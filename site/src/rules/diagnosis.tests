@@ -1,8 +1,12 @@
-import ./design { Placement }
+import ./calendar { day_minutes }
+import ./caves { CaveId }
+import ./design { Design, Placement }
 import ./engine { Site }
-import ./part { slim, stout }
+import ./linkage { Linkage }
+import ./part { Part, slim, stout }
 import ./piston { Bore, Stroke }
-import ./samples { deep_site, run }
+import ./samples { deep_site, random_machine, run }
+import ./week { Frame }
 
 // How the first piston does on Tuesday.
 fn tuesday(groups: [List<Placement>], site: Site = deep_site) -> (Int, List<Trouble>) {
@@ -142,4 +146,43 @@ test "a mark's advice warns of less push and fewer teeth just when following it 
     built => advised(trouble.meaning, built).any(it => it.strength() < built.strength())
   )
   expect trouble.meaning.contains("push less, so the ratchet may need fewer teeth") == can_weaken
+}
+
+// Why a piston stalled on this day, in the words that its advice has to have.
+fn cause_of_stall(week: Week, index: Size, day: Int) -> Text {
+  part = week.design.parts[index]
+  group = week.design.linked_groups().first_where(it => it.has(part)) else panic("it's in a group")
+  linked = Linkage(group, week.site.air)
+  if linked.strength() <= linked.outward_load(week.site.bucket_kg) { return "fewer teeth" }
+
+  frames = week.frames[day * day_minutes..(day + 1) * day_minutes + 1]
+  all_molten = frames.map(frame => group.all(it => is_molten_if_wax(week.design, frame, it)))
+  if not all_molten.has(true) { return "a linked piston is cold" }
+
+  // The push was enough, so no other cause is left.
+  expect all_molten.last() == false
+  "cooled before the rod was out"
+}
+
+fn is_molten_if_wax(built: Design, frame: Frame, part: Part) -> Bool {
+  reading = frame.readings[built.parts.find(part) else panic("it's one of the machine's")]
+  part.device is not :piston(piston) or reading.temperature >= piston.wax.molten_at * degree
+}
+
+test "whatever stalls a piston, the advice names that cause" {
+  set_time_limit(120s)
+  starters = CaveId.all.map(id => (id.cave.starting_design(), id.cave.site))
+  var causes = Set<Text>()
+  for (built, site) in starters + List.filled_by(30, seed => random_machine(seed)) {
+    week = Week(built, site)
+    for index, part in built.parts {
+      if part.device is not :piston(_) { continue }
+      for day, report in daily_reports(week, index) {
+        if report.troubles.has(:stalled) { causes.add(cause_of_stall(week, index, day)) }
+      }
+    }
+  }
+
+  expect causes.size == 3
+  for cause in causes { expect Trouble.stalled.meaning.contains(cause) }
 }
