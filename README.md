@@ -60,6 +60,7 @@ A **stroke** is counted each time the rod goes from home to all the way out with
 - The beam comes in the first minute that any light would reach the piston, if no part or bucket were in the way.
 - In a team, a piston whose own wax melted in time isn't blamed for a slow partner.
 - A day has at most one of "fired late", "stalled" and "too cool". The other two marks can go with any of them.
+- The advice for "stalled" gives both causes, each with its cure, and doesn't say which it was: too much load, or wax that cooled before the rod was out. In a cave whose kit has a latch, it adds that a latch makes a piston's own shade wait.
 - A day that's cut short by the bucket coming out has its strokes counted, and gets no marks.
 
 ## One day close up
@@ -121,7 +122,7 @@ All but one of the proofs are of the code in site/src/rules/, which uses whole n
 **A day gets just the marks that it's due, and a piston that didn't fire is never marked "fired late".**
 - Proved: a piston has a report for each day that was begun. It has that day's count of strokes, and just the marks that "Reading the traces" calls for, or none if the day was cut short.
 - Proved: no day's report has "fired late" unless the week's record has that piston's rod all the way out that day, and none has "stalled" or "too cool" if it does. No report has "fired late" together with either of those.
-- Only tested: the order of a day's marks, when its report and advice appear, and the traces' lines.
+- Only tested: the order of a day's marks, when its report and advice appear, what the advice says, and the traces' lines.
 
 **A piston's shares add up to exactly 100%, and name only things that really stood between it and the sun that day.**
 - Proved: a day has shares exactly when the beam came. They add up to 100, no shadow has 0%, and the shadows are largest first.

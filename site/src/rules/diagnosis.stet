@@ -1,5 +1,6 @@
 // Reads a week's record, and says how each piston did on each day.
 import ./calendar { Minute, day_minutes }
+import ./design { Kit }
 import ./light { light_on }
 import ./part { Part }
 import ./piston { Piston, Temperature, Wax, degree, full_stroke }
@@ -13,8 +14,14 @@ pub table Trouble | label: Str     | meaning: Str {
   late            | "fired late"   | "It took over two hours to fire after the beam came. A slimmer bore or a softer wax is quicker, but both push less, so the ratchet may need fewer teeth."
   never_cooled    | "never cooled" | "Its wax was still soft at dawn, and its rod still out. A harder wax sets sooner."
   shaded          | "shaded"       | "The machine or its bucket took over 30% of its sunlight."
-  stalled         | "stalled"      | "Its wax melted, but it couldn't finish the stroke. Try fewer teeth, or see if a linked piston is cold."
+  stalled         | "stalled"      | "Its wax melted, but it couldn't finish the stroke. The load may be too much. Try fewer teeth, or see if a linked piston is cold. Or the wax cooled before the rod was out, as when a shadow falls on it. Move the piston or what shades it, so that it stays in the sun."
   too_cool        | "too cool"     | "Its wax never fully melted. It needs more sun, a slimmer bore or a softer wax. The last two both push less, so the ratchet may need fewer teeth."
+}
+
+// A latch is only offered as a cure where there's one to be had.
+pub fn Trouble.advice(self, kit: Kit) -> Text {
+  if self != :stalled or kit.latches == 0 { return @meaning }
+  "{@meaning} A latch makes a piston's own shade wait until the rod is out."
 }
 
 // Only full strokes are counted, from home to fully out.

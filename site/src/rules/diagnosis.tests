@@ -186,3 +186,10 @@ test "whatever stalls a piston, the advice names that cause" {
   expect causes.size == 3
   for cause in causes { expect Trouble.stalled.meaning.contains(cause) }
 }
+
+test "only the advice for a stall speaks of a latch, and only in the caves that have one" {
+  (trouble, id) = (each(Trouble.all), each(CaveId.all))
+  advice = trouble.advice(id.cave.kit)
+  expect advice.starts_with(trouble.meaning)
+  expect advice.contains("latch") == (trouble == :stalled and id is :blinker | :great_deep)
+}

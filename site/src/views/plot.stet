@@ -2,6 +2,7 @@
 import ../drawing/trace { Lines, Span, Trace, baseline, chart_height }
 import ../rules/diagnosis { Trouble }
 import ../state/playback
+import ../state/workshop
 
 pub view Plot(charted: Trace, lines: Lines, span: Span) {
   beats = span.to - span.from
@@ -62,7 +63,7 @@ pub view Legend(troubles: [Trouble]) {
   </ul>
   for trouble in troubles {
     <p class="meaning muted">
-      <b class="trouble-{trouble.name}">"{trouble.label}: "</b>{trouble.meaning}
+      <b class="trouble-{trouble.name}">"{trouble.label}: "</b>{trouble.advice(workshop.cave.kit)}
     </p>
   }
 }
