@@ -41,6 +41,15 @@ Some things that you might not expect:
 - Warm air alone may lift the bucket. Wax starts at the air's temperature, so in Warm Grotto soft wax makes one stroke without any sun.
 - A rod that the bucket's shadow has cooled may draw back, push again and lift the bucket. If it didn't come right home, those teeth belong to no counted stroke.
 
+## Limits
+
+- Undo keeps a cave's last 1,000 steps.
+- Temperatures are shown rounded to a whole degree, so "Hottest" can read as the melting point on a day that's "too cool".
+- A reload opens the cave that was last visited in any tab.
+- A part shades only lower tiers. A parasol that's drawn over its neighbor on the same tier takes none of its light.
+- In a short window, the week's card can cover the control that has the keyboard's focus.
+- High-contrast themes aren't supported.
+
 ## Reading the traces
 
 A day runs from one dawn (06:00) to the next, and includes both. Its strokes, marks and teeth appear once it has been watched. A mark's advice appears under the traces only when some day on show has that mark.
@@ -166,6 +175,10 @@ All but one of the proofs are of the code in site/src/rules/, which uses whole n
 - Proved: of a cave's best and the one in an older page's save, the sooner is taken, with its own machine. Reading the two is only tested.
 - Not covered: two different machines winning the same cave in the same instant, when either win may stand. A change of machine ends the other window's week as soon as it's heard.
 
+**Zooming or scrolling never changes the machine.**
+- Only tested, by swiping and pinching from each kind of place in the picture with a tool, a part or a loose cable in the hand, and from the teeth slider. So is that one finger scrolls from anywhere but a part, and that a drag doesn't scroll.
+- The fingers are Chromium's emulated ones. Nothing has been tried on a real touch screen, or with a pen.
+
 **Undo and Redo only ever bring back a machine of the cave on show.**
 - Only tested, by having two tabs visit caves, tune, drag, undo, redo and start over at random.
 
@@ -192,9 +205,11 @@ Nothing checks how the sound sounds, or how the winch, the ratchets' levers, the
 |-|-|
 | rules/ | Light, wax, linkages, the week's record, each day's marks, teeth and shares, the caves and best times, with no vars or views |
 | rules/proofs/ | The lemmas behind the longer proofs |
-| state/ | Each cave's design and its Undo, the hand that edits it, playback and saving |
+| state/ | Each cave's design and its Undo, the hand that edits it, fingers, playback and saving |
 | drawing/ | The canvas's picture, and the traces' lines |
 | views/ | The markup and its styles |
+
+The scripts in test/ drive Chromium itself, for what a page test can't do: a graphics restart, a real zoom and a flick.
 
 It uses Stet's look, icons, tabs, dialog, toasts, tooltips, shortcuts and extra/undo. It leaves these:
 

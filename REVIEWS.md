@@ -1,5 +1,7 @@
 # Reviews
 
+The four bugs below have since been mended, as has the advice for "stalled". README.md says what holds today, and gives the limits that the other questions asked about.
+
 ## 2027-01-08, of 97ab173
 
 Two bugs were found. Neither is in a week's rules.
