@@ -197,6 +197,12 @@ test "a finger's tap or drag on the teeth slider sets it, as one step of Undo" {
 
   tab.finger_up()
   expect tab.value(slider) == "6" and text_of(tab, ".forces strong") == "Push 60 N, load 86 N."
+
+  // Neither a tap on the thumb nor a pinch goes back to what the slider first showed.
+  land(tab, in_window(tab, slider, thumb(tab, 6)))
+  tab.finger_up()
+  make_gesture(tab, in_window(tab, slider, thumb(tab, 6)), :late_pinch)
+  expect tab.value(slider) == "6"
   tab.tap("Undo")
   expect tab.value(slider) == "3" and tab.is_disabled("Undo")
 }

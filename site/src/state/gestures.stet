@@ -31,6 +31,8 @@ fn Press.distance_to(self, event: PointerEvent) -> F64 {
   (event.client_x - @start.0).hypot(event.client_y - @start.1)
 }
 
+fn Press.may_build(self) -> Bool { fingers.may_build(is_drag: not @is_waiting) }
+
 pub fn follow(event: PointerEvent) {
   if edit @pressing is some(down) {
     if down.id != event.id { return }
@@ -50,7 +52,7 @@ pub fn follow(event: PointerEvent) {
 
 // A finger that's no longer a tap is dragging the part that it was on, or else isn't building.
 fn stop_waiting(down: Press) {
-  if not fingers.may_build(is_drag: false) or not has_part(down.peg) {
+  if not down.may_build() or not has_part(down.peg) {
     @pressing = none
     return
   }
@@ -71,8 +73,7 @@ pub fn press(event: PointerEvent) {
 
 pub fn release(event: PointerEvent) {
   if @pressing?.id != event.id { return }
-  is_drag = @pressing?.is_waiting == false
-  if can_scroll(event) and not fingers.may_build(is_drag: is_drag) { return cancel(event) }
+  if can_scroll(event) and @pressing?.may_build() == false { return cancel(event) }
   follow(event)
   down = @pressing.take() else return
   if down.is_waiting { hand.press() }
@@ -86,7 +87,7 @@ pub fn cancel(event: PointerEvent) {
 
 // Whether the pointer that's down is dragging a part or a cable, or would be if it moved.
 pub fn has_hold() -> Bool {
-  @pressing is some(down) and has_part(down.peg) and fingers.may_build(is_drag: not down.is_waiting)
+  @pressing is some(down) and has_part(down.peg) and down.may_build()
 }
 
 pub fn leave() {
