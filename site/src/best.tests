@@ -1,22 +1,13 @@
 import random
-import test_tabs { BrowserTab, css, open_blank_tab }
+import test_tabs { BrowserTab, css }
 import ./app
 import ./rules/calendar { week_minutes }
 import ./driver {
-  build_gold_machine, click_peg, drag_peg, open_page, place, run_time, run_to_end, set_teeth,
-  text_of,
+  bring_back, build_gold_machine, click_peg, drag_peg, go_to, open_page, place, run_time,
+  run_to_end, selected, set_teeth, slider, teeth_at, text_of,
 }
 
 with test_tabs
-
-const bring_back = "Bring back my best"
-
-fn teeth_set(tab: BrowserTab) -> List<Text> {
-  [-3, -1].map(column => {
-    click_peg(tab, column, 0)
-    tab.value("Teeth a stroke")
-  })
-}
 
 test "the machine that set the best time can be brought back after a reload, and that undone" {
   set_time_limit(120s)
@@ -29,9 +20,9 @@ test "the machine that set the best time can be brought back after a reload, and
   tab.reload()
   tab.click("Run the week")
   tab.click(bring_back)
-  expect tab.is_visible("Run the week") and teeth_set(tab) == ["5", "5"]
+  expect tab.is_visible("Run the week") and teeth_at(tab, -3) == "5" and teeth_at(tab, -1) == "5"
   tab.click("Undo")
-  expect teeth_set(tab) == ["4", "4"]
+  expect teeth_at(tab, -3) == "4" and teeth_at(tab, -1) == "4"
 }
 
 // The gold machine, as it was saved before best machines were. Its time is minute 4610.
@@ -54,14 +45,8 @@ const best_key = "sinkhole.best.first_light"
 fn saved_best(time: Str, machine: Str) -> Text { "\{\"time\":{time},\"machine\":{machine}}" }
 
 fn open_save(fields: [Text]) -> BrowserTab {
-  tab = open_blank_tab()
-  tab.store(:local, "sinkhole.progress", save_of(fields))
-  tab.visit("/")
-  tab.set_frame_rate(2)
-  tab
+  open_page(saved: [("sinkhole.progress", save_of(fields))])
 }
-
-fn selected(tab: BrowserTab) -> Text { text_of(tab, ".inspector h2") }
 
 test "a tie doesn't replace the kept machine, and a better time does" {
   set_time_limit(120s)
@@ -140,18 +125,17 @@ test "a save that has all the caves in one value opens with everything, and can 
   ])
 
   for teeth in ["2", "3"] {
-    tab.click(css("[role=tab]", showing: "First Light"))
+    go_to(tab, "First Light")
     expect text_of(tab, ".overview strong") == "Push 60 N, load 44 N."
     expect text_of(tab, ".best") == "Best: Thursday 10:50"
     tab.click(bring_back)
-    expect teeth_set(tab) == ["5", "5"]
+    expect teeth_at(tab, -3) == "5" and teeth_at(tab, -1) == "5"
     if teeth == "3" { expect run_time(tab) == "Thursday 10:50" }
     tab.click("Undo")
 
     tab.click("Ore Pit")
-    click_peg(tab, -1, 0)
-    expect tab.value("Teeth a stroke") == teeth
-    tab.type("Teeth a stroke", "3")
+    expect teeth_at(tab, -1) == teeth
+    tab.type(slider, "3")
     tab.reload()
   }
 }
@@ -164,13 +148,13 @@ test "a sooner time that an older page saves later becomes the best, with its ma
   tab.store(:local, "sinkhole.progress", save_of(older))
   expect text_of(tab, ".best") == "Best: Thursday 10:50"
   tab.click(bring_back)
-  expect teeth_set(tab) == ["5", "5"]
+  expect teeth_at(tab, -3) == "5" and teeth_at(tab, -1) == "5"
 }
 
 test "a kept machine outlasts damage to the cave's other one" {
   tab = open_save([entry("designs", "7"), entry("best_times", "4610"), entry("best_designs", gold)])
   tab.click(bring_back)
-  expect teeth_set(tab) == ["5", "5"]
+  expect teeth_at(tab, -3) == "5" and teeth_at(tab, -1) == "5"
 }
 
 test "a slower win doesn't replace a best that another tab has set unheard" {
@@ -236,7 +220,7 @@ test "whatever two tabs build and run, either brings back the first machine to m
     (teeth, moved_to) = (2 + rng.below(4), 1 + rng.below(6))
     drag_peg(builder, (column, 0), (moved_to, 0))
     column = moved_to
-    builder.type("Teeth a stroke", "{teeth}")
+    builder.type(slider, "{teeth}")
     if run_time(builder) is some(time)
         and (best is not some(kept) or minute_of(time) < minute_of(kept.0)) {
       best = (time, teeth, column)
@@ -246,8 +230,7 @@ test "whatever two tabs build and run, either brings back the first machine to m
     expect checker.is_disabled(bring_back) == ((teeth, column) == (best_teeth, best_column))
     if checker.is_enabled(bring_back) { checker.click(bring_back) }
     column = best_column
-    click_peg(checker, column, 0)
-    expect checker.value("Teeth a stroke") == "{best_teeth}"
+    expect teeth_at(checker, column) == "{best_teeth}"
     expect run_time(checker) == best_time and text_of(checker, ".best") == "Best: {best_time}"
   }
 }

@@ -2,8 +2,8 @@ import random
 import test_tabs { BrowserTab, css, wait }
 import ./app
 import ./driver {
-  brightness, click_peg, clock, drag_peg, facts, height, open_page, run_to_end, start_over,
-  teeth_row, text_of,
+  brightness, click_peg, clock, drag_peg, facts, height, open_page, run_to_end, selected,
+  start_over, teeth_row, text_of,
 }
 
 with test_tabs
@@ -86,12 +86,12 @@ test "the last run keeps its cloud once the box is ticked, and Undo passes the b
   expect facts(tab, 1).ends_with("| Stroke at 14:56 | Hottest 67 °C")
 
   tab.click("Undo")
-  expect text_of(tab, ".inspector h2") == "Piston 1 Floor, 2 left"
+  expect selected(tab) == "Piston 1 Floor, 2 left"
   expect tab.is_checked(box) and tab.is_disabled("Undo")
   tab.click(box)
   tab.click(box)
   tab.click("Redo")
-  expect text_of(tab, ".inspector h2") == "Piston 1 Floor, 4 right"
+  expect selected(tab) == "Piston 1 Floor, 4 right"
   start_over(tab)
   expect tab.is_checked(box)
 }
@@ -109,7 +109,7 @@ test "ticking the box by the keyboard ends a week that's playing, and leaves the
   tab.press("space")
   wait(10s)
   expect tab.is_checked(box) and tab.is_focused(box) and clock(tab) == "Building Sun at 10:00"
-  expect text_of(tab, ".inspector h2") == "Piston 1 Floor, 2 left" and tab.is_disabled("Undo")
+  expect selected(tab) == "Piston 1 Floor, 2 left" and tab.is_disabled("Undo")
 
   // The days that were never watched keep that run's weather too.
   expect teeth_row(tab) == "0" and cloudy_names(tab) == "Wed Sat"

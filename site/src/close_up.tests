@@ -1,7 +1,8 @@
 import test_tabs { BoundingBox, BrowserTab, css, wait }
 import ./app
 import ./driver {
-  click_peg, clock, facts, open_page, place, run_to_end, section_of, teeth_row, text_of,
+  click_peg, clock, facts, open_page, place, run_to_end, section_of, selected, set_teeth_at, slider,
+  teeth_row, text_of,
 }
 
 with test_tabs
@@ -19,7 +20,7 @@ fn shares(tab: BrowserTab, piston: Int) -> Text { text_of(tab, "{section_of(pist
 // Places a ratchet, and links it to a piston.
 fn add_ratchet(tab: BrowserTab, column: Int, teeth: Int, piston: Int) {
   place(tab, "Ratchet", column, 0)
-  tab.type("Teeth a stroke", "{teeth}")
+  tab.type(slider, "{teeth}")
   tab.click(css(".inspector label", text: "Piston {piston}"))
 }
 
@@ -58,8 +59,7 @@ test "a day opens once it has been watched, and stays open as the week plays on"
 test "the close-up describes the machine that ran, until there's a new run" {
   set_time_limit(120s)
   tab = open_page()
-  click_peg(tab, -3, 0)
-  tab.type("Teeth a stroke", "5")
+  set_teeth_at(tab, -3, 5)
   run_to_end(tab)
   expect tab.texts(css(".reports p")) == List.filled(7, "stalled")
   expect teeth_row(tab) == "2, 2, 2, 2, 2, 2, 2"
@@ -91,8 +91,7 @@ test "the close-up goes when another cave or another tab clears the traces" {
 test "a day that's cut short runs until the bucket came out, and the next can't be opened" {
   set_time_limit(120s)
   tab = open_page()
-  click_peg(tab, -3, 0)
-  tab.type("Teeth a stroke", "5")
+  set_teeth_at(tab, -3, 5)
   click_peg(tab, -2, 1)
   tab.click("Beeswax")
   place(tab, "Piston", -1, 1)
@@ -126,7 +125,7 @@ test "warm air makes a stroke before the beam comes, and a ratchet that gains no
   tab.click("Tuesday")
   expect lift(tab) == "Ratchet 1: 0 teeth | Ratchet 2: 3 teeth | Bucket: 0.5 m to 0.8 m"
   tab.click(css(".lift button", text: "Ratchet 2"))
-  expect text_of(tab, ".inspector h2") == "Ratchet 2 Shaft, 1 left"
+  expect selected(tab) == "Ratchet 2 Shaft, 1 left"
 }
 
 test "teeth from no counted stroke are listed, and so is a piston that the beam never reached" {
@@ -144,7 +143,7 @@ test "teeth from no counted stroke are listed, and so is a piston that the beam 
 
   expect tab.count(css(".verdict")) == 1
   click_peg(tab, -2, 1)
-  expect tab.count(css(".verdict")) == 0 and text_of(tab, ".inspector h2").starts_with("Piston 1")
+  expect tab.count(css(".verdict")) == 0 and selected(tab).starts_with("Piston 1")
   expect clock(tab) == "Sunday 08:44 Day 7 of 7" and marked_open(tab) == "Sun"
 }
 
@@ -198,7 +197,7 @@ test "a blinker's own shade takes its light, and the bucket's shadow costs it a 
   thursday = "Received 44% | Shade 1 (its own) 41% | Bucket 15%"
   expect shares(tab, 1) == thursday
   tab.click(css(".shares button", text: "Shade 1"))
-  expect text_of(tab, ".inspector h2") == "Shade 1 Lower scaffold, 2 left"
+  expect selected(tab) == "Shade 1 Lower scaffold, 2 left"
 
   // It was its own in the machine that ran.
   tab.click(css(".inspector label", text: "Piston 1"))

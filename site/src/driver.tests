@@ -1,9 +1,25 @@
 // Steps and questions that the page's tests share.
-import test_tabs { BrowserTab, css, open_tab }
+import test_tabs { BoundingBox, BrowserTab, css, open_blank_tab, wait }
 
-// Few frames make a long wait cheap.
-pub fn open_page() -> BrowserTab {
-  tab = open_tab("/")
+pub type Point = (F64, F64)
+
+// Tabs share their storage unless they name different browsers. `saved` is put there before the
+// page loads, and `touch_screen` is a phone's width and height.
+pub fn open_page(
+  browser: Str = "tab",
+  saved: [(Text, Text)] = [],
+  touch_screen: (Int, Int)? = none,
+) -> BrowserTab {
+  tab = open_blank_tab(browser: browser)
+  for (key, text) in saved { tab.store(:local, key, text) }
+  if touch_screen is some((width, tall)) {
+    tab.add_touch_screen()
+    tab.resize(width, tall)
+  }
+
+  tab.visit("/")
+
+  // Few frames make a long wait cheap.
   tab.set_frame_rate(2)
   tab
 }
@@ -16,14 +32,28 @@ pub fn height(tab: BrowserTab) -> Text { text_of(tab, ".height") }
 
 pub fn teeth_row(tab: BrowserTab) -> Text { tab.texts(css(".teeth b")).join(", ") }
 
+pub fn selected(tab: BrowserTab) -> Text { text_of(tab, ".inspector h2") }
+
 pub fn section_of(piston: Int) -> Text { ".piston-day[aria-label^='Piston {piston} on']" }
 
 pub fn facts(tab: BrowserTab, piston: Int) -> Text {
   text_of(tab, "{section_of(piston)} .facts li")
 }
 
+// Where the picture is in the window, once any scrolling has ended.
+pub fn picture(tab: BrowserTab) -> BoundingBox {
+  wait(1s)
+  tab.bounding_box(css("canvas"))
+}
+
+// Scrolls the page with a key, which leaves the pointer where it is.
+pub fn scroll(tab: BrowserTab, key: Str) -> BoundingBox {
+  tab.press(key)
+  picture(tab)
+}
+
 // Where a place in the cave is on the canvas, in the screen's pixels.
-fn on_canvas(tab: BrowserTab, x: Int, depth: Int) -> (F64, F64) {
+fn on_canvas(tab: BrowserTab, x: Int, depth: Int) -> Point {
   scale = tab.bounding_box(css("canvas")).width / 960.0
   (F64(x + 480) * scale, F64(depth + 118) * scale)
 }
@@ -34,7 +64,7 @@ pub fn brightness(tab: BrowserTab, x: Int, depth: Int) -> Int {
   tab.color_at(css("canvas"), across, down).r
 }
 
-pub fn peg_on_canvas(tab: BrowserTab, column: Int, tier: Int) -> (F64, F64) {
+pub fn peg_on_canvas(tab: BrowserTab, column: Int, tier: Int) -> Point {
   on_canvas(tab, 62 * column, 384 - 66 * tier)
 }
 
@@ -69,10 +99,26 @@ pub fn shows_piston(tab: BrowserTab, column: Int, tier: Int) -> Bool {
 pub const slider = "Teeth a stroke"
 
 // Where the slider's thumb is at this setting.
-pub fn thumb(tab: BrowserTab, teeth: Int) -> (F64, F64) {
+pub fn thumb(tab: BrowserTab, teeth: Int) -> Point {
   track = tab.bounding_box(slider)
   (8.0 + (track.width - 16.0) * F64(teeth - 1) / 7.0, track.height / 2.0)
 }
+
+// What the ratchet in this column is set to.
+pub fn teeth_at(tab: BrowserTab, column: Int) -> Text {
+  click_peg(tab, column, 0)
+  tab.value(slider)
+}
+
+pub fn set_teeth_at(tab: BrowserTab, column: Int, teeth: Int) {
+  click_peg(tab, column, 0)
+  tab.type(slider, "{teeth}")
+}
+
+// A cave's tab is named for its medal too, once it has one.
+pub fn go_to(tab: BrowserTab, cave: Str) { tab.click(css("[role=tab]", showing: cave)) }
+
+pub const bring_back = "Bring back my best"
 
 pub fn run_to_end(tab: BrowserTab) {
   tab.click(css(".transport .primary"))
@@ -86,10 +132,7 @@ pub fn start_over(tab: BrowserTab) {
 
 // Sets both of the gold machine's ratchets.
 pub fn set_teeth(tab: BrowserTab, teeth: Int) {
-  for column in [-3, -1] {
-    click_peg(tab, column, 0)
-    tab.type("Teeth a stroke", "{teeth}")
-  }
+  for column in [-3, -1] { set_teeth_at(tab, column, teeth) }
 }
 
 // Builds in the first cave, which this wins on Thursday at 10:50.
@@ -116,7 +159,7 @@ pub fn build_large_machine(tab: BrowserTab) {
     place(tab, "Piston", column, tier)
     tab.click("Stout")
     place(tab, "Ratchet", [-1, 2, -3, -4, 4, -5][i], 0)
-    tab.type("Teeth a stroke", "6")
+    tab.type(slider, "6")
     tab.click("Piston {i + 1}")
     if i >= 2 { continue }
     place(tab, "Shade", column, 3)

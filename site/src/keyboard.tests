@@ -1,4 +1,4 @@
-import test_tabs { BrowserTab, css, open_tab, role }
+import test_tabs { BrowserTab, css, role }
 import ./app
 import ./state/commands { commands }
 import ./driver { click_peg, height, open_page, point_at_peg, shows_piston, text_of }
@@ -66,8 +66,7 @@ test "holding R down runs the week, and doesn't pause it again" {
 
 // What the page shows after a key is pressed, with the one spare piston placed and selected.
 fn screen_after(key: Str, repeats: Int, browser: Str) -> Text {
-  tab = open_tab("/", browser: browser)
-  tab.set_frame_rate(2)
+  tab = open_page(browser: browser)
   tab.focus(css("canvas"))
   press_all(tab, "1 right right enter")
   tab.key_down(key)

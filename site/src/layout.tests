@@ -2,13 +2,14 @@ import test_tabs { BoundingBox, BrowserTab, css, wait }
 import ./app
 import ./rules/peg { all_pegs }
 import ./driver {
-  click_peg, clock, height, open_page, peg_on_canvas, place, point_at_peg, run_to_end, text_of,
+  click_peg, clock, height, open_page, peg_on_canvas, picture, place, point_at_peg, run_to_end,
+  scroll, selected, set_teeth_at, text_of,
 }
 
 with test_tabs
 
 // Where a rectangle of the cave is in the window.
-fn in_window(canvas: BoundingBox, x: Int, depth: Int, width: Int, tall: Int) -> BoundingBox {
+fn cave_area(canvas: BoundingBox, x: Int, depth: Int, width: Int, tall: Int) -> BoundingBox {
   scale = canvas.width / 960.0
   BoundingBox {
     x: canvas.x + F64(x + 480) * scale,
@@ -23,9 +24,9 @@ fn expect_card_clear(tab: BrowserTab, width: Int, tall: Int) {
   (card, canvas) = (tab.bounding_box(css(".verdict")), tab.bounding_box(css("canvas")))
   expect card.x >= 0.0 and card.x + card.width <= F64(width)
   expect card.y >= 0.0 and card.y + card.height <= F64(tall)
-  expect not card.overlaps(in_window(canvas, -20, -62, 40, 402))
+  expect not card.overlaps(cave_area(canvas, -20, -62, 40, 402))
   for peg in all_pegs(3) {
-    expect not card.overlaps(in_window(canvas, peg.x() - 31, peg.depth() - 33, 62, 66))
+    expect not card.overlaps(cave_area(canvas, peg.x() - 31, peg.depth() - 33, 62, 66))
   }
 }
 
@@ -36,8 +37,7 @@ test "on a phone, the card that ends the week is in view, and leaves the machine
   tab.click("Ore Pit")
   click_peg(tab, -2, 1)
   tab.click("Beeswax")
-  click_peg(tab, -1, 0)
-  tab.type("Teeth a stroke", "3")
+  set_teeth_at(tab, -1, 3)
   run_to_end(tab)
   expect height(tab) == "2.1 m of 3.5 m 21 teeth gained"
   expect tab.count(css(".reports .trouble-late")) == 7
@@ -78,16 +78,6 @@ test "in any window, scrolled to either end, the week's card comes into view and
   }
 }
 
-fn picture(tab: BrowserTab) -> BoundingBox {
-  wait(1s)
-  tab.bounding_box(css("canvas"))
-}
-
-fn scroll(tab: BrowserTab, key: Str) -> BoundingBox {
-  tab.press(key)
-  picture(tab)
-}
-
 // Clicks a peg with the page scrolled to its end, and gives where the picture was just before. The
 // pointer gets there first, since pointing at the canvas would scroll it into view.
 fn click_when_scrolled(tab: BrowserTab, column: Int, tier: Int) -> BoundingBox {
@@ -115,7 +105,7 @@ test "on a scrolled page, the picture stays put as a part is selected and let go
   set_time_limit(120s)
   tab = open_four_pistons(1280, 600)
   before = click_when_scrolled(tab, 3, 1)
-  expect before.y < 0.0 and text_of(tab, ".inspector h2") == "Piston 3 Floor, 3 right"
+  expect before.y < 0.0 and selected(tab) == "Piston 3 Floor, 3 right"
   expect picture(tab) == before
   tab.press("escape")
   expect text_of(tab, ".inspector") == "" and picture(tab) == before
@@ -168,7 +158,7 @@ test "a click on a part puts the week's card away, and leaves the week and the p
 
   before = click_when_scrolled(tab, -2, 1)
   expect tab.count(css(".verdict")) == 0 and picture(tab) == before
-  expect text_of(tab, ".inspector h2") == "Piston 1 Floor, 2 left"
+  expect selected(tab) == "Piston 1 Floor, 2 left"
   expect clock(tab) == "Sunday night Day 7 of 7" and tab.is_visible("Run it again")
   expect height(tab) == "2.1 m of 3.6 m 21 teeth gained"
 }
@@ -186,7 +176,7 @@ test "a click on a name in the close-up puts the card away, and leaves the week 
 
   tab.click(name)
   expect tab.count(css(".verdict")) == 0 and picture(tab) == before
-  expect text_of(tab, ".inspector h2") == "Piston 1 Floor, 2 left"
+  expect selected(tab) == "Piston 1 Floor, 2 left"
   expect clock(tab) == "Sunday night Day 7 of 7" and tab.is_visible("Run it again")
 }
 
@@ -196,7 +186,7 @@ test "each place that names a part puts the card away, and leaves the picture" {
   tab = open_page()
   tab.click("Warm Grotto")
   tab.resize(width, tall)
-  for (name, is_close_up, selected) in [
+  for (name, is_close_up, part_name) in [
     (css(".overview button", text: "Piston 2"), false, "Piston 2"),
     (css(".line:has([aria-label='The trace of Piston 1']) .name"), false, "Piston 1"),
     (css(".lift button", text: "Ratchet 2"), true, "Ratchet 2"),
@@ -212,7 +202,7 @@ test "each place that names a part puts the card away, and leaves the picture" {
     expect tab.count(css(".verdict")) == 1
     tab.press("enter")
     expect tab.count(css(".verdict")) == 0 and picture(tab) == before
-    expect text_of(tab, ".inspector h2").starts_with(selected)
+    expect selected(tab).starts_with(part_name)
     expect clock(tab) == "Sunday night Day 7 of 7"
   }
 }

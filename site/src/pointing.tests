@@ -1,15 +1,8 @@
-import test_tabs { BrowserTab, css, wait }
+import test_tabs { css }
 import ./app
-import ./driver { open_page, peg_on_canvas, place, text_of }
+import ./driver { open_page, peg_on_canvas, place, scroll, selected, text_of }
 
 with test_tabs
-
-// Scrolls the page with a key, which leaves the pointer where it is, and gives the canvas's top.
-fn scroll_with(tab: BrowserTab, key: Str) -> F64 {
-  tab.press(key)
-  wait(1s)
-  tab.bounding_box(css("canvas")).y
-}
 
 test "a click on a piston only selects it, when the page is scrolled down to the summary" {
   tab = open_page()
@@ -19,13 +12,13 @@ test "a click on a piston only selects it, when the page is scrolled down to the
   tab.press("escape")
 
   // One part's panel is shorter than the summary, so selecting it leaves less to scroll to.
-  scrolled = scroll_with(tab, "end") - scroll_with(tab, "home")
+  scrolled = scroll(tab, "end").y - scroll(tab, "home").y
   (x, y) = peg_on_canvas(tab, 3, 1)
   tab.point_at(css("canvas"), x, y + scrolled)
-  _ = scroll_with(tab, "end")
+  _ = scroll(tab, "end")
   tab.pointer_down()
   tab.pointer_up()
-  expect text_of(tab, ".inspector h2") == "Piston 3 Floor, 3 right"
+  expect selected(tab) == "Piston 3 Floor, 3 right"
 }
 
 // What may come between a press and its release, though the player only meant to click.
@@ -46,13 +39,13 @@ test "a click selects the part that was pressed and changes nothing, whatever up
   tab.point_at(css("canvas"), corner.0 - 2.0, corner.1 - 2.0)
   tab.pointer_down()
   match upset {
-    :scrolling => _ = scroll_with(tab, "end")
+    :scrolling => _ = scroll(tab, "end")
     :resizing => tab.resize(1000, 630)
     :trembling => tab.point_at(css("canvas"), corner.0 + 2.0, corner.1 + 2.0)
   }
 
   tab.pointer_up()
-  expect text_of(tab, ".inspector h2") == "Piston 2 Floor, 2 left"
+  expect selected(tab) == "Piston 2 Floor, 2 left"
   expect tab.is_disabled("Undo") and text_of(tab, "[data-kind]") == ""
   expect text_of(tab, ".advice").starts_with("Now choose") == (tool == "Link")
 }
@@ -68,5 +61,5 @@ test "on a phone, a part can be dragged just to the next peg, or there and back"
   }
 
   tab.finger_up()
-  expect text_of(tab, ".inspector h2") == "Piston 1 Floor, {ending}"
+  expect selected(tab) == "Piston 1 Floor, {ending}"
 }

@@ -1,19 +1,17 @@
-// Two windows that save at the same moment, before either has heard from the other.
+// Two windows that save at the same moment, before either has heard from the other. Each is given a
+// browser of its own, as a real window has its own copy of the storage until the other's saves
+// arrive.
 import json
-import test_tabs { BrowserTab, css, open_tab }
+import test_tabs { BrowserTab, css }
 import ./app
 import ./rules/caves { CaveId, gold_machine }
 import ./rules/design
-import ./driver { build_gold_machine, click_peg, open_page, place, run_time, start_over, text_of }
+import ./driver {
+  bring_back, build_gold_machine, click_peg, go_to, open_page, place, run_time, slider, start_over,
+  teeth_at, text_of,
+}
 
 with test_tabs
-
-// Each has a storage of its own, as a real window has its own copy until the other's saves arrive.
-fn open_window(name: Str) -> BrowserTab {
-  tab = open_tab("/", browser: name)
-  tab.set_frame_rate(2)
-  tab
-}
 
 // What a window saves while it takes these steps.
 fn saves_during(tab: BrowserTab, steps: fn()) -> List<(Text, Text?)> {
@@ -35,31 +33,26 @@ fn deliver(windows: [BrowserTab], saves: [(Text, Text?)]) {
 }
 
 fn best_in(tab: BrowserTab, cave: Str) -> Text {
-  tab.click(css("[role=tab]", showing: cave))
+  go_to(tab, cave)
   text_of(tab, ".best")
-}
-
-fn teeth_at(tab: BrowserTab, column: Int) -> Text {
-  click_peg(tab, column, 0)
-  tab.value("Teeth a stroke")
 }
 
 fn kept_machines_time(tab: BrowserTab) -> Text? {
   start_over(tab)
-  tab.click("Bring back my best")
+  tab.click(bring_back)
   run_time(tab)
 }
 
 test "a win and a change in another cave are both kept, whichever is saved last" {
   set_time_limit(300s)
-  windows = [open_window("winner"), open_window("tinkerer")]
+  windows = [open_page(browser: "winner"), open_page(browser: "tinkerer")]
   [winner, tinkerer] = windows
   deliver(windows, saves_during(winner, () => build_gold_machine(winner)))
   tinkerer.click("Ore Pit")
   click_peg(tinkerer, -1, 0)
 
   win = saves_during(winner, () => { expect run_time(winner) == "Thursday 10:50" })
-  change = saves_during(tinkerer, () => tinkerer.type("Teeth a stroke", "2"))
+  change = saves_during(tinkerer, () => tinkerer.type(slider, "2"))
   deliver(windows, each(win + change, change + win))
   for is_reloaded in [false, true] {
     for tab in windows {
@@ -70,13 +63,13 @@ test "a win and a change in another cave are both kept, whichever is saved last"
     }
   }
 
-  tinkerer.click(css("[role=tab]", showing: "First Light"))
+  go_to(tinkerer, "First Light")
   expect kept_machines_time(tinkerer) == "Thursday 10:50"
 }
 
 test "wins in two caves at the same moment are both kept, each with its machine" {
   set_time_limit(300s)
-  windows = [open_window("first"), open_window("second")]
+  windows = [open_page(browser: "first"), open_page(browser: "second")]
   [first, second] = windows
   deliver(windows, saves_during(first, () => build_gold_machine(first)))
   deliver(windows, saves_during(second, () => {
@@ -109,7 +102,7 @@ type Tinkering = tune | remove | unlink | start_over | redo
 fn tinker(tab: BrowserTab, how: Tinkering) {
   tab.click("Ratchet 1")
   match how {
-    :tune => tab.type("Teeth a stroke", "1")
+    :tune => tab.type(slider, "1")
     :remove => tab.click("Remove")
     :unlink => tab.click("Piston 1")
     :start_over => start_over(tab)
@@ -141,7 +134,7 @@ test "every win and every change is kept, when windows win and tinker in all the
       if is_reloaded { tab.reload() }
       for (id, best, machine) in outcomes {
         expect best_in(tab, id.cave.title) == best and text_of(tab, ".overview") == machine
-        expect tab.is_enabled("Bring back my best")
+        expect tab.is_enabled(bring_back)
       }
     }
   }

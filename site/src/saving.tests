@@ -1,6 +1,8 @@
-import test_tabs { BrowserTab, css, open_blank_tab }
+import test_tabs { BrowserTab, css }
 import ./app
-import ./driver { click_peg, drag_peg, height, open_page, place, run_to_end, shows_piston, text_of }
+import ./driver {
+  drag_peg, height, open_page, place, run_to_end, set_teeth_at, shows_piston, slider, text_of,
+}
 
 with test_tabs
 
@@ -8,8 +10,7 @@ with test_tabs
 fn build_pair(tab: BrowserTab, teeth_a_stroke: Int) {
   place(tab, "Piston", -3, 1)
   tab.click("Ratchet 1")
-  click_peg(tab, -3, 0)
-  tab.type("Teeth a stroke", "{teeth_a_stroke}")
+  set_teeth_at(tab, -3, teeth_a_stroke)
 }
 
 test "a week that falls short says by how much, and wins nothing" {
@@ -29,7 +30,7 @@ test "a win is remembered, and a slower one doesn't replace it" {
   expect text_of(tab, ".best") == ""
   tab.click("Skip to the end")
   expect tab.has_text(css(".verdict"), "That wins silver. For gold, have it out by Thursday.")
-  tab.type("Teeth a stroke", "6")
+  tab.type(slider, "6")
   run_to_end(tab)
   expect text_of(tab, ".verdict p").starts_with("Your time is Saturday")
 
@@ -138,10 +139,7 @@ test "whatever is wrong with one saved machine or time, every other one is kept"
   designs = `{"first_light":` + sound + `,"ore_pit":` + machine + `,"blinker":` + sound + "}"
   times = `{"first_light":60,"ore_pit":` + time + `,"blinker":180}`
   saved = `{"designs":` + designs + `,"best_times":` + times + "}"
-  tab = open_blank_tab()
-  tab.store(:local, "sinkhole.progress", saved)
-  tab.store(:local, "sinkhole.cave", `"great_deep"`)
-  tab.visit("/")
+  tab = open_page(saved: [("sinkhole.progress", saved), ("sinkhole.cave", `"great_deep"`)])
 
   // After another save, the damaged text can still be had.
   place(tab, "Piston", 1, 1)

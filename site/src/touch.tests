@@ -1,22 +1,15 @@
 // Fingers on a touch screen, which scroll and zoom the page as well as build.
 import random
-import test_tabs { BrowserTab, css, open_blank_tab, wait }
+import test_tabs { BrowserTab, css, wait }
 import ./app
 import ./rules/peg { Peg }
-import ./driver { height, peg_on_canvas, run_to_end, slider, text_of, thumb }
+import ./driver {
+  Point, height, open_page, peg_on_canvas, run_to_end, selected, slider, text_of, thumb,
+}
 
 with test_tabs
 
-type Point = (F64, F64)
-
-fn open_phone(width: Int, tall: Int) -> BrowserTab {
-  tab = open_blank_tab()
-  tab.add_touch_screen()
-  tab.resize(width, tall)
-  tab.visit("/")
-  tab.set_frame_rate(2)
-  tab
-}
+const phone = (390, 800)
 
 // A finger's place is kept in the window's pixels, since the page may scroll under it.
 fn in_window(tab: BrowserTab, target: Str, at: Point) -> Point {
@@ -66,17 +59,17 @@ fn use_two_fingers(tab: BrowserTab, at: Point, how: Pair, gap: Duration = 0ms) {
 
 test "two fingers place no piston" {
   set_time_limit(120s)
-  tab = open_phone(390, 800)
+  tab = open_page(touch_screen: phone)
   tab.tap("Piston")
   use_two_fingers(tab, peg_in_window(tab, -4, 1), each(Pair.all), gap: each(0ms, 15ms))
   expect text_of(tab, ".spares") == "1 | 1" and tab.is_disabled("Undo")
 
   tap_peg(tab, -4, 1)
-  expect text_of(tab, ".inspector h2") == "Piston 2 Floor, 4 left"
+  expect selected(tab) == "Piston 2 Floor, 4 left"
 }
 
 test "a pinch with a loose cable in the hand cuts no link" {
-  tab = open_phone(390, 800)
+  tab = open_page(touch_screen: phone)
   tab.tap("Link")
   tap_peg(tab, -2, 1)
   use_two_fingers(tab, peg_in_window(tab, -3, 0), :pinch)
@@ -87,7 +80,7 @@ test "a pinch with a loose cable in the hand cuts no link" {
 }
 
 test "a tap that slips a little still places a part, and fastens a loose cable, where it landed" {
-  tab = open_phone(390, 800)
+  tab = open_page(touch_screen: phone)
   for (tool, column, tier, slip) in [
     ("Piston", -4, 1, 13.0), ("Link", -4, 1, 0.0), ("", -3, 0, 9.0),
   ] {
@@ -98,7 +91,7 @@ test "a tap that slips a little still places a part, and fastens a loose cable, 
     tab.finger_up()
   }
 
-  expect text_of(tab, ".inspector h2") == "Piston 2 Floor, 4 left" and tab.is_checked("Ratchet 1")
+  expect selected(tab) == "Piston 2 Floor, 4 left" and tab.is_checked("Ratchet 1")
 }
 
 // The ways to scroll or zoom. In a late pinch, the first finger has set off before the second
@@ -148,7 +141,7 @@ fn workshop_shown(tab: BrowserTab) -> Text { text_of(tab, ".advice, .inspector h
 test "no scroll or zoom from the picture changes the machine or the hand, whatever is in it" {
   set_time_limit(300s)
   holding = each(Holding.all)
-  tab = open_phone(390, 800)
+  tab = open_page(touch_screen: phone)
   take_up(tab, holding)
   var before = workshop_shown(tab)
 
@@ -174,7 +167,7 @@ test "no scroll or zoom from the picture changes the machine or the hand, whatev
 test "no scroll or zoom from the teeth slider changes the machine" {
   set_time_limit(120s)
   gesture = each(pairs + swipes)
-  tab = open_phone(390, 800)
+  tab = open_page(touch_screen: phone)
   tap_peg(tab, -3, 0)
   tab.scroll_by(css("canvas"), 0.0, 400.0)
   make_gesture(tab, in_window(tab, slider, thumb(tab, 6)), gesture)
@@ -185,7 +178,7 @@ test "no scroll or zoom from the teeth slider changes the machine" {
 
 test "a finger's tap or drag on the teeth slider sets it, as one step of Undo" {
   set_time_limit(120s)
-  tab = open_phone(390, 800)
+  tab = open_page(touch_screen: phone)
   tap_peg(tab, -3, 0)
   tab.scroll_by(css("canvas"), 0.0, 400.0)
   path = each(List.filled(1, 6), [3, 8, 6], [1, 6])
@@ -227,7 +220,7 @@ fn swipe_to(tab: BrowserTab, target: Str, tall: Int) {
 test "on a phone held sideways, one finger scrolls from the picture to the controls on each side" {
   set_time_limit(120s)
   (width, tall) = each((844, 390), (800, 360), (667, 375))
-  tab = open_phone(width, tall)
+  tab = open_page(touch_screen: (width, tall))
   center_picture(tab, tall)
   for target in [css(".caves"), "Run the week", css(".tools")] { swipe_to(tab, target, tall) }
   expect tab.is_disabled("Undo") and tab.stored_keys(:local) == []
@@ -246,18 +239,18 @@ fn drag_finger(tab: BrowserTab, from: (Int, Int), to: (Int, Int)) {
 
 test "one finger moves, places and links parts without scrolling, each as a step of Undo" {
   set_time_limit(120s)
-  (width, tall) = each((390, 800), (844, 390))
-  tab = open_phone(width, tall)
+  (width, tall) = each(phone, (844, 390))
+  tab = open_page(touch_screen: (width, tall))
   tab.tap("Ore Pit")
   own = text_of(tab, ".overview")
   center_picture(tab, tall)
   drag_finger(tab, (-2, 1), (-2, 2))
-  expect text_of(tab, ".inspector h2") == "Piston 1 Lower scaffold, 2 left"
+  expect selected(tab) == "Piston 1 Lower scaffold, 2 left"
 
   tab.tap("Piston")
   center_picture(tab, tall)
   tap_peg(tab, -4, 1)
-  expect text_of(tab, ".inspector h2") == "Piston 2 Floor, 4 left"
+  expect selected(tab) == "Piston 2 Floor, 4 left"
 
   tab.tap("Link")
   center_picture(tab, tall)
@@ -267,7 +260,7 @@ test "one finger moves, places and links parts without scrolling, each as a step
   for _ in 0..3 { tab.tap("Undo") }
   expect tab.is_disabled("Undo") and text_of(tab, ".overview") == own
   tab.tap("Piston 1")
-  expect text_of(tab, ".inspector h2") == "Piston 1 Floor, 2 left"
+  expect selected(tab) == "Piston 1 Floor, 2 left"
 }
 
 const screens = [(320, 568), (390, 800), (568, 320), (667, 375), (844, 390), (1024, 500)]
@@ -285,7 +278,7 @@ test "wherever the page is scrolled to, a finger that's on no part scrolls it up
   screen = each(0..screens.size)
   var rng = random.new(screen)
   (width, tall) = screens[screen]
-  tab = open_phone(width, tall)
+  tab = open_page(touch_screen: (width, tall))
   take_up(tab, Holding.all[screen % Holding.all.size])
 
   // Each swipe starts where the last left off, down to the page's foot and then up to its top.
@@ -307,7 +300,7 @@ test "wherever the page is scrolled to, a finger that's on no part scrolls it up
 test "a finger drags a part or a cable in any direction, and the page stays still" {
   set_time_limit(120s)
   tool = each("Move", "Link")
-  tab = open_phone(844, 390)
+  tab = open_page(touch_screen: (844, 390))
   tab.tap("Great Deep")
   for (kind, column, tier) in [("Piston", -3, 2), ("Latch", 3, 2)] {
     tab.tap(kind)

@@ -1,7 +1,8 @@
 import test_tabs { BrowserTab, css }
 import ./app
 import ./driver {
-  click_peg, clock, drag_peg, height, open_page, place, run_to_end, teeth_row, text_of,
+  click_peg, clock, drag_peg, height, open_page, place, run_to_end, set_teeth_at, slider, teeth_row,
+  text_of,
 }
 
 with test_tabs
@@ -94,8 +95,7 @@ test "a rod that never leaves home only stalls, and fires late once it can lift 
   expect text_of(tab, ".meaning b") == "stalled:"
   expect not text_of(tab, ".traces").contains("fired late")
 
-  click_peg(tab, -1, 0)
-  tab.type("Teeth a stroke", "3")
+  set_teeth_at(tab, -1, 3)
   tab.click("Run the week")
 
   // The advice waits until a day with the mark is on show.
@@ -111,8 +111,7 @@ test "the advice for firing late warns that following it may cost the machine it
   set_time_limit(120s)
   tab = open_page()
   tab.click("Ore Pit")
-  click_peg(tab, -1, 0)
-  tab.type("Teeth a stroke", "3")
+  set_teeth_at(tab, -1, 3)
   click_peg(tab, -2, 1)
   tab.click("Beeswax")
   run_to_end(tab)
@@ -128,13 +127,12 @@ test "a rod that gets only part of the way hasn't fired, though it gains teeth" 
   tab = open_page()
   drag_peg(tab, (-2, 1), (-3, 1))
   tab.click("Beeswax")
-  click_peg(tab, -3, 0)
-  tab.type("Teeth a stroke", "6")
+  set_teeth_at(tab, -3, 6)
   run_to_end(tab)
   expect height(tab) == "2.8 m of 3.6 m 28 teeth gained"
   expect reports_of(tab, 1) == all_week("stalled")
 
-  tab.type("Teeth a stroke", "5")
+  tab.type(slider, "5")
   run_to_end(tab)
   expect height(tab) == "3.5 m of 3.6 m 35 teeth gained"
   expect reports_of(tab, 1) == all_week("1 stroke fired late")

@@ -1,7 +1,8 @@
 import test_tabs { css }
 import ./app
 import ./driver {
-  brightness, click_peg, drag_peg, height, open_page, place, run_to_end, shows_piston, text_of,
+  brightness, click_peg, drag_peg, height, open_page, place, run_to_end, selected, set_teeth_at,
+  shows_piston, slider, text_of,
 }
 
 with test_tabs
@@ -10,7 +11,7 @@ test "five teeth are too many for paraffin, and beeswax manages them" {
   tab = open_page()
   click_peg(tab, -3, 0)
   expect text_of(tab, ".forces") == "Push 60 N, load 44 N. That's enough, once the wax has melted."
-  tab.type("Teeth a stroke", "5")
+  tab.type(slider, "5")
   expect text_of(tab, ".forces.danger strong") == "Push 60 N, load 72 N."
 
   // It stalls at step 10 of 24, which is two teeth a day.
@@ -31,7 +32,7 @@ test "five teeth are too many for paraffin, and beeswax manages them" {
 test "pistons that are ticked for one ratchet add their push" {
   tab = open_page()
   place(tab, "Piston", -1, 1)
-  expect text_of(tab, ".inspector h2") == "Piston 2 Floor, 1 left"
+  expect selected(tab) == "Piston 2 Floor, 1 left"
   expect text_of(tab, ".forces") == "It isn't linked to anything yet."
   tab.click("Ratchet 1")
   expect text_of(tab, ".forces")
@@ -43,8 +44,7 @@ test "a push that only equals its load isn't called enough" {
   tab.click("The Blinker")
   click_peg(tab, -2, 1)
   tab.click("Soft")
-  click_peg(tab, -3, 0)
-  tab.type("Teeth a stroke", "3")
+  set_teeth_at(tab, -3, 3)
   expect text_of(tab, ".forces.danger")
     == "Push 36 N, load 36 N. That's too heavy to be sure of a full stroke."
 }
@@ -92,7 +92,7 @@ test "a player who does just what the first cave's hint says wins gold" {
     if names_beeswax { tab.click("Beeswax") }
     click_peg(tab, ratchet, 0)
     for teeth in reverse 1..=8 {
-      tab.type("Teeth a stroke", "{teeth}")
+      tab.type(slider, "{teeth}")
       if tab.has_text(css(".forces"), "That's enough") { break }
     }
   }

@@ -2,7 +2,8 @@ import random
 import test_tabs { BrowserTab, css, role }
 import ./app
 import ./driver {
-  click_peg, clock, open_page, peg_on_canvas, place, run_to_end, slider, start_over, text_of, thumb,
+  bring_back, click_peg, clock, open_page, peg_on_canvas, place, run_to_end, slider, start_over,
+  text_of, thumb,
 }
 
 with test_tabs
@@ -245,8 +246,7 @@ test "the tool becomes Move when Undo takes its last spare" {
 
 test "whatever brings a part back, its tool becomes Move, and a tool that has spares stays" {
   set_time_limit(300s)
-  (button, tool) =
-    (each("Undo", "Redo", "Start over", "Bring back my best"), each("Ratchet", "Piston"))
+  (button, tool) = (each("Undo", "Redo", "Start over", bring_back), each("Ratchet", "Piston"))
   tab = open_page()
   tab.click("Ore Pit")
   for column in [-3, -1] {
@@ -255,7 +255,7 @@ test "whatever brings a part back, its tool becomes Move, and a tool that has sp
     tab.click("Ratchet 1")
   }
 
-  if button == "Bring back my best" { run_to_end(tab) }
+  if button == bring_back { run_to_end(tab) }
   for (column, tier) in [(-3, 1), (-1, 0)] {
     click_peg(tab, column, tier)
     tab.click("Remove")
@@ -268,6 +268,6 @@ test "whatever brings a part back, its tool becomes Move, and a tool that has sp
 
   tab.click(tool)
   if button == "Start over" { start_over(tab) } else { tab.click(button) }
-  has_spares = tool == "Piston" and button != "Bring back my best"
+  has_spares = tool == "Piston" and button != bring_back
   expect chosen_tool(tab) == if has_spares { tool } else { "Move" }
 }

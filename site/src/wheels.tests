@@ -1,7 +1,7 @@
 import math { tau }
 import test_tabs { BrowserTab, css }
 import ./app
-import ./driver { click_peg, clock, open_page, peg_on_canvas, place, text_of }
+import ./driver { click_peg, clock, open_page, peg_on_canvas, place, slider, text_of }
 
 with test_tabs
 
@@ -51,7 +51,7 @@ test "each wheel is turned by a sixteenth for each of its own teeth, all through
   place(tab, "Piston", 3, 1)
   place(tab, "Ratchet", 2, 0)
   tab.click("Piston 2")
-  tab.type("Teeth a stroke", "2")
+  tab.type(slider, "2")
   tab.click("Run the week")
   for beat in 960..30_000 by 3090 {
     tab.type("Time", "{beat}")
