@@ -1,7 +1,6 @@
 import test_tabs { css, wait }
-import ./driver {
-  brightness, build_large_machine, click_peg, clock, height, open_page, place, run_to_end, text_of,
-}
+import ./driver { brightness, click_peg, clock, height, open_page, place, run_to_end, text_of }
+import ./machines { build_large_machine, build_latched_blinker }
 
 with test_tabs
 
@@ -86,9 +85,7 @@ test "the page fits a phone, and the cave is painted again at that size" {
 
 test "a blinker's rod and parasol are drawn out, and the parasol takes its light" {
   tab = open_page()
-  tab.click("The Blinker")
-  place(tab, "Latch", -4, 1)
-  tab.click("Piston 1")
+  build_latched_blinker(tab)
   click_peg(tab, -2, 1)
 
   // The rod's brass cap has a red of 217, and the parasol's edge has 125.

@@ -1,9 +1,10 @@
 import test_tabs { BoundingBox, BrowserTab, css, wait }
 import ./app
 import ./driver {
-  click_peg, clock, facts, open_page, place, run_to_end, section_of, selected, set_teeth_at, slider,
+  click_peg, clock, facts, open_page, place, run_to_end, section_of, selected, set_teeth_at,
   teeth_row, text_of,
 }
+import ./machines { add_ratchet, build_beeswax_pair, build_latched_blinker }
 
 with test_tabs
 
@@ -16,13 +17,6 @@ fn lift(tab: BrowserTab) -> Text { text_of(tab, ".lift li") }
 fn marks(tab: BrowserTab, piston: Int) -> Text { text_of(tab, "{section_of(piston)} .marks b") }
 
 fn shares(tab: BrowserTab, piston: Int) -> Text { text_of(tab, "{section_of(piston)} .shares li") }
-
-// Places a ratchet, and links it to a piston.
-fn add_ratchet(tab: BrowserTab, column: Int, teeth: Int, piston: Int) {
-  place(tab, "Ratchet", column, 0)
-  tab.type(slider, "{teeth}")
-  tab.click(css(".inspector label", text: "Piston {piston}"))
-}
 
 test "a day opens once it has been watched, and stays open as the week plays on" {
   set_time_limit(120s)
@@ -91,12 +85,7 @@ test "the close-up goes when another cave or another tab clears the traces" {
 test "a day that's cut short runs until the bucket came out, and the next can't be opened" {
   set_time_limit(120s)
   tab = open_page()
-  set_teeth_at(tab, -3, 5)
-  click_peg(tab, -2, 1)
-  tab.click("Beeswax")
-  place(tab, "Piston", -1, 1)
-  tab.click("Beeswax")
-  add_ratchet(tab, -1, 5, 2)
+  build_beeswax_pair(tab)
   run_to_end(tab)
   expect clock(tab) == "Thursday 10:50 Day 4 of 7" and teeth_row(tab) == "10, 10, 10, 6"
   expect can_open(tab) == "Mon Tue Wed Thu"
@@ -178,9 +167,7 @@ test "on a phone, the close-up works by the keyboard, and nothing scrolls sidewa
 
 fn open_blinker() -> BrowserTab {
   tab = open_page()
-  tab.click("The Blinker")
-  place(tab, "Latch", -4, 1)
-  tab.click("Piston 1")
+  build_latched_blinker(tab)
   run_to_end(tab)
   tab
 }

@@ -130,41 +130,8 @@ pub fn start_over(tab: BrowserTab) {
   tab.click("Yes, start over")
 }
 
-// Sets both of the gold machine's ratchets.
-pub fn set_teeth(tab: BrowserTab, teeth: Int) {
-  for column in [-3, -1] { set_teeth_at(tab, column, teeth) }
-}
-
-// Builds in the first cave, which this wins on Thursday at 10:50.
-pub fn build_gold_machine(tab: BrowserTab) {
-  click_peg(tab, -2, 1)
-  tab.click("Beeswax")
-  place(tab, "Piston", -1, 1)
-  tab.click("Beeswax")
-  place(tab, "Ratchet", -1, 0)
-  tab.click("Piston 2")
-  set_teeth(tab, 5)
-}
-
 // Runs the week, and gives the time at which the bucket came out.
 pub fn run_time(tab: BrowserTab) -> Text? {
   run_to_end(tab)
   (try text_of(tab, ".verdict p").strip_prefix("Your time is ")).cut('.').0
-}
-
-// Builds in the last cave: two blinkers, and four more pistons with a ratchet each.
-pub fn build_large_machine(tab: BrowserTab) {
-  tab.click("Great Deep")
-  for i, (column, tier) in [(-1, 1), (1, 1), (-3, 1), (-3, 3), (3, 3), (-4, 2)] {
-    place(tab, "Piston", column, tier)
-    tab.click("Stout")
-    place(tab, "Ratchet", [-1, 2, -3, -4, 4, -5][i], 0)
-    tab.type(slider, "6")
-    tab.click("Piston {i + 1}")
-    if i >= 2 { continue }
-    place(tab, "Shade", column, 3)
-    tab.click("Piston {i + 1}")
-    place(tab, "Latch", 2 * column, 1)
-    tab.click("Piston {i + 1}")
-  }
 }

@@ -5,6 +5,7 @@ import ./driver {
   click_peg, clock, height, open_page, peg_on_canvas, picture, place, point_at_peg, run_to_end,
   scroll, selected, set_teeth_at, text_of,
 }
+import ./machines { build_four_pistons, build_latched_blinker }
 
 with test_tabs
 
@@ -54,13 +55,8 @@ test "in any window, scrolled to either end, the week's card comes into view and
   set_time_limit(300s)
   (is_won, has_clear_skies) = each((false, false), (true, false), (true, true))
   tab = open_page()
-  tab.click("The Blinker")
+  if is_won { build_latched_blinker(tab) } else { tab.click("The Blinker") }
   if has_clear_skies { tab.click("Clear skies") }
-  if is_won {
-    place(tab, "Latch", -4, 1)
-    tab.click("Piston 1")
-  }
-
   tab.click("4×")
   run_to_end(tab)
   expect tab.has_text(css(".verdict"), "The bucket is out!") == is_won
@@ -94,9 +90,7 @@ fn click_when_scrolled(tab: BrowserTab, column: Int, tier: Int) -> BoundingBox {
 
 fn open_four_pistons(width: Int, tall: Int) -> BrowserTab {
   tab = open_page()
-  tab.click("Great Deep")
-  for column in 1..=4 { place(tab, "Piston", column, 1) }
-  tab.press("escape")
+  build_four_pistons(tab)
   tab.resize(width, tall)
   tab
 }

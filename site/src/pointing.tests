@@ -1,15 +1,14 @@
 import test_tabs { css }
 import ./app
-import ./driver { open_page, peg_on_canvas, place, scroll, selected, text_of }
+import ./driver { open_page, peg_on_canvas, scroll, selected, text_of }
+import ./machines { build_four_pistons }
 
 with test_tabs
 
 test "a click on a piston only selects it, when the page is scrolled down to the summary" {
   tab = open_page()
   tab.resize(1280, 600)
-  tab.click("Great Deep")
-  for column in 1..=4 { place(tab, "Piston", column, 1) }
-  tab.press("escape")
+  build_four_pistons(tab)
 
   // One part's panel is shorter than the summary, so selecting it leaves less to scroll to.
   scrolled = scroll(tab, "end").y - scroll(tab, "home").y

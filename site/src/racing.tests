@@ -7,9 +7,9 @@ import ./app
 import ./rules/caves { CaveId, gold_machine }
 import ./rules/design
 import ./driver {
-  bring_back, build_gold_machine, click_peg, go_to, open_page, place, run_time, slider, start_over,
-  teeth_at, text_of,
+  bring_back, click_peg, go_to, open_page, run_time, slider, start_over, teeth_at, text_of,
 }
+import ./machines { build_beeswax_pair, build_latched_blinker }
 
 with test_tabs
 
@@ -47,7 +47,7 @@ test "a win and a change in another cave are both kept, whichever is saved last"
   set_time_limit(300s)
   windows = [open_page(browser: "winner"), open_page(browser: "tinkerer")]
   [winner, tinkerer] = windows
-  deliver(windows, saves_during(winner, () => build_gold_machine(winner)))
+  deliver(windows, saves_during(winner, () => build_beeswax_pair(winner)))
   tinkerer.click("Ore Pit")
   click_peg(tinkerer, -1, 0)
 
@@ -71,12 +71,8 @@ test "wins in two caves at the same moment are both kept, each with its machine"
   set_time_limit(300s)
   windows = [open_page(browser: "first"), open_page(browser: "second")]
   [first, second] = windows
-  deliver(windows, saves_during(first, () => build_gold_machine(first)))
-  deliver(windows, saves_during(second, () => {
-    second.click("The Blinker")
-    place(second, "Latch", -4, 1)
-    second.click("Piston 1")
-  }))
+  deliver(windows, saves_during(first, () => build_beeswax_pair(first)))
+  deliver(windows, saves_during(second, () => build_latched_blinker(second)))
 
   one = saves_during(first, () => { expect run_time(first) == "Thursday 10:50" })
   other = saves_during(second, () => { expect run_time(second) == "Saturday 08:56" })

@@ -3,11 +3,12 @@ import ./app
 import ./driver {
   drag_peg, height, open_page, place, run_to_end, set_teeth_at, shows_piston, slider, text_of,
 }
+import ./machines { build_latched_blinker }
 
 with test_tabs
 
 // Two paraffin pistons side by side, on the first cave's one ratchet.
-fn build_pair(tab: BrowserTab, teeth_a_stroke: Int) {
+fn build_team(tab: BrowserTab, teeth_a_stroke: Int) {
   place(tab, "Piston", -3, 1)
   tab.click("Ratchet 1")
   set_teeth_at(tab, -3, teeth_a_stroke)
@@ -25,7 +26,7 @@ test "a week that falls short says by how much, and wins nothing" {
 
 test "a win is remembered, and a slower one doesn't replace it" {
   tab = open_page()
-  build_pair(tab, 8)
+  build_team(tab, 8)
   tab.click("Run the week")
   expect text_of(tab, ".best") == ""
   tab.click("Skip to the end")
@@ -41,9 +42,7 @@ test "a win is remembered, and a slower one doesn't replace it" {
 
 test "a win counts only for the cave that it was won in" {
   tab = open_page()
-  tab.click("The Blinker")
-  place(tab, "Latch", -4, 1)
-  tab.click("Piston 1")
+  build_latched_blinker(tab)
   run_to_end(tab)
   expect text_of(tab, ".best").starts_with("Best: ") and tab.count(css(".caves .medal")) == 1
   tab.click("First Light")
@@ -52,7 +51,7 @@ test "a win counts only for the cave that it was won in" {
 
 test "each cave has its own machine, traces and undo" {
   tab = open_page()
-  build_pair(tab, 8)
+  build_team(tab, 8)
   run_to_end(tab)
   tab.click("Next cave")
   expect height(tab) == "0.0 m of 9.0 m 0 teeth gained"
