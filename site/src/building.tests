@@ -1,6 +1,9 @@
 import test_tabs { css, wait }
 import ./app
-import ./driver { click_peg, clock, drag_peg, height, open_page, peg_on_canvas, place, run_to_end, shows_piston, start_over, text_of }
+import ./driver {
+  click_peg, clock, drag_peg, height, open_page, peg_on_canvas, place, run_to_end, shows_piston,
+  start_over, text_of,
+}
 
 with test_tabs
 

@@ -1,7 +1,10 @@
 import random
 import test_tabs { BrowserTab, css, wait }
 import ./app
-import ./driver { brightness, click_peg, clock, drag_peg, facts, height, open_page, run_to_end, selected, start_over, teeth_row, text_of }
+import ./driver {
+  brightness, click_peg, clock, drag_peg, facts, height, open_page, run_to_end, selected,
+  start_over, teeth_row, text_of,
+}
 
 with test_tabs
 

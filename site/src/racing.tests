@@ -10,8 +10,22 @@ import ./driver {
   bring_back, click_peg, go_to, open_page, run_time, slider, start_over, teeth_at, text_of,
 }
 import ./machines { build_beeswax_pair, build_latched_blinker }
+import ./saves { CaveSave, Format, beeswax_pair, save_in, slower_pair, store }
 
 with test_tabs
+
+test "a slower win doesn't replace a best that another tab has set unheard" {
+  set_time_limit(120s)
+  (format, cave) = (each(Format.all), CaveSave { machine: slower_pair })
+  tab = open_page(saved: save_in(format, [cave]))
+  tab.click("Run the week")
+  theirs = CaveSave { ..cave, best_time: "4610", best_machine: beeswax_pair }
+  store(tab, save_in(format, [theirs]), is_heard: false)
+  tab.click("Skip to the end")
+  expect text_of(tab, ".best") == "Best: Thursday 10:50"
+  tab.click(bring_back)
+  expect run_time(tab) == "Thursday 10:50"
+}
 
 // What a window saves while it takes these steps.
 fn saves_during(tab: BrowserTab, steps: fn()) -> List<(Text, Text?)> {
@@ -86,10 +100,12 @@ test "wins in two caves at the same moment are both kept, each with its machine"
 
 // Takes the window back to before any save was made, with a winning machine in every cave.
 fn rewind(tab: BrowserTab, shown: CaveId) {
-  designs =
-    Map.of(CaveId.all, id => (Text(id.name), design.assemble(gold_machine(id), id.cave.kit)))
+  caves = CaveId.all.map(id => {
+    CaveSave { name: id.name, machine: json.encode(design.assemble(gold_machine(id), id.cave.kit)) }
+  })
+
   for key in tab.stored_keys(:local) { tab.store(:local, key, none) }
-  tab.store(:local, "sinkhole.progress", "\{\"designs\":{json.encode(designs)}}")
+  store(tab, save_in(:todays, caves))
   tab.click(shown.cave.title)
 }
 

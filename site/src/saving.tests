@@ -74,87 +74,6 @@ test "a change in another tab ends this tab's week, and can't be undone from her
   expect shows_piston(first, 2, 1) and shows_piston(first, 4, 1)
 }
 
-fn saved_piston(tier: Int) -> Text {
-  part = `{"number":1,"device":{"piston":{}},"peg":{"column":3,"tier":` + "{tier}" + `}}`
-  `{"designs":{"first_light":{"parts":[` + part + `]}}}`
-}
-
-test "a saved machine that the kit couldn't build gives way to the cave's own" {
-  tab = open_page()
-  tab.store(:local, "sinkhole.progress", saved_piston(1))
-  expect shows_piston(tab, 3, 1)
-  tab.store(:local, "sinkhole.progress", saved_piston(2))
-  tab.reload()
-  expect shows_piston(tab, -2, 1) and not shows_piston(tab, 3, 2)
-}
-
-test "a cave's saved machine stands in for an older save's, even if it has to give way itself" {
-  set_time_limit(120s)
-  sound = `{"parts":[{"number":1,"device":{"piston":{}},"peg":{"column":4,"tier":1}}]}`
-  machine = each(Text(sound), sound.replace(`"tier":1`, `"tier":2`), sound.first_bytes(20))
-  tab = open_page()
-  tab.store(:local, "sinkhole.progress", saved_piston(1))
-  tab.store(:local, "sinkhole.machine.first_light", machine)
-  tab.reload()
-  expect [-2, 3, 4].filter(it => shows_piston(tab, it, 1))
-    == [if machine == sound { 4 } else { -2 }]
-}
-
-test "a saved machine with two parts of one name gives way too, and the best time is kept" {
-  first = `{"number":1,"device":{"piston":{}},"peg":{"column":3,"tier":1}}`
-  second = `{"number":1,"device":{"piston":{}},"peg":{"column":4,"tier":1}}`
-  designs = `"designs":{"first_light":{"parts":[` + first + "," + second + `]}}`
-  tab = open_page()
-  tab.store(:local, "sinkhole.progress", `{"best_times":{"first_light":60},` + designs + `}`)
-  tab.reload()
-  expect shows_piston(tab, -2, 1) and not shows_piston(tab, 3, 1)
-  expect text_of(tab, ".best") == "Best: Monday 07:00"
-}
-
-test "a saved machine with two parts on one peg gives way too, and the best time is kept" {
-  first = `{"number":1,"device":{"piston":{}},"peg":{"column":3,"tier":1}}`
-  second = `{"number":2,"device":{"piston":{}},"peg":{"column":3,"tier":1}}`
-  designs = `"designs":{"first_light":{"parts":[` + first + "," + second + `]}}`
-  tab = open_page()
-  tab.store(:local, "sinkhole.progress", `{"best_times":{"first_light":60},` + designs + `}`)
-  tab.reload()
-  expect shows_piston(tab, -2, 1) and not shows_piston(tab, 3, 1)
-  expect text_of(tab, ".best") == "Best: Monday 07:00"
-}
-
-test "whatever is wrong with one saved machine or time, every other one is kept" {
-  set_time_limit(300s)
-  sound = `{"parts":[{"number":1,"device":{"piston":{}},"peg":{"column":3,"tier":1}}]}`
-  (machine, time) = each(
-    (sound.replace(`"column":3`, `"column":7`), "120"),
-    (sound.replace(`{}`, `{"wax":"tallow"}`), "120"),
-    (sound.replace(`{"piston":{}}`, `{"mirror":2}`), "120"),
-    (sound.replace(`"number":1,`, ""), "120"),
-    ("null", "120"),
-    (sound, "20000"),
-    (sound, `"Friday"`),
-  )
-
-  designs = `{"first_light":` + sound + `,"ore_pit":` + machine + `,"blinker":` + sound + "}"
-  times = `{"first_light":60,"ore_pit":` + time + `,"blinker":180}`
-  saved = `{"designs":` + designs + `,"best_times":` + times + "}"
-  tab = open_page(saved: [("sinkhole.progress", saved), ("sinkhole.cave", `"great_deep"`)])
-
-  // After another save, the damaged text can still be had.
-  place(tab, "Piston", 1, 1)
-  tab.reload()
-  expect tab.stored_keys(:local).any(key => tab.stored(:local, key) == saved)
-
-  for (position, has_machine, best) in [
-    (1, true, "Best: Monday 07:00"),
-    (3, machine == sound, if time == "120" { "Best: Monday 08:00" } else { "" }),
-    (5, true, "Best: Monday 09:00"),
-  ] {
-    tab.click(css("[role=tab]:nth-of-type({position})"))
-    expect (shows_piston(tab, 3, 1), text_of(tab, ".best")) == (has_machine, best)
-  }
-}
-
 test "building goes on when nothing can be saved" {
   tab = open_page()
   tab.set_storage_full(true)

@@ -3,7 +3,9 @@ import random
 import test_tabs { BrowserTab, css, wait }
 import ./app
 import ./rules/peg { Peg }
-import ./driver { Point, height, open_page, peg_on_canvas, run_to_end, selected, slider, text_of, thumb }
+import ./driver {
+  Point, height, open_page, peg_on_canvas, run_to_end, selected, slider, text_of, thumb,
+}
 
 with test_tabs
 

@@ -1,6 +1,9 @@
 import test_tabs { BrowserTab, css }
 import ./app
-import ./driver { click_peg, clock, drag_peg, height, open_page, place, run_to_end, set_teeth_at, slider, teeth_row, text_of }
+import ./driver {
+  click_peg, clock, drag_peg, height, open_page, place, run_to_end, set_teeth_at, slider, teeth_row,
+  text_of,
+}
 
 with test_tabs
 

@@ -1,6 +1,9 @@
 import test_tabs { css }
 import ./app
-import ./driver { brightness, click_peg, drag_peg, height, open_page, place, run_to_end, selected, set_teeth_at, shows_piston, slider, text_of }
+import ./driver {
+  brightness, click_peg, drag_peg, height, open_page, place, run_to_end, selected, set_teeth_at,
+  shows_piston, slider, text_of,
+}
 
 with test_tabs
 

@@ -1,7 +1,10 @@
 import random
 import test_tabs { BrowserTab, css, role }
 import ./app
-import ./driver { bring_back, click_peg, clock, open_page, peg_on_canvas, place, run_to_end, slider, start_over, text_of, thumb }
+import ./driver {
+  bring_back, click_peg, clock, open_page, peg_on_canvas, place, run_to_end, slider, start_over,
+  text_of, thumb,
+}
 
 with test_tabs
 
