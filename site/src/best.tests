@@ -4,15 +4,52 @@ import test_tabs { css }
 import ./app
 import ./rules/calendar { week_minutes }
 import ./driver {
-  bring_back, click_peg, drag_peg, open_page, place, run_time, run_to_end, selected, slider,
-  teeth_at, text_of,
+  bring_back, click_peg, drag_peg, open_page, place, run_time, run_to_end, selected, shows_piston,
+  slider, teeth_at, text_of,
 }
-import ./machines { build_beeswax_pair, pair_teeth, set_pair_teeth }
+import ./machines {
+  build_beeswax_pair, build_latched_blinker, build_team, pair_teeth, set_pair_teeth,
+}
 import ./saves { CaveSave, beeswax_pair, save_in, stored }
 
 with test_tabs
 
 const pair_built = save_in(:todays, [CaveSave { machine: beeswax_pair }])
+
+test "a week that falls short says by how much, and wins nothing" {
+  tab = open_page()
+  expect text_of(tab, ".briefing dd") == "36 teeth | 14 kg | 14 °C | Thursday"
+  run_to_end(tab)
+  expect text_of(tab, ".verdict p") == "The bucket is 1.5 m short, which is 15 teeth."
+  expect tab.count(css(".medal")) == 0
+  tab.click("Keep tinkering")
+  expect text_of(tab, ".verdict") == ""
+}
+
+test "a win is remembered, and a slower one doesn't replace it" {
+  tab = open_page()
+  build_team(tab, 8)
+  tab.click("Run the week")
+  expect text_of(tab, ".best") == ""
+  tab.click("Skip to the end")
+  expect tab.has_text(css(".verdict"), "That wins silver. For gold, have it out by Thursday.")
+  tab.type(slider, "6")
+  run_to_end(tab)
+  expect text_of(tab, ".verdict p").starts_with("Your time is Saturday")
+
+  tab.reload()
+  expect text_of(tab, ".best").starts_with("Best: Friday")
+  expect tab.count(css(".medal-silver")) == 1 and shows_piston(tab, -3, 1)
+}
+
+test "a win counts only for the cave that it was won in" {
+  tab = open_page()
+  build_latched_blinker(tab)
+  run_to_end(tab)
+  expect text_of(tab, ".best").starts_with("Best: ") and tab.count(css(".caves .medal")) == 1
+  tab.click("First Light")
+  expect text_of(tab, ".best") == ""
+}
 
 test "the machine that set the best time can be brought back after a reload, and that undone" {
   set_time_limit(120s)

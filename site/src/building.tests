@@ -1,8 +1,8 @@
-import test_tabs { css, wait }
+import test_tabs { wait }
 import ./app
 import ./driver {
-  click_peg, clock, drag_peg, height, open_page, peg_on_canvas, place, run_to_end, shows_piston,
-  start_over, text_of,
+  click_peg, clock, drag_peg, height, open_page, place, run_to_end, shows_piston, start_over,
+  text_of,
 }
 
 with test_tabs
@@ -62,24 +62,6 @@ test "a mistake is explained, and changes nothing" {
   expect tab.is_visible("A link joins a piston to a ratchet, a shade or a latch.")
   tab.click("Undo")
   expect tab.is_disabled("Undo")
-}
-
-test "a second finger doesn't spoil a drag, and an interrupted one moves nothing" {
-  tab = open_page()
-  canvas = css("canvas")
-  (x, y) = peg_on_canvas(tab, -2, 1)
-  (far_x, _) = peg_on_canvas(tab, 4, 1)
-  tab.finger_down(canvas, x, y)
-  tab.finger_move(canvas, far_x, y)
-  tab.cancel_touch()
-  expect shows_piston(tab, -2, 1) and tab.is_disabled("Undo")
-
-  tab.finger_down(canvas, x, y)
-  tab.finger_move(canvas, far_x, y)
-  tab.finger_down(canvas, peg_on_canvas(tab, 2, 1).0, y, finger: 2)
-  tab.finger_up(finger: 2)
-  tab.finger_up()
-  expect shows_piston(tab, 4, 1)
 }
 
 test "a part can be looked at during a week, but moving it ends the week" {

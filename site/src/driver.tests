@@ -104,6 +104,25 @@ pub fn thumb(tab: BrowserTab, teeth: Int) -> Point {
   (8.0 + (track.width - 16.0) * F64(teeth - 1) / 7.0, track.height / 2.0)
 }
 
+// Takes hold of the slider at the first setting, and moves it to each of the others.
+pub fn hold_slider(tab: BrowserTab, settings: [Int]) {
+  for i, teeth in settings {
+    (x, y) = thumb(tab, teeth)
+    tab.point_at(slider, x, y)
+    if i == 0 { tab.pointer_down() }
+    expect tab.value(slider) == "{teeth}"
+  }
+}
+
+// Presses the slider's right arrow key twice, and gives its setting after each of three Undos.
+pub fn nudge_and_undo(tab: BrowserTab) -> List<Text> {
+  for _ in 0..2 { tab.press_in(slider, "right") }
+  List.filled_by(3, _ => {
+    tab.click("Undo")
+    tab.value(slider)
+  })
+}
+
 // What the ratchet in this column is set to.
 pub fn teeth_at(tab: BrowserTab, column: Int) -> Text {
   click_peg(tab, column, 0)

@@ -28,6 +28,13 @@ pub fn set_pair_teeth(tab: BrowserTab, teeth: Int) {
 
 pub fn pair_teeth(tab: BrowserTab) -> List<Text> { pair_ratchets.map(it => teeth_at(tab, it)) }
 
+// Two paraffin pistons side by side, on the first cave's one ratchet.
+pub fn build_team(tab: BrowserTab, teeth_a_stroke: Int) {
+  place(tab, "Piston", -3, 1)
+  tab.click("Ratchet 1")
+  set_teeth_at(tab, -3, teeth_a_stroke)
+}
+
 // Adds a latch to The Blinker's own machine, which then wins on Saturday at 08:56.
 pub fn build_latched_blinker(tab: BrowserTab) {
   go_to(tab, "The Blinker")

@@ -1,3 +1,4 @@
+// The mouse on the picture: what makes a click, and what makes a drag.
 import test_tabs { css }
 import ./app
 import ./driver { open_page, peg_on_canvas, scroll, selected, text_of }
@@ -47,18 +48,4 @@ test "a click selects the part that was pressed and changes nothing, whatever up
   expect selected(tab) == "Piston 2 Floor, 2 left"
   expect tab.is_disabled("Undo") and text_of(tab, "[data-kind]") == ""
   expect text_of(tab, ".advice").starts_with("Now choose") == (tool == "Link")
-}
-
-test "on a phone, a part can be dragged just to the next peg, or there and back" {
-  tab = open_page()
-  tab.resize(320, 800)
-  (x, y) = peg_on_canvas(tab, -2, 1)
-  (columns, ending) = each((List.filled(1, -3), "3 left"), ([-3, -2], "2 left"))
-  tab.finger_down(css("canvas"), x, y)
-  for column in columns {
-    tab.finger_move(css("canvas"), peg_on_canvas(tab, column, 1).0, y)
-  }
-
-  tab.finger_up()
-  expect selected(tab) == "Piston 1 Floor, {ending}"
 }

@@ -4,7 +4,8 @@ import test_tabs { BrowserTab, css, wait }
 import ./app
 import ./rules/peg { Peg }
 import ./driver {
-  Point, height, open_page, peg_on_canvas, run_to_end, selected, slider, text_of, thumb,
+  Point, click_peg, height, hold_slider, nudge_and_undo, open_page, peg_on_canvas, place,
+  run_to_end, selected, shows_piston, slider, text_of, thumb,
 }
 
 with test_tabs
@@ -200,6 +201,28 @@ test "a finger's tap or drag on the teeth slider sets it, as one step of Undo" {
   expect tab.value(slider) == "3" and tab.is_disabled("Undo")
 }
 
+type Ending = lifted | canceled | other_part_tapped
+
+test "however a finger ends the slider's drag, it's one step, and each arrow key is another" {
+  set_time_limit(300s)
+  ending = each(Ending.all)
+  tab = open_page()
+  place(tab, "Ratchet", 2, 0)
+  click_peg(tab, -3, 0)
+  if ending == :other_part_tapped {
+    hold_slider(tab, [3, 4, 5, 6])
+    tap_peg(tab, 2, 0)
+    tab.pointer_up()
+    click_peg(tab, -3, 0)
+  } else {
+    land(tab, in_window(tab, slider, thumb(tab, 3)))
+    slide_to(tab, in_window(tab, slider, thumb(tab, 6)))
+    if ending == :lifted { tab.finger_up() } else { tab.cancel_touch() }
+  }
+
+  expect nudge_and_undo(tab) == ["7", "6", "3"]
+}
+
 fn center_picture(tab: BrowserTab, tall: Int) {
   tab.hover(css(".transport"))
   picture = tab.bounding_box(css("canvas"))
@@ -261,6 +284,38 @@ test "one finger moves, places and links parts without scrolling, each as a step
   expect tab.is_disabled("Undo") and text_of(tab, ".overview") == own
   tab.tap("Piston 1")
   expect selected(tab) == "Piston 1 Floor, 2 left"
+}
+
+test "on a phone, a part can be dragged just to the next peg, or there and back" {
+  tab = open_page()
+  tab.resize(320, 800)
+  (x, y) = peg_on_canvas(tab, -2, 1)
+  (columns, ending) = each((List.filled(1, -3), "3 left"), ([-3, -2], "2 left"))
+  tab.finger_down(css("canvas"), x, y)
+  for column in columns {
+    tab.finger_move(css("canvas"), peg_on_canvas(tab, column, 1).0, y)
+  }
+
+  tab.finger_up()
+  expect selected(tab) == "Piston 1 Floor, {ending}"
+}
+
+test "a second finger doesn't spoil a drag, and an interrupted one moves nothing" {
+  tab = open_page()
+  canvas = css("canvas")
+  (x, y) = peg_on_canvas(tab, -2, 1)
+  (far_x, _) = peg_on_canvas(tab, 4, 1)
+  tab.finger_down(canvas, x, y)
+  tab.finger_move(canvas, far_x, y)
+  tab.cancel_touch()
+  expect shows_piston(tab, -2, 1) and tab.is_disabled("Undo")
+
+  tab.finger_down(canvas, x, y)
+  tab.finger_move(canvas, far_x, y)
+  tab.finger_down(canvas, peg_on_canvas(tab, 2, 1).0, y, finger: 2)
+  tab.finger_up(finger: 2)
+  tab.finger_up()
+  expect shows_piston(tab, 4, 1)
 }
 
 const screens = [(320, 568), (390, 800), (568, 320), (667, 375), (844, 390), (1024, 500)]

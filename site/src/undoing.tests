@@ -2,8 +2,8 @@ import random
 import test_tabs { BrowserTab, css, role }
 import ./app
 import ./driver {
-  bring_back, click_peg, clock, open_page, peg_on_canvas, place, run_to_end, slider, start_over,
-  text_of, thumb,
+  bring_back, click_peg, clock, hold_slider, nudge_and_undo, open_page, place, run_to_end, slider,
+  start_over, text_of,
 }
 
 with test_tabs
@@ -59,18 +59,8 @@ test "Start over asks nothing when the first machine has been put together again
   expect not tab.is_visible(role(:dialog)) and tab.is_visible("Pause")
 }
 
-// Takes hold of the slider at the first setting, and moves it to each of the others.
-fn slide(tab: BrowserTab, settings: [Int]) {
-  for i, teeth in settings {
-    (x, y) = thumb(tab, teeth)
-    tab.point_at(slider, x, y)
-    if i == 0 { tab.pointer_down() }
-    expect tab.value(slider) == "{teeth}"
-  }
-}
-
 fn drag_slider(tab: BrowserTab, settings: [Int]) {
-  slide(tab, settings)
+  hold_slider(tab, settings)
   tab.pointer_up()
 }
 
@@ -98,45 +88,16 @@ test "a drag that ends where it began leaves Redo as it was" {
   expect tab.value(slider) == "6"
 }
 
-type Ending = mouse_up | finger_up | touch_canceled | part_let_go | other_part_chosen
-
-test "however a drag ends, it's one step, and each arrow key after it is another" {
-  set_time_limit(300s)
-  ending = each(Ending.all)
+test "however the mouse's drag ends, it's one step, and each arrow key after it is another" {
+  set_time_limit(120s)
+  is_let_go = each(false, true)
   tab = open_page()
-  place(tab, "Ratchet", 2, 0)
   click_peg(tab, -3, 0)
-  if ending is :finger_up | :touch_canceled {
-    (x, y) = thumb(tab, 3)
-    tab.finger_down(slider, x, y)
-    tab.finger_move(slider, thumb(tab, 6).0, y)
-  } else {
-    slide(tab, [3, 4, 5, 6])
-  }
-
-  match ending {
-    :mouse_up => tab.pointer_up()
-    :finger_up => tab.finger_up()
-    :touch_canceled => tab.cancel_touch()
-    :part_let_go | :other_part_chosen => {
-      if ending == :part_let_go {
-        tab.press("escape")
-      } else {
-        (x, y) = peg_on_canvas(tab, 2, 0)
-        tab.finger_down(css("canvas"), x, y)
-        tab.finger_up()
-      }
-
-      tab.pointer_up()
-      click_peg(tab, -3, 0)
-    }
-  }
-
-  for _ in 0..2 { tab.press_in(slider, "right") }
-  for teeth in ["7", "6", "3"] {
-    tab.click("Undo")
-    expect tab.value(slider) == teeth
-  }
+  hold_slider(tab, [3, 4, 5, 6])
+  if is_let_go { tab.press("escape") }
+  tab.pointer_up()
+  if is_let_go { click_peg(tab, -3, 0) }
+  expect nudge_and_undo(tab) == ["7", "6", "3"]
 }
 
 // Each of these starts with one group, whose push and load tell both its cave and its teeth.

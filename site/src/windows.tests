@@ -1,18 +1,26 @@
-// Two windows that save at the same moment, before either has heard from the other. Each is given a
-// browser of its own, as a real window has its own copy of the storage until the other's saves
-// arrive.
+// The page in two windows at once.
 import json
 import test_tabs { BrowserTab, css }
 import ./app
 import ./rules/caves { CaveId, gold_machine }
 import ./rules/design
 import ./driver {
-  bring_back, click_peg, go_to, open_page, run_time, slider, start_over, teeth_at, text_of,
+  bring_back, click_peg, drag_peg, go_to, open_page, place, run_time, shows_piston, slider,
+  start_over, teeth_at, text_of,
 }
 import ./machines { build_beeswax_pair, build_latched_blinker }
 import ./saves { CaveSave, Format, beeswax_pair, save_in, slower_pair, store }
 
 with test_tabs
+
+test "a change in another tab ends this tab's week, and can't be undone from here" {
+  (first, second) = (open_page(), open_page())
+  drag_peg(first, (-2, 1), (2, 1))
+  first.click("Run the week")
+  place(second, "Piston", 4, 1)
+  expect first.is_visible("Run the week") and first.is_disabled("Undo")
+  expect shows_piston(first, 2, 1) and shows_piston(first, 4, 1)
+}
 
 test "a slower win doesn't replace a best that another tab has set unheard" {
   set_time_limit(120s)
@@ -27,7 +35,8 @@ test "a slower win doesn't replace a best that another tab has set unheard" {
   expect run_time(tab) == "Thursday 10:50"
 }
 
-// What a window saves while it takes these steps.
+// What a window saves while it takes these steps. To have two save at the same moment, give each a
+// browser of its own, as a real window has its own copy until the other's saves arrive.
 fn saves_during(tab: BrowserTab, steps: fn()) -> List<(Text, Text?)> {
   // A space at the end of each text shows up a save that only puts back what the window had seen.
   before = Map.of(tab.stored_keys(:local), key => (key, "{tab.stored(:local, key) else ""} "))
