@@ -2,7 +2,7 @@
 // A page test's fingers leave no zoom to read, and can't flick, so these are Chromium's own.
 import assert from "node:assert/strict"
 import { setTimeout as sleep } from "node:timers/promises"
-import { withChromium } from "./support/chromium.mjs"
+import { canUndo, emptyPeg, withChromium } from "./support/chromium.mjs"
 
 const phone = { width: 390, height: 800, hasTouch: true }
 const sideways = { width: 844, height: 390, hasTouch: true }
@@ -13,15 +13,10 @@ function touch(page, type, points, time = Date.now()) {
   return page.send("Input.dispatchTouchEvent", { type, touchPoints, timestamp: time / 1000 })
 }
 
-const emptyPeg = page => page.run(() => {
-  const { x, y, width } = document.querySelector("canvas").getBoundingClientRect()
-  return [x + 232 * width / 960, y + 436 * width / 960]
-})
-
 async function expectNoChange(page) {
   await page.settle()
   assert.equal(await page.text(".spares"), "1")
-  assert.ok(await page.run(() => document.querySelector("[aria-label=Undo]").disabled))
+  assert.ok(!await canUndo(page))
 }
 
 // Each finger moves by its own step, ten times.

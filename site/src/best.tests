@@ -4,11 +4,12 @@ import test_tabs { css }
 import ./app
 import ./rules/calendar { week_minutes }
 import ./driver {
-  bring_back, click_peg, drag_peg, open_page, place, run_time, run_to_end, selected, shows_piston,
-  slider, teeth_at, text_of,
+  bring_back, click_peg, drag_peg, height, open_page, place, run_time, run_to_end, selected,
+  set_teeth_at, shows_piston, slider, teeth_at, teeth_row, text_of,
 }
 import ./machines {
-  build_beeswax_pair, build_latched_blinker, build_team, pair_teeth, set_pair_teeth,
+  add_ratchet, build_beeswax_pair, build_large_machine, build_latched_blinker, build_team,
+  pair_teeth, set_pair_teeth,
 }
 import ./saves { CaveSave, beeswax_pair, save_in, stored }
 
@@ -24,6 +25,29 @@ test "a week that falls short says by how much, and wins nothing" {
   expect tab.count(css(".medal")) == 0
   tab.click("Keep tinkering")
   expect text_of(tab, ".verdict") == ""
+}
+
+test "a win's last teeth may take the bucket past the top" {
+  set_time_limit(120s)
+  tab = open_page()
+  set_teeth_at(tab, -3, 4)
+  place(tab, "Piston", -3, 1)
+  add_ratchet(tab, -1, 4, 2)
+  run_to_end(tab)
+  expect teeth_row(tab) == "8, 8, 8, 8, 5" and height(tab) == "3.7 m of 3.6 m 37 teeth gained"
+  expect text_of(tab, ".verdict p")
+    == "Your time is Friday 08:37. That wins silver. For gold, have it out by Thursday."
+}
+
+test "a win in the last cave offers no next one" {
+  set_time_limit(300s)
+  tab = open_page()
+  build_large_machine(tab)
+  run_to_end(tab)
+  expect height(tab) == "22.0 m of 22.0 m 220 teeth gained"
+  expect text_of(tab, ".verdict p")
+    == "Your time is Sunday 11:42. That wins silver. For gold, have it out by Saturday."
+  expect text_of(tab, ".verdict button") == "Keep tinkering"
 }
 
 test "a win is remembered, and a slower one doesn't replace it" {

@@ -165,6 +165,48 @@ test "on a phone, the close-up works by the keyboard, and nothing scrolls sidewa
   expect tab.count(css(".close-up")) == 0 and tab.is_focused("Sunday")
 }
 
+fn open_unlatched_sunday() -> BrowserTab {
+  tab = open_page()
+  tab.click("The Blinker")
+  run_to_end(tab)
+  tab.click("Sunday")
+  tab
+}
+
+const unlatched_shares = "Received 50% | Shade 1 (its own) 48% | Bucket 2%"
+
+test "a piston can be too cool on a day when its hottest rounds up to the melting point" {
+  tab = open_unlatched_sunday()
+  expect marks(tab, 1) == "shaded | too cool"
+    and text_of(tab, ".meaning b") == "shaded: | too cool:"
+  expect text_of(tab, ".melts") == "Melts 40–48 °C"
+  expect facts(tab, 1) == "Beam at 07:33 | No stroke | Hottest 48 °C"
+  expect shares(tab, 1) == unlatched_shares
+}
+
+test "a name in the shares selects whatever part has it now, or nothing" {
+  set_time_limit(120s)
+  tab = open_unlatched_sunday()
+  (piston, shade) = (css(".piston-day header button"), css(".shares button", text: "Shade 1"))
+  tab.click(shade)
+  tab.click("Remove")
+  expect shares(tab, 1) == unlatched_shares
+
+  tab.click(piston)
+  expect selected(tab) == "Piston 1 Floor, 2 left"
+  tab.click(shade)
+  expect selected(tab) == "" and tab.is_visible("Your machine")
+  expect shares(tab, 1) == unlatched_shares
+
+  place(tab, "Shade", 3, 2)
+  tab.click(piston)
+  expect selected(tab) == "Piston 1 Floor, 2 left"
+  tab.click(shade)
+  expect selected(tab) == "Shade 1 Lower scaffold, 3 right"
+  expect text_of(tab, ".forces") == "It isn't linked to anything yet."
+  expect shares(tab, 1) == unlatched_shares
+}
+
 fn open_blinker() -> BrowserTab {
   tab = open_page()
   build_latched_blinker(tab)

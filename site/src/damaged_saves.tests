@@ -1,9 +1,12 @@
 // Saves that have been cut short, edited by hand or made by a page with other rules.
-import test_tabs
+import test_tabs { css }
 import ./app
-import ./driver { bring_back, go_to, open_page, place, run_time, shows_piston, text_of }
+import ./driver { bring_back, go_to, open_page, place, run_time, shows_piston, teeth_at, text_of }
 import ./machines { pair_teeth }
-import ./saves { CaveSave, Format, beeswax_pair, lone_piston, save_in, slower_pair, store, stored }
+import ./saves {
+  CaveSave, Entry, Format, beeswax_pair, lone_piston, save_in, slower_pair, store, stored,
+  todays_save,
+}
 
 with test_tabs
 
@@ -99,4 +102,16 @@ test "a kept machine outlasts damage to the cave's other one" {
   tab = open_page(saved: save_in(each(Format.all), [cave]))
   tab.click(bring_back)
   expect pair_teeth(tab) == ["5", "5"]
+}
+
+test "an unknown cave opens First Light, and a best that's cut short is lost by itself" {
+  damage: List<Entry> = [
+    ("sinkhole.cave", `"lost_mine"`),
+    ("sinkhole.best.first_light", `{"time":46`),
+  ]
+  tab = open_page(saved: todays_save + damage)
+  expect text_of(tab, ".briefing h2") == "First Light"
+  expect text_of(tab, ".best") == "" and tab.count(css(".medal")) == 0
+  tab.click("Ore Pit")
+  expect teeth_at(tab, -1) == "2"
 }

@@ -239,6 +239,23 @@ test "the card that was put away is back when the clock next comes to the end" {
   expect tab.count(css(".verdict")) == 1
 }
 
+test "with a part in the hand, Enter puts the card away on a part, and not on bare rock" {
+  set_time_limit(120s)
+  is_on_part = each(true, false)
+  tab = open_page()
+  tab.click("Run the week")
+  point_at_peg(tab, -2, 1)
+  tab.press_in(css("canvas"), "enter")
+  tab.press_in("Skip to the end", "enter")
+  expect text_of(tab, ".advice") == "Put it down on a free peg." and tab.count(css(".verdict")) == 1
+
+  if not is_on_part { point_at_peg(tab, 3, 3) }
+  tab.press_in(css("canvas"), "enter")
+  expect tab.count(css(".verdict")) == (if is_on_part { 0 } else { 1 })
+  expect text_of(tab, ".advice").starts_with("Click a part")
+  expect selected(tab) == "Piston 1 Floor, 2 left" and clock(tab) == "Sunday night Day 7 of 7"
+}
+
 test "the picture stays put as a day is opened and closed, however far the page is scrolled" {
   set_time_limit(300s)
   (width, tall) = each((1280, 600), (390, 800))

@@ -1,10 +1,22 @@
 // The mouse on the picture: what makes a click, and what makes a drag.
 import test_tabs { css }
 import ./app
-import ./driver { open_page, peg_on_canvas, scroll, selected, text_of }
+import ./driver { open_page, peg_on_canvas, point_at_peg, scroll, selected, shows_piston, text_of }
 import ./machines { build_four_pistons }
 
 with test_tabs
+
+test "the left button places a part as it comes down, and the right one places nothing" {
+  tab = open_page()
+  tab.click("Piston")
+  point_at_peg(tab, -4, 1)
+  tab.right_click(css("canvas"))
+  expect text_of(tab, ".cursor-status") == "Floor, 4 left: empty" and tab.is_disabled("Undo")
+
+  point_at_peg(tab, -4, 1)
+  tab.pointer_down()
+  expect selected(tab) == "Piston 2 Floor, 4 left" and shows_piston(tab, -4, 1)
+}
 
 test "a click on a piston only selects it, when the page is scrolled down to the summary" {
   tab = open_page()

@@ -26,6 +26,33 @@ pub const slower_pair = beeswax_pair.replace(`"ratchet":5`, `"ratchet":4`)
 pub const lone_piston =
   `{"parts":[{"number":1,"device":{"piston":{}},"peg":{"column":3,"tier":1}}]}`
 
+// All that the page saves when a player wins First Light with the beeswax pair, starts over, sets
+// Ore Pit's ratchet to 2 teeth and turns the sound off. Players have text like this in their
+// browsers, so it mustn't change with the code.
+pub const todays_save: List<Entry> = [
+  ("sinkhole.best.first_light", `{"time":4610,"machine":` + beeswax_pair + "}"),
+  ("sinkhole.cave", `"ore_pit"`),
+  (
+    "sinkhole.machine.first_light",
+    one_line(`
+      {"parts":[
+      {"number":1,"peg":{"column":-2,"tier":1},"device":{"piston":{"wax":"paraffin","bore":"slim"}}},
+      {"number":1,"peg":{"column":-3,"tier":0},"device":{"ratchet":3}}],
+      "links":[{"piston":{"kind":"piston","number":1},"driven":{"kind":"ratchet","number":1}}]}
+      `),
+  ),
+  (
+    "sinkhole.machine.ore_pit",
+    one_line(`
+      {"parts":[
+      {"number":1,"peg":{"column":-2,"tier":1},"device":{"piston":{"wax":"paraffin","bore":"stout"}}},
+      {"number":1,"peg":{"column":-1,"tier":0},"device":{"ratchet":2}}],
+      "links":[{"piston":{"kind":"piston","number":1},"driven":{"kind":"ratchet","number":1}}]}
+      `),
+  ),
+  ("sinkhole.sound", "false"),
+]
+
 // Today each cave's machine and best have their own keys. An older page had one key for them all.
 pub type Format = todays | older
 

@@ -1,10 +1,41 @@
 // What's kept from one visit to the next.
-import test_tabs { css }
+import test_tabs { css, role }
 import ./app
-import ./driver { drag_peg, height, open_page, place, run_to_end, shows_piston, text_of }
-import ./machines { build_team }
+import ./driver {
+  bring_back, drag_peg, go_to, height, open_page, place, run_time, run_to_end, set_teeth_at,
+  shows_piston, start_over, teeth_at, text_of,
+}
+import ./machines { build_beeswax_pair, build_team }
+import ./saves { stored, todays_save }
 
 with test_tabs
+
+test "the page saves just the text that today's format has" {
+  set_time_limit(120s)
+  tab = open_page()
+  build_beeswax_pair(tab)
+  run_to_end(tab)
+  start_over(tab)
+  tab.click("Ore Pit")
+  set_teeth_at(tab, -1, 2)
+  tab.click("Turn the sound off")
+  expect stored(tab) == todays_save
+}
+
+test "a save in today's format opens with its cave, its machines, its best and its sound" {
+  set_time_limit(120s)
+  tab = open_page(saved: todays_save)
+  expect text_of(tab, ".briefing h2") == "Ore Pit" and teeth_at(tab, -1) == "2"
+  expect tab.is_visible("Turn the sound on")
+
+  // Start over asks nothing of the cave's own machine.
+  go_to(tab, "First Light")
+  tab.click("Start over")
+  expect not tab.is_visible(role(:dialog)) and teeth_at(tab, -3) == "3"
+  expect text_of(tab, ".best") == "Best: Thursday 10:50"
+  tab.click(bring_back)
+  expect run_time(tab) == "Thursday 10:50"
+}
 
 test "each cave has its own machine, traces and undo" {
   tab = open_page()

@@ -37,6 +37,16 @@ fn tap_peg(tab: BrowserTab, column: Int, tier: Int) {
   tab.finger_up()
 }
 
+test "a finger that's held on a peg places nothing until it lifts" {
+  tab = open_page(touch_screen: phone)
+  tab.tap("Piston")
+  land(tab, peg_in_window(tab, -4, 1))
+  wait(2s)
+  expect text_of(tab, ".cursor-status") == "Floor, 4 left: empty" and tab.is_disabled("Undo")
+  tab.finger_up()
+  expect selected(tab) == "Piston 2 Floor, 4 left"
+}
+
 type Pair = pinch | scroll
 
 fn use_two_fingers(tab: BrowserTab, at: Point, how: Pair, gap: Duration = 0ms) {
@@ -93,6 +103,18 @@ test "a tap that slips a little still places a part, and fastens a loose cable, 
   }
 
   expect selected(tab) == "Piston 2 Floor, 4 left" and tab.is_checked("Ratchet 1")
+}
+
+test "a finger that trembles off a part's peg only taps it, unless it has already set off" {
+  has_set_off = each(false, true)
+  tab = open_page(touch_screen: phone)
+  ((x, y), (next_x, _)) = (peg_in_window(tab, -2, 1), peg_in_window(tab, -1, 1))
+  edge = (x + next_x) / 2.0
+  land(tab, (edge - 2.0, y))
+  if has_set_off { slide_to(tab, (edge - 10.0, y)) }
+  slide_to(tab, (edge + 2.0, y))
+  tab.finger_up()
+  expect selected(tab) == "Piston 1 Floor, {if has_set_off { 1 } else { 2 }} left"
 }
 
 // The ways to scroll or zoom. In a late pinch, the first finger has set off before the second

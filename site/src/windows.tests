@@ -13,6 +13,15 @@ import ./saves { CaveSave, Format, beeswax_pair, save_in, slower_pair, store }
 
 with test_tabs
 
+test "a tab stays in its own cave, until a reload opens the one that any tab last visited" {
+  (first, second) = (open_page(), open_page())
+  first.click("Ore Pit")
+  second.click("Warm Grotto")
+  expect text_of(first, ".briefing h2") == "Ore Pit"
+  first.reload()
+  expect text_of(first, ".briefing h2") == "Warm Grotto"
+}
+
 test "a change in another tab ends this tab's week, and can't be undone from here" {
   (first, second) = (open_page(), open_page())
   drag_peg(first, (-2, 1), (2, 1))

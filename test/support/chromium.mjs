@@ -89,6 +89,14 @@ async function openPage(send, address, { width, height, hasTouch = false }) {
   return page
 }
 
+// Where Floor, 4 left is in the window.
+export const emptyPeg = page => page.run(() => {
+  const { x, y, width } = document.querySelector("canvas").getBoundingClientRect()
+  return [x + 232 * width / 960, y + 436 * width / 960]
+})
+
+export const canUndo = page => page.run(() => !document.querySelector("[aria-label=Undo]").disabled)
+
 // Calls `use` with a function that opens the site in a window of a fresh browser.
 export async function withChromium(flags, use) {
   const server = createServer(serve).listen(0, "127.0.0.1")
