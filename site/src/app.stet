@@ -6,8 +6,8 @@ import widgets/tabs
 import widgets/toasts
 import widgets/tooltips
 import ./state/commands { commands, perform }
-import ./state/fingers
 import ./state/sound
+import ./state/touch
 import ./state/workshop
 import ./views/briefing { Briefing, CaveTabs }
 import ./views/footing { Footing }
@@ -27,7 +27,7 @@ view Page() {
 
   <main
     class="dark"
-    on.mount={fingers.watch_page()}
+    on.mount={touch.watch_page()}
     on.keydown={if @listener.press(event, commands()) is some(id) { perform(id, event.repeat) }}
   >
     <header>

@@ -1,21 +1,22 @@
 // Turns the canvas's events into movements of the inventor's hand.
+import browser
 import ../drawing/guides { peg_near }
 import ../drawing/shapes { Point }
 import ../rules/peg { Peg }
-import ./fingers
 import ./hand
+import ./touch { Touch }
 import ./workshop
 
-// A press is a click until the pointer has gone this many pixels from where it came down. That's
-// measured in the window, since a scroll or a resize can move the canvas under the pointer.
-const drag_distance = 6.0
+// A pointer is taken to be still until it has gone this many pixels from where it came down.
+const tremble_distance = 6.0
 
-// A mouse acts as it comes down. A finger or a pen may be starting to scroll or zoom, so it's left
-// waiting until it lifts or starts to drag a part.
-data Press { id: Int, start: Point, peg: Peg?, is_waiting: Bool, is_drag: Bool = false }
+// `peg` is where it came down.
+data Press { id: Int, peg: Peg?, touch: Touch, has_moved: Bool = false }
 
 // The pointer that's down. Any other is ignored, so that a second finger can't spoil a drag.
 var pressing: Press? = none
+
+fn in_window(event: PointerEvent) -> Point { (event.client_x, event.client_y) }
 
 fn peg_under(event: PointerEvent) -> Peg? {
   scale = shapes.width / event.width
@@ -25,69 +26,70 @@ fn peg_under(event: PointerEvent) -> Peg? {
 
 fn has_part(peg: Peg?) -> Bool { peg is some(it) and workshop.design.part_at(it) is not none }
 
-fn can_scroll(event: PointerEvent) -> Bool { event.touch or event.pen }
+fn is_finger(event: PointerEvent) -> Bool { event.touch or event.pen }
 
-fn Press.distance_to(self, event: PointerEvent) -> F64 {
-  (event.client_x - @start.0).hypot(event.client_y - @start.1)
-}
-
-fn Press.may_build(self) -> Bool { fingers.may_build(is_drag: not @is_waiting) }
-
-pub fn follow(event: PointerEvent) {
-  if edit @pressing is some(down) {
-    if down.id != event.id { return }
-    if down.distance_to(event) >= drag_distance { down.is_drag = true }
-    if not down.is_drag { return }
-  }
-
-  peg = peg_under(event)
-  if @pressing is some(down) and down.is_waiting {
-    is_off_part = has_part(down.peg) and peg != down.peg
-    if down.distance_to(event) < fingers.tap_distance and not is_off_part { return }
-    stop_waiting(down)
-  }
-
-  hand.point_at(peg)
-}
-
-// A finger that's no longer a tap is dragging the part that it was on, or else isn't building.
-fn stop_waiting(down: Press) {
-  if not down.may_build() or not has_part(down.peg) {
-    @pressing = none
-    return
-  }
-
-  @pressing = Press { ..down, is_waiting: false }
-  hand.let_go()
-  hand.point_at(down.peg)
-  hand.press()
-}
-
+// A mouse can't be starting to scroll, so it skips the wait, and acts as it comes down.
 pub fn press(event: PointerEvent) {
   if event.button != 0 or (@pressing is some(down) and down.id != event.id) { return }
-  (peg, is_waiting) = (peg_under(event), can_scroll(event))
-  @pressing = Press { id: event.id, start: (event.client_x, event.client_y), peg, is_waiting }
+  stage: touch.Stage = if is_finger(event) { :waiting } else { :dragging }
+  peg = peg_under(event)
+  @pressing = Press { id: event.id, peg, touch: Touch { start: in_window(event), stage } }
   hand.point_at(peg)
-  if not is_waiting { hand.press() }
+  if stage == :dragging { hand.press() }
+}
+
+pub fn follow(event: PointerEvent) {
+  down = @pressing else return hand.point_at(peg_under(event))
+  if down.id != event.id { return }
+  at = in_window(event)
+  if not down.has_moved and down.touch.distance_to(at) < tremble_distance { return }
+
+  peg = peg_under(event)
+  stage = down.touch.stage_on_picture(at, has_part(down.peg), has_left_peg: peg != down.peg)
+  @pressing = Press { ..down, touch: Touch { ..down.touch, stage }, has_moved: true }
+  match stage {
+    :waiting => return
+    :dragging => if down.touch.stage == :waiting { pick_up(down.peg) }
+    :scrolling => @pressing = none
+  }
+
+  hand.point_at(peg)
+}
+
+// A finger's drag starts with the part that it landed on, whatever was in the hand.
+fn pick_up(peg: Peg?) {
+  hand.let_go()
+  hand.point_at(peg)
+  hand.press()
 }
 
 pub fn release(event: PointerEvent) {
   if @pressing?.id != event.id { return }
-  if can_scroll(event) and @pressing?.may_build() == false { return cancel(event) }
+  if is_finger(event) and @pressing?.touch.may_build() == false { return cancel(event) }
   follow(event)
   down = @pressing.take() else return
-  if down.is_waiting { hand.press() }
+  if down.touch.stage == :waiting { hand.press() }
   hand.release()
 }
 
 pub fn cancel(event: PointerEvent) {
   if @pressing?.id != event.id { return }
-  if @pressing.take() is some(down) and not down.is_waiting { hand.let_go() }
+  if @pressing.take()?.touch.stage == :dragging { hand.let_go() }
+}
+
+// A finger scrolls the page unless it's on a part, and no style can tell one place on a canvas from
+// another.
+pub fn watch_fingers(canvas: HTMLCanvasElement) {
+  touch.watch_for_flicks(canvas)
+  canvas.on_touchmove(
+    event => if event.touches.size == 1 and has_hold() { event.prevent_default() },
+    passive: false,
+  )
 }
 
 // Whether the pointer that's down is dragging a part or a cable, or would be if it moved.
-pub fn has_hold() -> Bool {
-  @pressing is some(down) and has_part(down.peg) and down.may_build()
+fn has_hold() -> Bool {
+  @pressing is some(down) and has_part(down.peg) and down.touch.may_build()
 }
 
 pub fn leave() {

@@ -6,7 +6,6 @@ import ../drawing/scene { Scene }
 import ../drawing/shapes
 import ../rules/calendar
 import ../rules/part { Device }
-import ../state/fingers
 import ../state/gestures
 import ../state/hand
 import ../state/playback
@@ -45,16 +44,6 @@ fn watch_width(canvas: HTMLCanvasElement) {
   })
 
   observer.observe(canvas)
-}
-
-// A finger scrolls the page unless it's on a part, and no style can tell one place on a canvas from
-// another.
-fn watch_fingers(canvas: HTMLCanvasElement) {
-  fingers.watch_for_flicks(canvas)
-  canvas.on_touchmove(
-    event => if event.touches.size == 1 and gestures.has_hold() { event.prevent_default() },
-    passive: false,
-  )
 }
 
 var painted_rock: Backdrop? = none
@@ -98,7 +87,7 @@ pub view Stage() {
       class.on-peg={hand.cursor is not none}
       on.mount={
         watch_width(element)
-        watch_fingers(element)
+        gestures.watch_fingers(element)
         element.on_contextrestored(_ => paint_again())
       }
       on.pointerdown={gestures.press(event)}

@@ -1,58 +1,66 @@
-// The slider for a ratchet's teeth. A browser moves its thumb as soon as a finger lands, but that
-// finger may be starting to scroll or zoom. So its setting waits until it lifts or drags sideways.
+// The slider for a ratchet's teeth. A browser moves its thumb as soon as a finger lands, so the
+// setting is held back until the touch turns out to be a tap or a drag.
 import browser
 import ../rules/ratchet { Gearing, highest_gearing }
-import ../state/fingers
+import ../state/touch { Touch }
 import ../state/workshop
 
-data Grip { x: F64, y: F64, before: Gearing, wanted: Gearing, is_drag: Bool = false }
+// `before` is the setting that the finger found, and `wanted` is where it has put the thumb.
+data Grip { touch: Touch, before: Gearing, wanted: Gearing }
 
 pub view TeethSlider(number: Int, gearing: Gearing) {
   var grip: Grip? = none
 
+  fn set(teeth: Gearing) { workshop.slide(number, :ratchet(teeth)) }
+
+  // Every setting since this was last called makes one step of Undo. A finger's step lasts until it
+  // lets go, whatever the browser says before then.
+  fn end_step() {
+    if @grip is none { workshop.end_step() }
+  }
+
   // A drag that lost its slider never heard that it was over, so the next slider ends its step.
-  task end_lost_drag { workshop.end_step() }
+  task end_lost_drag { end_step() }
 
-  fn slide(teeth: Gearing) {
-    if edit @grip is some(held) {
-      held.wanted = teeth
-      if not held.is_drag or not fingers.may_build(is_drag: true) { return }
-    }
-
-    workshop.slide(number, :ratchet(teeth))
+  fn thumb_moved(teeth: Gearing) {
+    held = @grip else return set(teeth)
+    @grip = Grip { ..held, wanted: teeth }
+    if held.touch.stage == :dragging and held.touch.may_build() { set(teeth) }
   }
 
-  fn take_hold(event: TouchEvent) {
+  fn land(event: TouchEvent) {
     if @grip is none and event.target_touches.first() is some(finger) {
-      @grip = Grip { x: finger.client_x, y: finger.client_y, before: gearing, wanted: gearing }
+      start = (finger.client_x, finger.client_y)
+      @grip = Grip { touch: Touch { start }, before: gearing, wanted: gearing }
     }
   }
 
+  // Only the start of a drag matters here, since the browser moves the thumb.
   fn follow(event: TouchEvent) {
     (held, finger) = (@grip else return, event.target_touches.first() else return)
-    (across, down) = ((finger.client_x - held.x).abs(), (finger.client_y - held.y).abs())
-    if held.is_drag or not fingers.may_build(is_drag: false) { return }
-    if across < fingers.tap_distance or across <= down { return }
-    @grip = Grip { ..held, is_drag: true }
-    slide(held.wanted)
+    stage = held.touch.stage_on_slider((finger.client_x, finger.client_y))
+    if held.touch.stage == :waiting and stage == :dragging {
+      @grip = Grip { ..held, touch: Touch { ..held.touch, stage } }
+      set(held.wanted)
+    }
   }
 
   // A drag that turned into a pinch ends where it began, and so is no step of Undo.
   fn lift(event: TouchEvent) {
     if not event.target_touches.is_empty() { return }
-    held = @grip.take() else return
-    if fingers.may_build(is_drag: held.is_drag) {
-      slide(held.wanted)
-    } else if held.is_drag {
-      slide(held.before)
+    held = @grip else return
+    if held.touch.may_build() {
+      set(held.wanted)
+    } else if held.touch.stage == :dragging {
+      set(held.before)
     }
 
-    workshop.end_step()
+    drop_grip()
   }
 
-  fn interrupt() {
+  fn drop_grip() {
     @grip = none
-    workshop.end_step()
+    end_step()
   }
 
   <input
@@ -62,14 +70,14 @@ pub view TeethSlider(number: Int, gearing: Gearing) {
     max={highest_gearing}
     value={gearing}
     on.mount={
-      fingers.watch_for_flicks(element)
-      element.on_touchstart(event => take_hold(event))
+      touch.watch_for_flicks(element)
+      element.on_touchstart(event => land(event))
       element.on_touchmove(event => follow(event))
       element.on_touchend(event => lift(event))
-      element.on_touchcancel(_ => interrupt())
+      element.on_touchcancel(_ => drop_grip())
     }
-    on.input={slide(value)}
-    on.change={if @grip is none { workshop.end_step() }}
-    on.pointercancel={if @grip is none { workshop.end_step() }}
+    on.input={thumb_moved(value)}
+    on.change={end_step()}
+    on.pointercancel={end_step()}
   />
 }
