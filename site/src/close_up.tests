@@ -91,7 +91,7 @@ test "a day that's cut short runs until the bucket came out, and the next can't 
   expect can_open(tab) == "Mon Tue Wed Thu"
 
   tab.click("Tuesday")
-  expect marks(tab, 2) == "fired late" and text_of(tab, ".meaning b") == "fired late:"
+  expect marks(tab, 2) == "fired late" and text_of(tab, ".mark-advice b") == "fired late:"
   expect shares(tab, 1) == "Received 99% | Bucket 1%"
   expect shares(tab, 2) == "Received 70% | Bucket 30%"
 
@@ -100,7 +100,7 @@ test "a day that's cut short runs until the bucket came out, and the next can't 
   expect lift(tab) == "Ratchet 1: 1 tooth | Ratchet 2: 5 teeth | Bucket: 3.0 m to 3.6 m"
   expect facts(tab, 1).contains("| No stroke |") and marks(tab, 1) == ""
   expect shares(tab, 1) == "Received 69% | Bucket 31%"
-  expect text_of(tab, ".meaning b") == ""
+  expect text_of(tab, ".mark-advice b") == ""
 }
 
 test "warm air makes a stroke before the beam comes, and a ratchet that gains nothing is listed" {
@@ -178,7 +178,7 @@ const unlatched_shares = "Received 50% | Shade 1 (its own) 48% | Bucket 2%"
 test "a piston can be too cool on a day when its hottest rounds up to the melting point" {
   tab = open_unlatched_sunday()
   expect marks(tab, 1) == "shaded | too cool"
-    and text_of(tab, ".meaning b") == "shaded: | too cool:"
+    and text_of(tab, ".mark-advice b") == "shaded: | too cool:"
   expect text_of(tab, ".melts") == "Melts 40–48 °C"
   expect facts(tab, 1) == "Beam at 07:33 | No stroke | Hottest 48 °C"
   expect shares(tab, 1) == unlatched_shares

@@ -41,8 +41,8 @@ test "on a phone, the card that ends the week is in view, and leaves the machine
   set_teeth_at(tab, -1, 3)
   run_to_end(tab)
   expect height(tab) == "2.1 m of 3.5 m 21 teeth gained"
-  expect tab.count(css(".reports .trouble-late")) == 7
-  expect text_of(tab, ".meaning").contains("push less")
+  expect tab.count(css(".reports .mark-late")) == 7
+  expect text_of(tab, ".mark-advice").contains("push less")
   expect_card_clear(tab, 390, 800)
 }
 

@@ -43,7 +43,7 @@ test "the trace of an afternoon piston shows what Thursday's cloud did" {
   run_to_end(tab)
   reports = "1 stroke | 1 stroke | 1 stroke | too cool | 1 stroke | 1 stroke | 1 stroke"
   expect text_of(tab, ".reports p") == reports
-  expect text_of(tab, ".meaning b") == "too cool:"
+  expect text_of(tab, ".mark-advice b") == "too cool:"
 
   // At 15:00 a clear sky gives 75% of noon's light, and cloud leaves 35% of that.
   lines = ["cloud", "shadow", "sun", "rod"]
@@ -92,7 +92,7 @@ test "a rod that never leaves home only stalls, and fires late once it can lift 
   run_to_end(tab)
   expect height(tab) == "0.0 m of 3.5 m 0 teeth gained"
   expect reports_of(tab, 1) == all_week("stalled")
-  expect text_of(tab, ".meaning b") == "stalled:"
+  expect text_of(tab, ".mark-advice b") == "stalled:"
   expect not text_of(tab, ".traces").contains("fired late")
 
   set_teeth_at(tab, -1, 3)
@@ -100,11 +100,11 @@ test "a rod that never leaves home only stalls, and fires late once it can lift 
 
   // The advice waits until a day with the mark is on show.
   tab.type("Time", "4290")
-  expect text_of(tab, ".meaning") == ""
+  expect text_of(tab, ".mark-advice") == ""
   tab.click("Skip to the end")
   expect height(tab) == "2.1 m of 3.5 m 21 teeth gained"
   expect reports_of(tab, 1) == all_week("1 stroke fired late")
-  expect text_of(tab, ".meaning b") == "fired late:"
+  expect text_of(tab, ".mark-advice b") == "fired late:"
 }
 
 test "the advice for firing late warns that following it may cost the machine its teeth" {
@@ -116,7 +116,8 @@ test "the advice for firing late warns that following it may cost the machine it
   tab.click("Beeswax")
   run_to_end(tab)
   expect height(tab) == "2.1 m of 3.5 m 21 teeth gained"
-  expect text_of(tab, ".meaning").ends_with("both push less, so the ratchet may need fewer teeth.")
+  expect text_of(tab, ".mark-advice")
+    .ends_with("both push less, so the ratchet may need fewer teeth.")
 
   tab.click(each("Slim", "Paraffin"))
   run_to_end(tab)
@@ -180,7 +181,7 @@ test "a day's teeth appear with its marks, at the dawn that ends it" {
 }
 
 fn advice_for_stalled(tab: BrowserTab) -> Text {
-  tab.texts(css(".meaning:has(.trouble-stalled)")).join(" | ")
+  tab.texts(css(".mark-advice:has(.mark-stalled)")).join(" | ")
 }
 
 test "the advice for a piston that its own shade stalls speaks of the load, a shadow and a latch" {

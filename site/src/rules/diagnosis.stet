@@ -1,6 +1,5 @@
 // Reads a week's record, and says how each piston did on each day.
 import ./calendar { Minute, day_minutes }
-import ./design { Kit }
 import ./light { light_on }
 import ./part { Part }
 import ./piston { Piston, Temperature, Wax, degree, full_stroke }
@@ -10,24 +9,18 @@ import ./week { Reading, Week }
 const late_after_minutes = 120
 const shaded_percent = 30
 
-pub table Trouble | label: Str     | meaning: Str {
-  late            | "fired late"   | "It took over two hours to fire after the beam came. A slimmer bore or a softer wax is quicker, but both push less, so the ratchet may need fewer teeth."
-  never_cooled    | "never cooled" | "Its wax was still soft at dawn, and its rod still out. A harder wax sets sooner."
-  shaded          | "shaded"       | "The machine or its bucket took over 30% of its sunlight."
-  stalled         | "stalled"      | "Its wax melted, but it couldn't finish the stroke. The load may be too much. Try fewer teeth, or see if a linked piston is cold. Or the wax cooled before the rod was out, as when a shadow falls on it. Move the piston or what shades it, so that it stays in the sun."
-  too_cool        | "too cool"     | "Its wax never fully melted. It needs more sun, a slimmer bore or a softer wax. The last two both push less, so the ratchet may need fewer teeth."
-}
-
-// A latch is only offered as a cure where there's one to be had.
-pub fn Trouble.advice(self, kit: Kit) -> Text {
-  if self != :stalled or kit.latches == 0 { return @meaning }
-  "{@meaning} A latch makes a piston's own shade wait until the rod is out."
+pub table Mark | label: Str {
+  late         | "fired late"
+  never_cooled | "never cooled"
+  shaded       | "shaded"
+  stalled      | "stalled"
+  too_cool     | "too cool"
 }
 
 // Only full strokes are counted, from home to fully out.
-pub type DayReport { pub readonly strokes: Int, pub readonly troubles: List<Trouble> }
+pub type DayReport { pub readonly strokes: Int, pub readonly marks: List<Mark> }
   // No report says both that a piston fired and that it didn't.
-  claim if @troubles.has(:late) { not @troubles.has(:stalled) and not @troubles.has(:too_cool) }
+  claim if @marks.has(:late) { not @marks.has(:stalled) and not @marks.has(:too_cool) }
 
 // The light that a part would have had with nothing in its way, under this sky.
 pub fn open_light(week: Week, index: Size, minute: Minute, cloudy_days: [Int]) -> Light {
@@ -118,7 +111,7 @@ fn Day.never_cooled(self) -> Bool {
 }
 
 // The README's table of marks.
-spec fn is_due(mark: Trouble, wax: Wax, readings: [Reading], offered: [Light]) -> Bool {
+spec fn is_due(mark: Mark, wax: Wax, readings: [Reading], offered: [Light]) -> Bool {
   opaque
   fired = any reading in readings { reading.stroke == full_stroke }
   melted = any reading in readings { reading.temperature >= wax.molten_at * degree }
@@ -138,10 +131,10 @@ spec fn is_due(mark: Trouble, wax: Wax, readings: [Reading], offered: [Light]) -
   }
 }
 
-fn Day.had(self, trouble: Trouble) -> Bool {
-  claim result == is_due(trouble, @piston.wax, @readings, @offered)
+fn Day.had(self, mark: Mark) -> Bool {
+  claim result == is_due(mark, @piston.wax, @readings, @offered)
 
-  match trouble {
+  match mark {
     :late => @fired_late()
     :never_cooled => @never_cooled()
     :shaded => 100 * @readings.sum(it => it.light) < (100 - shaded_percent) * @offered.sum()
@@ -178,14 +171,14 @@ spec fn is_report_on(report: DayReport, week: Week, index: Size, day: Int) -> Bo
   part = week.design.parts.get(index) else return false
   :piston(piston) = part.device else return false
   (readings, offered) = (readings_on(week, index, day), offered_on(week, part, day))
-  report.strokes == strokes_in(readings) and every mark: Trouble {
-    report.troubles.has(mark)
+  report.strokes == strokes_in(readings) and every mark: Mark {
+    report.marks.has(mark)
       == (readings.size > day_minutes and is_due(mark, piston.wax, readings, offered))
   }
 }
 
 // Reports on the part at `index`, for each day that was begun. A day that was cut short by the
-// bucket coming out has no troubles, since the piston may not have had its turn.
+// bucket coming out has no marks, since the piston may not have had its turn.
 pub fn daily_reports(week: Week, index: Size) -> List<DayReport> {
   // No day is left out, and each has the right report.
   claim if week.design.parts.get(index)?.device is some(:piston(_)) {
@@ -197,9 +190,9 @@ pub fn daily_reports(week: Week, index: Size) -> List<DayReport> {
   // No mark contradicts what the rod did that day.
   claim every day, report in result {
     if got_out(week, index, day) {
-      not report.troubles.has(:stalled) and not report.troubles.has(:too_cool)
+      not report.marks.has(:stalled) and not report.marks.has(:too_cool)
     } else {
-      not report.troubles.has(:late)
+      not report.marks.has(:late)
     }
   }
 
@@ -210,8 +203,8 @@ pub fn daily_reports(week: Week, index: Size) -> List<DayReport> {
     invariant every at, report in reports { is_report_on(report, week, index, at) }
 
     day = Day(week, index, piston, number)
-    troubles = Trouble.all.filter(trouble => day.readings.size > day_minutes and day.had(trouble))
-    reports.push(DayReport { strokes: stroke_ends(day.readings).size, troubles })
+    marks = Mark.all.filter(mark => day.readings.size > day_minutes and day.had(mark))
+    reports.push(DayReport { strokes: stroke_ends(day.readings).size, marks })
   }
 
   reports

@@ -1,20 +1,16 @@
-import ./calendar { day_minutes }
-import ./caves { CaveId }
-import ./design { Design, Placement }
+import ./design { Placement }
 import ./engine { Site }
-import ./linkage { Linkage }
-import ./part { Part, slim, stout }
-import ./piston { Bore, Stroke }
-import ./samples { deep_site, random_machine, run }
-import ./week { Frame }
+import ./part { slim, stout }
+import ./piston { Stroke }
+import ./samples { deep_site, run }
 
 // How the first piston does on Tuesday.
-fn tuesday(groups: [List<Placement>], site: Site = deep_site) -> (Int, List<Trouble>) {
+fn tuesday(groups: [List<Placement>], site: Site = deep_site) -> (Int, List<Mark>) {
   report = daily_reports(run(groups, site: site), 0)[1]
-  (report.strokes, report.troubles)
+  (report.strokes, report.marks)
 }
 
-test "a well-placed piston has no troubles" {
+test "a well-placed piston has no marks" {
   expect tuesday([[(slim(:paraffin), -2, 1), (:ratchet(3), -2, 0)]]) == (1, [])
 }
 
@@ -30,8 +26,8 @@ test "soft wax in warm air never cools, and its cold partner isn't blamed" {
 }
 
 test "a piston under an open shade is shaded" {
-  (_, troubles) = tuesday([[(slim(:paraffin), -1, 1)], [(:shade(:folds), -1, 2)]])
-  expect troubles == [:shaded, :too_cool]
+  (_, found) = tuesday([[(slim(:paraffin), -1, 1)], [(:shade(:folds), -1, 2)]])
+  expect found == [:shaded, :too_cool]
 }
 
 test "cloud leaves a piston too cool, but isn't the machine's shade" {
@@ -48,7 +44,7 @@ test "a piston isn't blamed for a day that ended before its turn" {
     [[(slim(:paraffin), 4, 1)], [(slim(:paraffin), -3, 1), (:ratchet(3), -2, 0)]],
     site: Site { ..deep_site, depth_cm: 30 },
   )
-  expect daily_reports(week, 0) == [DayReport { strokes: 0, troubles: [] }]
+  expect daily_reports(week, 0) == [DayReport { strokes: 0, marks: [] }]
 }
 
 test "a piston has a report for each day that was begun, and other parts have none" {
@@ -75,14 +71,14 @@ test "a day's detail has when the beam came, even behind a shade, and its stroke
 
 // The marks of a made-up day for paraffin, which melts from 40 to 48 °C. The beam is on its peg
 // from minute 100 to minute 199.
-fn marks(reading_at: fn(Int) -> Reading) -> List<Trouble> {
+fn marks(reading_at: fn(Int) -> Reading) -> List<Mark> {
   day = Day {
     piston: Piston { wax: :paraffin },
     readings: List.filled_by(1441, minute => reading_at(minute)),
     offered: List.filled_by(1441, minute => beam(minute, 1000)),
   }
 
-  Trouble.all.filter(trouble => day.had(trouble))
+  Mark.all.filter(mark => day.had(mark))
 }
 
 fn beam(minute: Int, strength: Light) -> Light {
@@ -90,7 +86,7 @@ fn beam(minute: Int, strength: Light) -> Light {
 }
 
 // The wax is molten from one minute, and the rod is at `reach` from another, both until dusk.
-fn marks_when(molten_at: Int, out_at: Int, reach: Stroke = 24) -> List<Trouble> {
+fn marks_when(molten_at: Int, out_at: Int, reach: Stroke = 24) -> List<Mark> {
   marks(minute => Reading {
     stroke: if out_at <= minute < 720 { reach } else { 0 },
     temperature: if molten_at <= minute < 720 { 48_000 } else { 47_999 },
@@ -122,74 +118,4 @@ test "a piston never cooled if its rod isn't home by dawn, and its wax is at lea
   expect marks(_ => Reading { stroke: 1, temperature: 40_080 }).has(:never_cooled)
   expect not marks(_ => Reading { stroke: 1, temperature: 40_079 }).has(:never_cooled)
   expect not marks(_ => Reading { stroke: 0, temperature: 40_080 }).has(:never_cooled)
-}
-
-// The pistons that a player might change this one for, on reading this advice.
-fn advised(advice: Str, built: Piston) -> List<Piston> {
-  waxes = Wax.all.filter(wax => {
-    (advice.contains("softer") and wax.molten_at < built.wax.molten_at)
-      or (advice.contains("harder") and wax.molten_at > built.wax.molten_at)
-  })
-
-  bores = Bore.all.filter(bore => {
-    (advice.contains("slimmer") and bore.area < built.bore.area)
-      or (advice.contains("stouter") and bore.area > built.bore.area)
-  })
-
-  waxes.map(wax => Piston { ..built, wax }) + bores.map(bore => Piston { ..built, bore })
-}
-
-test "a mark's advice warns of less push and fewer teeth just when following it can weaken a piston" {
-  trouble = each(Trouble.all)
-  pistons = Wax.all.flat_map(wax => Bore.all.map(bore => Piston { wax, bore }))
-  can_weaken = pistons.any(
-    built => advised(trouble.meaning, built).any(it => it.strength() < built.strength())
-  )
-  expect trouble.meaning.contains("push less, so the ratchet may need fewer teeth") == can_weaken
-}
-
-// Why a piston stalled on this day, in the words that its advice has to have.
-fn cause_of_stall(week: Week, index: Size, day: Int) -> Text {
-  part = week.design.parts[index]
-  group = week.design.linked_groups().first_where(it => it.has(part)) else panic("it's in a group")
-  linked = Linkage(group, week.site.air)
-  if linked.strength() <= linked.outward_load(week.site.bucket_kg) { return "fewer teeth" }
-
-  frames = week.frames[day * day_minutes..(day + 1) * day_minutes + 1]
-  all_molten = frames.map(frame => group.all(it => is_molten_if_wax(week.design, frame, it)))
-  if not all_molten.has(true) { return "a linked piston is cold" }
-
-  // The push was enough, so no other cause is left.
-  expect all_molten.last() == false
-  "cooled before the rod was out"
-}
-
-fn is_molten_if_wax(built: Design, frame: Frame, part: Part) -> Bool {
-  reading = frame.readings[built.parts.find(part) else panic("it's one of the machine's")]
-  part.device is not :piston(piston) or reading.temperature >= piston.wax.molten_at * degree
-}
-
-test "whatever stalls a piston, the advice names that cause" {
-  set_time_limit(120s)
-  starters = CaveId.all.map(id => (id.cave.starting_design(), id.cave.site))
-  var causes = Set<Text>()
-  for (built, site) in starters + List.filled_by(30, seed => random_machine(seed)) {
-    week = Week(built, site)
-    for index, part in built.parts {
-      if part.device is not :piston(_) { continue }
-      for day, report in daily_reports(week, index) {
-        if report.troubles.has(:stalled) { causes.add(cause_of_stall(week, index, day)) }
-      }
-    }
-  }
-
-  expect causes.size == 3
-  for cause in causes { expect Trouble.stalled.meaning.contains(cause) }
-}
-
-test "only the advice for a stall speaks of a latch, and only in the caves that have one" {
-  (trouble, id) = (each(Trouble.all), each(CaveId.all))
-  advice = trouble.advice(id.cave.kit)
-  expect advice.starts_with(trouble.meaning)
-  expect advice.contains("latch") == (trouble == :stalled and id is :blinker | :great_deep)
 }

@@ -129,7 +129,7 @@ pub proof fn shaded_is_under_70(week: Week, index: Size, day: Size) {
   require index < week.design.parts.size, week.design.parts[index].device is :piston(_)
   require (day + 1) * day_minutes < week.frames.size
   require daily_reports(week, index) returns _, sunlight_on(week, index, day) returns _
-  claim daily_reports(week, index)[day].troubles.has(:shaded)
+  claim daily_reports(week, index)[day].marks.has(:shaded)
     == (sunlight_on(week, index, day) is some(shares) and shares.received < 70)
 }
 

@@ -19,7 +19,7 @@ fn expect_plain_shares(week: Week) {
       expect (index, day, shares) == (index, day, plain_shares(week, index, day))
       expect shares.is_empty() or shares.sum(it => it.1) == 100
       if week.last_minute() < 1440 * (day + 1) { continue }
-      expect report.troubles.has(:shaded) == (shares.first() is some((_, percent)) and percent < 70)
+      expect report.marks.has(:shaded) == (shares.first() is some((_, percent)) and percent < 70)
     }
   }
 }

@@ -50,7 +50,7 @@ view PistonDay(week: Frozen<Week>, day: Int, charted: Trace) {
     <header>
       <PartName id={charted.id}/>
       <small class="muted">"{charted.piston.bore.name} {charted.piston.wax.name}"</small>
-      <span class="marks"><Marks troubles={charted.days[day].troubles}/></span>
+      <span class="marks"><Marks marks={charted.days[day].marks}/></span>
     </header>
     <DayChart week={week} day={day} charted={charted}/>
     <ul class="facts">

@@ -22,14 +22,14 @@
 polygon, rect { fill: var(--ink); }
 polyline { fill: none; stroke: var(--ink); stroke-width: 1.5; vector-effect: non-scaling-stroke; }
 
-.trouble-late { color: #f6c562; }
-.trouble-never_cooled { color: #ff9a62; }
-.trouble-shaded { color: #bda4ff; }
-.trouble-stalled { color: #ff8585; }
-.trouble-too_cool { color: #8fc0ff; }
+.mark-late { color: #f6c562; }
+.mark-never_cooled { color: #ff9a62; }
+.mark-shaded { color: #bda4ff; }
+.mark-stalled { color: #ff8585; }
+.mark-too_cool { color: #8fc0ff; }
 
 .legend { display: flex; flex-wrap: wrap; gap: 0.1rem 1rem; padding: 0; font-size: 0.75rem; list-style: none; }
 .legend li { display: flex; align-items: center; gap: 0.35rem; margin: 0; }
 .legend li::before { content: ""; width: 0.8rem; height: 0.6rem; border-radius: 2px; background: var(--ink); }
 .legend .heat::before { height: 2px; }
-.meaning { font-size: 0.8rem; }
+.mark-advice { font-size: 0.8rem; }

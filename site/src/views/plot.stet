@@ -1,6 +1,7 @@
 // What the week's traces and a day's close-up share: a piston's chart, its marks and their legend.
 import ../drawing/trace { Lines, Span, Trace, baseline, chart_height }
-import ../rules/diagnosis { Trouble }
+import ../rules/advice { advice_for }
+import ../rules/diagnosis { Mark }
 import ../state/playback
 import ../state/workshop
 
@@ -48,11 +49,11 @@ view Chart(charted: Trace, lines: Lines, span: Span) {
   </svg>
 }
 
-pub view Marks(troubles: [Trouble]) {
-  for trouble in troubles { <b class="trouble-{trouble.name}">{trouble.label}</b> }
+pub view Marks(marks: [Mark]) {
+  for mark in marks { <b class="mark-{mark.name}">{mark.label}</b> }
 }
 
-pub view Legend(troubles: [Trouble]) {
+pub view Legend(marks: [Mark]) {
   <ul class="legend muted">
     <li class="heat">"Wax temperature"</li>
     <li class="melting">"Melting range"</li>
@@ -61,9 +62,10 @@ pub view Legend(troubles: [Trouble]) {
     <li class="cloud">"Lost to cloud"</li>
     <li class="rod">"Rod out"</li>
   </ul>
-  for trouble in troubles {
-    <p class="meaning muted">
-      <b class="trouble-{trouble.name}">"{trouble.label}: "</b>{trouble.advice(workshop.cave.kit)}
+  for mark in marks {
+    <p class="mark-advice muted">
+      <b class="mark-{mark.name}">"{mark.label}: "</b>
+      {advice_for(mark, workshop.cave.kit.latches)}
     </p>
   }
 }

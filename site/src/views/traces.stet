@@ -3,7 +3,7 @@
 import icons { Icon }
 import ../drawing/trace { Trace, traces_of, whole_week }
 import ../rules/calendar { day_names }
-import ../rules/diagnosis { DayReport, Trouble }
+import ../rules/diagnosis { DayReport, Mark }
 import ../rules/lift { Lift, daily_lifts }
 import ../state/hand
 import ../state/playback
@@ -23,8 +23,8 @@ fn days_seen(charted: Trace) -> [DayReport] {
   charted.days[..playback.days_watched]
 }
 
-live troubles_seen = Trouble.all.filter(trouble => {
-  @traces.any(it => days_seen(it).any(day => day.troubles.has(trouble)))
+live marks_seen = Mark.all.filter(mark => {
+  @traces.any(it => days_seen(it).any(day => day.marks.has(mark)))
 })
 
 pub view Traces() {
@@ -58,7 +58,7 @@ pub view Traces() {
         "Once a piston has run, its temperature and the light that reached it are traced here."
       </p>
     } else {
-      <Legend troubles={@troubles_seen}/>
+      <Legend marks={@marks_seen}/>
     }
   </section>
 }
@@ -123,6 +123,6 @@ view Report(report: DayReport) {
     if report.strokes > 0 {
       <span class="muted">{report.strokes.with_noun("stroke", "strokes")}</span>
     }
-    <Marks troubles={report.troubles}/>
+    <Marks marks={report.marks}/>
   </p>
 }
