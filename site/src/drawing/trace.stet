@@ -1,6 +1,7 @@
 // Turns a piston's week, or one day of it, into the lines of its chart.
 import ../rules/calendar { Minute }
-import ../rules/diagnosis { DayReport, daily_reports, open_light }
+import ../rules/day_record { open_light }
+import ../rules/diagnosis { DayReport, daily_reports }
 import ../rules/part { PartId }
 import ../rules/piston { Piston, degree, full_stroke }
 import ../rules/sky { Light, full_light }

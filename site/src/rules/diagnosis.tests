@@ -1,7 +1,7 @@
 import ./design { Placement }
 import ./engine { Site }
 import ./part { slim, stout }
-import ./piston { Stroke }
+import ./piston { Piston, Stroke }
 import ./samples { deep_site, run }
 
 // How the first piston does on Tuesday.
@@ -54,21 +54,6 @@ test "a piston has a report for each day that was begun, and other parts have no
   expect (daily_reports(week, 0).size, daily_reports(week, 1).size) == (days, 0)
 }
 
-test "a stroke counts each time the rod goes all the way out from home" {
-  stops = [24, 0, 12, 24, 12, 24, 0, 23, 0, 24]
-  expect stroke_ends(stops.map(stroke => Reading { stroke })) == [3, 9]
-}
-
-test "a day's detail has when the beam came, even behind a shade, and its strokes and its heat" {
-  first_light = Site { ..deep_site, bucket_kg: 14 }
-  lit = day_detail(run([[(slim(:paraffin), -2, 1), (:ratchet(3), -2, 0)]], site: first_light), 0, 1)
-  expect (lit.beam_at, lit.strokes_at, lit.hottest / 1000) == (93, [172], 92)
-
-  shades: List<Placement> = [(:shade(:folds), -2, 2), (:shade(:folds), -1, 2)]
-  shaded = day_detail(run([[(slim(:paraffin), -2, 1)], shades]), 0, 1)
-  expect shaded == DayDetail { beam_at: 93, strokes_at: [], hottest: 14_000 }
-}
-
 // The marks of a made-up day for paraffin, which melts from 40 to 48 °C. The beam is on its peg
 // from minute 100 to minute 199.
 fn marks(reading_at: fn(Int) -> Reading) -> List<Mark> {
@@ -78,7 +63,7 @@ fn marks(reading_at: fn(Int) -> Reading) -> List<Mark> {
     offered: List.filled_by(1441, minute => beam(minute, 1000)),
   }
 
-  Mark.all.filter(mark => day.had(mark))
+  Mark.all.filter(mark => has_mark(day, mark))
 }
 
 fn beam(minute: Int, strength: Light) -> Light {

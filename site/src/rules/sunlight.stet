@@ -1,8 +1,9 @@
 // Reads a week's record, and says where one piston's light went on one day.
 import ./calendar { Minute, day_minutes }
 import ./caves { Cave }
+import ./day_record { offered_on, open_light, readings_on }
 import ./design { Design }
-import ./diagnosis { daily_reports, offered_on, open_light, readings_on }
+import ./diagnosis { daily_reports }
 import ./light { is_in_way, light_on }
 import ./part { PartId }
 import ./shares { Caster, Loss, Shares }

@@ -2,7 +2,7 @@
 import browser
 import ../drawing/trace { Trace, baseline, chart_height, lines_of, one_day }
 import ../rules/calendar { day_names, time_of_day }
-import ../rules/diagnosis { day_detail }
+import ../rules/day_detail { day_detail }
 import ../rules/lift { Lift }
 import ../rules/part { PartId }
 import ../rules/sunlight { is_own_shade, sunlight_on }
