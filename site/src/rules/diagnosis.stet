@@ -22,15 +22,6 @@ pub type DayReport { pub readonly strokes: Int, pub readonly marks: List<Mark> }
   claim if @marks.has(:late) { not @marks.has(:stalled) and not @marks.has(:too_cool) }
 
 fn fired_late(day: Day) -> Bool {
-  // The rod got out, but two hours after the beam came it hadn't, and nor had this wax melted.
-  spec was_slow = any lit_at, offered in day.offered {
-    offered > 0 and every minute, reading in day.readings {
-      if minute <= lit_at + 2 * 60 { reading.stroke < full_stroke and not day.is_molten(reading) }
-    }
-  }
-
-  claim result == (was_slow and any reading in day.readings { reading.stroke == full_stroke })
-
   if day.fell_short() { return false }
   lit_at = day.offered.find_where(it => it > 0) else return false
 

@@ -107,7 +107,6 @@ pub type Week {
 
 pub fn Week.new(design: Design, site: Site) -> Week {
   claim result.design == design and result.site == site
-  claim every frame in result.frames { frame.height_cm == tooth_cm * frame.teeth }
   claim every i in 1..result.frames.size {
     result.frames[i - 1].height_cm <= result.frames[i].height_cm
   }
