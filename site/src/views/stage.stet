@@ -1,15 +1,14 @@
 // The canvas on which the cave is drawn, and the readouts that lie over it.
 import browser
-import ../drawing/backdrop { Backdrop }
 import ../drawing/guides { Guides }
 import ../drawing/scene { Scene }
-import ../drawing/shapes
 import ../rules/calendar
 import ../rules/part { Device }
 import ../state/gestures
 import ../state/hand
 import ../state/playback
 import ../state/workshop
+import ./easel { easel }
 import ./wording { meters, teeth }
 
 live picture = Scene {
@@ -33,62 +32,21 @@ live ghost: Device? = match hand.tool {
   :place(kind) => hand.held?.device else kind.usual
 }
 
-// The canvas has a pixel for each of the screen's, which keeps it both sharp and quick to paint.
-const most_pixels = 2400
-var pixel_width = 960
-
-fn watch_width(canvas: HTMLCanvasElement) {
-  observer = ResizeObserver(_ => {
-    pixels = canvas.get_bounding_client_rect().width * window.device_pixel_ratio
-    @pixel_width = pixels.to_int_clamped(1, most_pixels)
-  })
-
-  observer.observe(canvas)
-}
-
-var painted_rock: Backdrop? = none
-
-// When the browser's graphics restart, it gives each canvas back blank, and the rock's too.
-var restarts = 0
-
-fn paint_again() {
-  @painted_rock = none
-  @restarts += 1
-}
-
-fn paint_on(canvas: HTMLCanvasElement) {
-  pen = canvas.get_context("2d") else return
-  if @painted_rock?.pixel_width != canvas.width { @painted_rock = Backdrop(canvas) }
-  if @painted_rock is some(rock) { @picture.paint(pen, rock) }
-}
-
 pub view Stage() {
-  task paint {
-    restart on @picture, @pixel_width, @restarts
-
-    await next_draw()
-    paint_on(document.element("canvas#cave"))
-  }
-
-  task watch_rock {
-    restart on @painted_rock
-
-    for sheet in @painted_rock?.sheets() else [] { sheet.on_contextrestored(_ => paint_again()) }
-  }
+  live painter = easel(@picture)
 
   <div class="stage">
     <canvas
       id="cave"
-      width={@pixel_width}
-      height={(F64(@pixel_width) * shapes.height / shapes.width).to_int_clamped(1, most_pixels)}
+      width={@painter.pixel_width}
+      height={@painter.pixel_height}
       role="application"
       tabindex="0"
       aria-label="The cave. The arrow keys choose a peg, and Enter uses the tool there."
       class.on-peg={hand.cursor is not none}
       on.mount={
-        watch_width(element)
+        @painter.watch(element)
         gestures.watch_fingers(element)
-        element.on_contextrestored(_ => paint_again())
       }
       on.pointerdown={gestures.press(event)}
       on.pointermove={gestures.follow(event)}
