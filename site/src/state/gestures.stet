@@ -58,7 +58,7 @@ pub fn follow(event: PointerEvent) {
 
 // A finger's drag starts with the part that it landed on, whatever was in the hand.
 fn pick_up(peg: Peg?) {
-  hand.let_go()
+  hand.stop_holding()
   hand.point_at(peg)
   hand.press()
 }
@@ -74,7 +74,7 @@ pub fn release(event: PointerEvent) {
 
 pub fn cancel(event: PointerEvent) {
   if @pressing?.id != event.id { return }
-  if @pressing.take()?.touch.stage == :dragging { hand.let_go() }
+  if @pressing.take()?.touch.stage == :dragging { hand.stop_holding() }
 }
 
 // A finger scrolls the page unless it's on a part, and no style can tell one place on a canvas from

@@ -42,13 +42,14 @@ pub fn choose(chosen: Tool) {
   }
 
   @tool = chosen
-  let_go()
+  stop_holding()
   if chosen != :move { playback.stop() }
 }
 
+// Selecting a part puts away the week's card, which may lie over the part's panel.
 pub fn select(id: PartId?) {
   @selected_id = id
-  let_go()
+  stop_holding()
   if id is not none { playback.put_card_away() }
 }
 
@@ -58,7 +59,8 @@ pub fn remove_selected() {
   workshop.remove(part.id())
 }
 
-pub fn let_go() { @is_holding = false }
+// The part stays where it was, and stays selected.
+pub fn stop_holding() { @is_holding = false }
 
 pub fn drop_spent_tool() {
   if @tool is :place(kind) and workshop.spares(kind) == 0 { @tool = :move }
@@ -76,12 +78,16 @@ pub fn step(right: Int, up: Int) {
 
 // Puts down whatever is held, or else picks up or places a part.
 pub fn press() {
-  // The week's card may lie over the part's panel.
-  if @cursor is some(peg) and workshop.design.part_at(peg) is not none { playback.put_card_away() }
-  if @held is some(part) { return put_down(part) }
+  there = if @cursor is some(peg) { workshop.design.part_at(peg) } else { none }
+  if @held is some(part) {
+    // A press on any part puts the card away, so the held one is selected afresh.
+    if there is not none { select(part.id()) }
+    return put_down(part)
+  }
+
   peg = @cursor else return select(none)
-  if workshop.design.part_at(peg) is some(part) {
-    @selected_id = part.id()
+  if there is some(part) {
+    select(part.id())
     @is_holding = true
   } else if @tool is :place(kind) {
     workshop.place(kind, peg)
@@ -98,7 +104,7 @@ pub fn release() {
 }
 
 fn put_down(part: Part) {
-  let_go()
+  stop_holding()
   peg = @cursor else return
   if peg == part.peg { return }
   if @tool != :link { return workshop.move(part.id(), peg) }

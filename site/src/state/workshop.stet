@@ -167,7 +167,7 @@ fn extend_step(make_change: fn(edit Design) fails Refusal) {
 // A week belongs to one machine, so any change ends it.
 fn after_change() {
   playback.stop()
-  hand.let_go()
+  hand.stop_holding()
   hand.drop_spent_tool()
   progress.keep_design(@cave_id, @design)
 }
