@@ -1,8 +1,17 @@
 import test_tabs { css, wait }
 import ./driver { brightness, click_peg, clock, height, open_page, run_to_end, text_of }
-import ./machines { build_large_machine }
+import ./machines { build_beeswax_pair, build_large_machine }
 
 with test_tabs
+
+test "README.md's example goes from a fresh page to gold" {
+  set_time_limit(120s)
+  tab = open_page()
+  build_beeswax_pair(tab)
+  expect text_of(tab, ".forces strong") == "Push 78 N, load 72 N."
+  run_to_end(tab)
+  expect text_of(tab, ".verdict p") == "Your time is Thursday 10:50. That wins gold."
+}
 
 test "a week runs in a minute, and lifts the bucket by three teeth a day" {
   set_time_limit(120s)

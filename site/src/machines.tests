@@ -10,7 +10,7 @@ pub fn add_ratchet(tab: BrowserTab, column: Int, teeth: Int, piston: Int) {
 }
 
 // In First Light, two beeswax pistons each drive a ratchet of 5 teeth. They win on Thursday at
-// 10:50.
+// 10:50. These are the very steps of README.md's example, so change the two together.
 pub fn build_beeswax_pair(tab: BrowserTab) {
   click_peg(tab, -2, 1)
   tab.click("Beeswax")
